@@ -1,0 +1,105 @@
+// Decides which stretches of the list are verified. It relies on no position and on no knowledge
+// of how the server sorts, so no mistake in choosing which pages to ask for can make it wrong.
+//
+// A row is placed once every unchanged entry before it is accounted for. A page that shares a row
+// with the placed ones continues them with nothing in between, so all of its rows are placed too.
+import json { Json }
+import ./listing { Page, Row }
+
+// An unverified stretch, which lies between two rows that were read. With no `after` it begins at
+// the start of the list, and with no `before` it runs to the end.
+pub data Gap { after: Row?, before: Row? }
+pub Gap is Json { writes_null = true }
+
+// An entry that stays unchanged throughout the run, and the rows that the server sorts before it.
+// Every other row sorts after it.
+pub spec data Unchanged { row: Row, earlier: Set<Row> }
+
+// All that's assumed of the server: a page leaves out an unchanged entry only by lying wholly
+// before it, and so not at the end of the list, or wholly after it, and so not at the start.
+pub spec fn Unchanged.fits(self, page: Page) -> Bool {
+  page.rows.has(@row)
+    or (not page.is_last and every row in page.rows { @earlier.has(row) })
+    or (not page.is_first and every row in page.rows { not @earlier.has(row) })
+}
+
+// The assumption holds of any run of rows from a sorted list that has the entry, whatever else has
+// been added, closed or renamed.
+pub proof fn any_slice_fits(
+  entry: Unchanged,
+  list: [Row],
+  at: Int,
+  page: Page,
+  start: Int,
+  end: Int,
+) {
+  require 0 <= at < list.size and list[at] == entry.row
+  require every i in 0..list.size { entry.earlier.has(list[i]) == (i < at) }
+  require 0 <= start <= end <= list.size and page.rows == list[start..end]
+  require if page.is_first { start == 0 }
+  require if page.is_last { end == list.size }
+  claim entry.fits(page)
+}
+
+pub spec fn Unchanged.lies_in(self, gap: Gap) -> Bool {
+  (if gap.after is some(row) { @earlier.has(row) })
+    and (if gap.before is some(row) { not @earlier.has(row) })
+}
+
+pub type Coverage {
+  pub readonly placed: Set<Row> = Set(),
+  pub readonly has_reached_end: Bool = false,
+  gaps: List<Gap> = [],
+  latest: Row? = none,
+  pub readonly pages: ProofOnly<List<Page>> = proof_only([]),
+}
+  claim if @latest is some(row) { @placed.has(row) }
+
+  // An unchanged entry has been placed, or lies in a gap, or is still to come.
+  claim every entry: Unchanged {
+    if @pages.all(page => entry.fits(page)) {
+      @placed.has(entry.row)
+        or @gaps.any(gap => entry.lies_in(gap))
+        or (not @has_reached_end and every row in @placed { entry.earlier.has(row) })
+    }
+  }
+
+pub fn Coverage.new() -> Coverage { Coverage {} }
+
+// Whether the page continues what has been placed, with no room for an entry to slip past.
+pub fn Coverage.is_joined_by(self, page: Page) -> Bool {
+  page.is_first or page.rows.any(row => @placed.has(row))
+}
+
+// Places the page's rows. If it isn't joined to the earlier ones, that leaves a gap before it.
+pub fn Coverage.place(edit self, page: Page) {
+  claim @pages == old @pages + [page]
+  claim every row: Row {
+    @placed.has(row) == ((old @placed).has(row) or page.rows.has(row))
+  }
+
+  claim if (old self).is_joined_by(page) { @gaps == old @gaps }
+
+  if not @is_joined_by(page) {
+    @gaps.push(Gap { after: @latest, before: page.rows.first() })
+  }
+
+  @placed.extend(page.rows)
+  if page.rows.last() is some(row) { @latest = row }
+  if page.is_last { @has_reached_end = true }
+  @pages = proof_only(@pages + [page])
+}
+
+// The stretches that aren't verified, including any part of the list that wasn't reached.
+pub fn Coverage.unverified(self) -> List<Gap> {
+  // An entry that stays unchanged is never missed outside these stretches.
+  claim every entry: Unchanged {
+    if @pages.all(page => entry.fits(page)) {
+      @placed.has(entry.row) or result.any(gap => entry.lies_in(gap))
+    }
+  }
+
+  claim if @has_reached_end { result == @gaps }
+
+  if @has_reached_end { @gaps } else { @gaps + [Gap { after: @latest, before: none }] }
+}
