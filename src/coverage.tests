@@ -1,13 +1,4 @@
-fn row(id: Str, version: Int = 1) -> Row { Row { id, version, address: "{id} Street" } }
-
-// Each word is a row's id. "[" marks the start of the list, and "]" its end.
-fn page(words: Str) -> Page {
-  Page {
-    rows: words.words().filter(word => word != "[" and word != "]").map(id => row(id)),
-    is_first: words.starts_with("["),
-    is_last: words.ends_with("]"),
-  }
-}
+import ./samples { page, row }
 
 fn unverified_after(pages: [Str]) -> List<Gap> {
   var coverage = Coverage.new()

@@ -1,0 +1,44 @@
+import ./samples { page, row }
+
+fn trail_of(words: Str) -> Trail {
+  var trail = Trail.new()
+  _ = trail.overlay(page(words))
+  trail
+}
+
+test "a page that overlaps the end extends the trail" {
+  var trail = trail_of("[ a b c")
+  expect trail.is_met_by(page("c d e")) and not trail.is_met_by(page("d e f"))
+  expect trail.overlay(page("c d e")) == Overlay { rows_ahead: 0, rows_gained: 2, vanished: [] }
+  expect trail.rows == page("a b c d e").rows
+}
+
+test "a page of known rows says how far ahead the trail's end is" {
+  var trail = trail_of("[ a b c d e f")
+  expect trail.overlay(page("b c")) == Overlay { rows_ahead: 3, rows_gained: 0, vanished: [] }
+  expect trail.rows.size == 6
+}
+
+test "rows that are missing from an overlap have vanished" {
+  var trail = trail_of("[ a b c d e f")
+  expect trail.overlay(page("b d")).vanished == [row("c")]
+  expect trail.overlay(page("[ b")).vanished == [row("a")]
+  expect trail.overlay(page("e g")).vanished == [row("f")]
+  expect trail.overlay(page("e ]")).vanished == [row("g")]
+}
+
+test "a row that was renamed within the page hasn't vanished" {
+  var trail = trail_of("[ a b c")
+  renamed = Page { ..page(""), rows: [row("a"), row("c"), row("b", version: 2)] }
+  expect trail.overlay(renamed) == Overlay { rows_ahead: 0, rows_gained: 1, vanished: [] }
+}
+
+test "any pages leave the trail's index pointing at the right rows" (
+  pages: List<(List<u8>, Bool)>,
+) {
+  var trail = Trail.new()
+  for (numbers, is_last) in pages {
+    _ = trail.overlay(Page { rows: numbers.map(n => row("{n % 8}")), is_first: false, is_last })
+    expect trail.index_of.all((known, index) => trail.rows.get(index) == known)
+  }
+}
