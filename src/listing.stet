@@ -12,3 +12,6 @@ pub data Page {
   is_first: Bool,  // nothing came before these rows
   is_last: Bool,   // nothing came after them
 }
+
+// The rows to ask the server for. The first row of the list has the offset 0.
+pub data Window { offset: Size, limit: Size }

@@ -1,0 +1,74 @@
+// Chooses where to read next. All of this is guesswork about positions: a bad guess costs requests,
+// and coverage.stet alone decides what's verified.
+import ./listing { Window }
+import ./trail { Overlay }
+
+pub type Navigator {
+  page_size: Size,
+  // Where the first unread row stood, when a page last showed that.
+  place: Int = 0,
+  // Where that page ended.
+  foothold: Int = 0,
+  // The position that the next page should straddle.
+  aim: Int = 0,
+  // How many pages since then have shared no row with the trail.
+  misses: Int = 0,
+  // How far the last of them made us back up.
+  retreat: Int = 0,
+  // How far the list slid for each request, when that was last measured. It's negative if rows
+  // moved toward the start.
+  slide: Int = 0,
+  // The size of the recent slides, which fades while the list is calm.
+  turbulence: Int = 0,
+}
+
+pub fn Navigator.new(page_size: Size) -> Navigator { Navigator { page_size } }
+
+// How many known rows to read again: a twentieth of a page when the list is calm, and up to half.
+pub fn Navigator.overlap(self) -> Int {
+  min(@page_size.ceil_div(20) + 2 * @turbulence, @page_size / 2)
+}
+
+// `total` is the latest size of the list. Past that there's nothing to overlap with.
+pub fn Navigator.window(self, total: Size) -> Window {
+  Window { offset: max(min(@aim, total) - @overlap(), 0), limit: @page_size }
+}
+
+// Takes a bearing from a page that was laid over the trail, and ended at this position.
+pub fn Navigator.found(edit self, page_end: Int, overlay: Overlay) {
+  moved = page_end - overlay.rows_gained + overlay.rows_ahead - @place
+  slide = moved / (@misses + 1)
+  @turbulence = min(max(slide.abs(), @turbulence * 3 / 4), @page_size)
+
+  // Two slides the same way suggest a batch job, which will move the list again before we ask.
+  drift = if slide.sign() == @slide.sign() {
+    slide.sign() * min(slide.abs(), @slide.abs())
+  } else {
+    0
+  }
+
+  @slide = slide
+  @place = page_end + overlay.rows_ahead
+  @foothold = page_end
+  @aim = @place + drift
+  @misses = 0
+  @retreat = 0
+}
+
+// Backs up after a page that shared no row with the trail.
+pub fn Navigator.lost(edit self, total: Size) {
+  @misses += 1
+  @turbulence = @page_size
+  tried = min(@aim, total)
+  if tried - @foothold > @page_size {
+    // We jumped here from known rows, so the trail now ends somewhere between the two.
+    @aim = (@foothold + tried) / 2
+  } else {
+    // Each step is twice the last, until one lands on known rows or at the start of the list.
+    @retreat = min(max(2 * @retreat, @page_size.ceil_div(2)), max(tried, 0))
+    @aim = tried - @retreat
+  }
+}
+
+// Aims this many pages past the first unread row, to get beyond a stretch that can't be read.
+pub fn Navigator.skip(edit self, pages: Int) { @aim = @place + pages * @page_size }
