@@ -15,3 +15,14 @@ pub data Page {
 
 // The rows to ask the server for. The first row of the list has the offset 0.
 pub data Window { offset: Size, limit: Size }
+
+// The server's answer for a window. `total` is the size of the whole list.
+pub data Reply { rows: List<Row>, total: Size }
+pub Reply is Json
+
+// A short page alone doesn't show the end of the list, since a server may send fewer rows than it's
+// asked for. Nor does the total alone, which may have been counted a moment earlier.
+pub fn Reply.into_page(take self, window: Window) -> Page {
+  is_last = @rows.size < window.limit and window.offset + @rows.size == @total
+  Page { rows: take @rows, is_first: window.offset == 0, is_last }
+}

@@ -18,6 +18,8 @@ pub type Navigator {
   // How far the list slid for each request, when that was last measured. It's negative if rows
   // moved toward the start.
   slide: Int = 0,
+  // How far it's expected to slide before the next request.
+  drift: Int = 0,
   // The size of the recent slides, which fades while the list is calm.
   turbulence: Int = 0,
 }
@@ -31,7 +33,7 @@ pub fn Navigator.overlap(self) -> Int {
 
 // `total` is the latest size of the list. Past that there's nothing to overlap with.
 pub fn Navigator.window(self, total: Size) -> Window {
-  Window { offset: max(min(@aim, total) - @overlap(), 0), limit: @page_size }
+  Window { offset: max(min(@aim, total) + @drift - @overlap(), 0), limit: @page_size }
 }
 
 // Takes a bearing from a page that was laid over the trail, and ended at this position.
@@ -41,16 +43,12 @@ pub fn Navigator.found(edit self, page_end: Int, overlay: Overlay) {
   @turbulence = min(max(slide.abs(), @turbulence * 3 / 4), @page_size)
 
   // Two slides the same way suggest a batch job, which will move the list again before we ask.
-  drift = if slide.sign() == @slide.sign() {
-    slide.sign() * min(slide.abs(), @slide.abs())
-  } else {
-    0
-  }
-
+  is_steady = slide.sign() == @slide.sign()
+  @drift = if is_steady { slide.sign() * min(slide.abs(), @slide.abs()) } else { 0 }
   @slide = slide
   @place = page_end + overlay.rows_ahead
   @foothold = page_end
-  @aim = @place + drift
+  @aim = @place
   @misses = 0
   @retreat = 0
 }
@@ -58,11 +56,12 @@ pub fn Navigator.found(edit self, page_end: Int, overlay: Overlay) {
 // Backs up after a page that shared no row with the trail.
 pub fn Navigator.lost(edit self, total: Size) {
   @misses += 1
+  @drift = 0
   @turbulence = @page_size
   tried = min(@aim, total)
-  if tried - @foothold > @page_size {
+  if tried > @foothold {
     // We jumped here from known rows, so the trail now ends somewhere between the two.
-    @aim = (@foothold + tried) / 2
+    @aim = if tried - @foothold > @page_size { (@foothold + tried) / 2 } else { @foothold }
   } else {
     // Each step is twice the last, until one lands on known rows or at the start of the list.
     @retreat = min(max(2 * @retreat, @page_size.ceil_div(2)), max(tried, 0))

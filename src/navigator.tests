@@ -48,9 +48,9 @@ test "from known rows it jumps to the first unread one, and halves a jump that f
 test "it leads a list that keeps sliding one way" {
   var navigator = under_way()
   navigator.advance(slide: 30)
-  expect navigator.aim == navigator.place
+  expect navigator.window(total).offset == navigator.place - navigator.overlap()
   navigator.advance(slide: 20)
-  expect navigator.aim == navigator.place + 20
+  expect navigator.window(total).offset == navigator.place + 20 - navigator.overlap()
 }
 
 test "it doesn't aim past the end of a list that has shrunk" {

@@ -1,0 +1,174 @@
+import ./listing { Row }
+import ./register { Register }
+
+data Outcome { gaps: List<Gap>, requests: Int, seen: Map<Text, Row>, vanished: List<Text> }
+
+// Walks the register, and checks that nothing unchanged is missed. `serve` is given the number of
+// the request, from 0. It may change the register before it answers, and returns none to fail.
+fn walk_with(
+  take register: Register,
+  page_size: Size,
+  serve: fn(edit Register, Int, Window) -> Reply?,
+) -> Outcome {
+  first = Window { offset: 0, limit: page_size }
+  var walk = Walk.new(first, serve(edit register, 0, first) else panic("the first page is served"))
+  var requests = 1
+  while walk.next_window() is some(window) {
+    match serve(edit register, requests, window) {
+      some(reply) => walk.record(window, reply)
+      none => walk.record_failure()
+    }
+
+    requests += 1
+  }
+
+  gaps = walk.unverified()
+  expect register.missed(walk.seen.newest.keys(), gaps).is_empty()
+  Outcome { gaps, requests, seen: walk.seen.newest, vanished: walk.vanished.keys() }
+}
+
+// Walks 5,000 entries by pages of 100. The change comes when 2,000 of them have been read.
+fn walk_with_one_change(change: fn(edit Register)) -> Outcome {
+  walk_with(Register.new(5000), 100, (register, request, window) => {
+    if request == 21 { change(edit register) }
+    register.reply(window)
+  })
+}
+
+test "a still list of any size is verified" {
+  size = each(0..14)
+  outcome =
+    walk_with(Register.new(size), each(2..7), (register, _, window) => register.reply(window))
+  expect outcome.gaps.is_empty() and outcome.seen.size == size and outcome.vanished.is_empty()
+}
+
+test "a calm list takes few extra requests" {
+  expect walk_with_one_change(_ => {}).requests == 53
+}
+
+test "it backs up for the rows that slipped past" {
+  closed = each(5, 6, 100, 1500)
+  outcome = walk_with_one_change(register => register.close(0, closed))
+  expect outcome.gaps.is_empty() and outcome.seen.size == 5000 and outcome.requests <= 64
+}
+
+test "it jumps over the rows that slid back into view" {
+  outcome = walk_with_one_change(register => for _ in 0..1500 { register.add(0) })
+  expect outcome.gaps.is_empty() and outcome.requests <= 58
+}
+
+test "it finds its place when the rows it just read are all closed" {
+  outcome = walk_with_one_change(
+    register => register.close(each(0, 700, 1234, 1850, 1900, 1950, 1995), 2000)
+  )
+  expect outcome.gaps.is_empty() and outcome.seen.size == 5000
+}
+
+test "it reads through a block that's added right behind it" {
+  outcome = walk_with_one_change(register => for _ in 0..700 { register.add(1_990_500) })
+  expect outcome.gaps.is_empty() and outcome.seen.size == 5700
+}
+
+test "an overlapping row that's renamed to a place far ahead doesn't pass for the overlap" {
+  outcome = walk_with_one_change(register => {
+    register.rename(1999, 2_320_500)
+    register.close(0, 300)
+  })
+
+  expect outcome.gaps.is_empty() and outcome.seen["e1999"].version == 2
+  expect outcome.vanished.is_empty()
+}
+
+test "rows that drop out of an overlap are noticed" {
+  outcome = walk_with_one_change(register => {
+    register.close(1998, 1999)
+    register.rename(1997, 0)
+  })
+
+  expect outcome.vanished.sorted() == ["e1997", "e1998"]
+}
+
+test "it keeps up with a batch job that slides the list at every request" {
+  slide = each(-70, 70, 250)
+  outcome = walk_with(Register.new(3000), 100, (register, request, window) => {
+    if request == 0 {
+      for _ in 0..4000 { register.add(0) }
+    }
+
+    if slide > 0 {
+      for _ in 0..slide { register.add(0) }
+    }
+
+    if slide < 0 and request > 30 and register.rows.size > 3100 { register.close(0, -slide) }
+    register.reply(window)
+  })
+
+  expect outcome.gaps.is_empty()
+}
+
+test "busy clerks leave nothing unverified" {
+  changes = each(1, 10, 50)
+  outcome = walk_with(Register.new(2000, seed: u64(each(1..6))), 50, (register, _, window) => {
+    register.churn(changes)
+    register.reply(window)
+  })
+
+  expect outcome.gaps.is_empty()
+}
+
+test "a stretch that can't be read is skipped and reported" {
+  outcome = walk_with(Register.new(1000), 100, (register, _, window) => {
+    reply = register.reply(window)
+    if reply.rows.any(row => row.id == "e500") { none } else { reply }
+  })
+
+  expect outcome.gaps.map(gap => (gap.after?.id, gap.before?.id)) == [("e479", "e575")]
+  expect outcome.seen.size == 905
+}
+
+test "a server's own limit on a page isn't taken for the end" {
+  outcome = walk_with(Register.new(200), 100, (register, _, window) => {
+    register.reply(Window { ..window, limit: min(window.limit, 30) })
+  })
+
+  expect outcome.gaps.is_empty() and outcome.seen.size == 200
+}
+
+type Fault = goes_down | ignores_offset | sends_nothing | understates_total | grows_forever
+
+test "a server that never shows the end is given up on" {
+  fault = each(Fault.all)
+  outcome = walk_with(Register.new(30), 10, (register, request, window) => {
+    match fault {
+      :goes_down => if request == 0 { register.reply(window) } else { none }
+      :ignores_offset => register.reply(Window { offset: 0, limit: 5 })
+      :sends_nothing => Reply { rows: [], total: 30 }
+      :understates_total => Reply { ..register.reply(window), total: 10 }
+      :grows_forever => {
+        for i in 0..12 { register.add(100_000 + request * 12 + i) }
+        register.reply(window)
+      }
+    }
+  })
+
+  expect outcome.gaps.last() is some(gap) and gap.before is none
+}
+
+// What happens before one request.
+data Turn { changes: u8, is_failing: Bool }
+
+test "whatever the clerks do, nothing unchanged is missed" (
+  size: u8,
+  page_size: u8,
+  seed: u64,
+  turns: List<Turn>,
+) {
+  _ = walk_with(Register.new(size, seed), 2 + Int(page_size) % 20, (register, request, window) => {
+    if request > 0 and turns.get(request - 1) is some(turn) {
+      register.churn(turn.changes % 40)
+      if turn.is_failing { return none }
+    }
+
+    register.reply(window)
+  })
+}
