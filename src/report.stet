@@ -1,0 +1,111 @@
+// What a run writes for the billing office. The next run reads it back as the previous list.
+import json { Json }
+import ./coverage { Gap }
+import ./listing { Row }
+import ./sightings { Sightings }
+
+pub data Report {
+  addresses: List<Row>,
+  changes: Changes,
+  unverified: List<Gap>,
+  // Ids that are on the list only because no lookup could say whether they're gone.
+  unconfirmed: List<Text>,
+}
+
+pub Report is Json { is_saved = true }
+
+pub data Changes { added: List<Row>, changed: List<Change>, removed: List<Row> }
+pub data Change { was: Row, now: Row }
+
+// Whether there's nothing in doubt.
+pub fn Report.is_complete(self) -> Bool { @unverified.is_empty() and @unconfirmed.is_empty() }
+
+// The list to bill, sorted by id. An entry leaves it only by being in `gone`, so one that this run
+// never saw is carried over from the previous list.
+pub fn current_list(previous: Sightings, seen: Sightings, gone: Set<Text>) -> List<Row> {
+  // No identifier appears twice.
+  claim every i in 0..result.size {
+    every j in 0..i { result[i].id != result[j].id }
+  }
+
+  // Whatever was seen is on the list, in that version or a newer one, unless it's gone.
+  claim every row in seen.history {
+    gone.has(row.id) or result.any(kept => kept.id == row.id and kept.version >= row.version)
+  }
+
+  // So is whatever was billed last time.
+  claim every id, _ in previous.newest { gone.has(id) or result.any(kept => kept.id == id) }
+
+  // Nothing that's gone is billed, and a row is only carried over if its entry wasn't seen.
+  claim every row in result { not gone.has(row.id) }
+  claim every row in result {
+    if seen.newest.has(row.id) { seen.history.has(row) } else { previous.history.has(row) }
+  }
+
+  in_id_order(merge(previous.newest, seen.newest, gone))
+}
+
+fn merge(previous: Map<Text, Row>, seen: Map<Text, Row>, gone: Set<Text>) -> Map<Text, Row> {
+  claim every id: Text {
+    result.get(id) == if gone.has(id) { none } else { seen.get(id) else previous.get(id) }
+  }
+
+  var merged = copy previous
+  for id, row in seen {
+    invariant every other: Text {
+      merged.get(other)
+        == if _rest.has(other) {
+          previous.get(other)
+        } else {
+          seen.get(other) else previous.get(other)
+        }
+    }
+
+    merged[id] = row
+  }
+
+  merged.retain((id, _) => not gone.has(id))
+  merged
+}
+
+fn in_id_order(by_id: Map<Text, Row>) -> List<Row> {
+  proved require every id, row in by_id { row.id == id }
+  claim every i in 0..result.size {
+    every j in 0..i { result[i].id != result[j].id }
+  }
+
+  claim every row in result { by_id.get(row.id) == row }
+  claim every _, row in by_id { result.has(row) }
+
+  by_id.keys().sorted().map(id => by_id[id])
+}
+
+// How the current list differs from the previous one.
+pub fn changes_since(previous: Sightings, current: [Row], gone: Set<Text>) -> Changes {
+  claim every row: Row {
+    result.added.has(row) == (current.has(row) and not previous.newest.has(row.id))
+  }
+
+  claim every change: Change {
+    result.changed.has(change)
+      == (current.has(change.now)
+        and previous.newest.get(change.now.id) == change.was
+        and change.was != change.now)
+  }
+
+  // Just the previous entries that a lookup found to be gone are reported as removed.
+  claim every row: Row {
+    result.removed.has(row) == (previous.newest.get(row.id) == row and gone.has(row.id))
+  }
+
+  var added = List<Row>(), changed = List<Change>()
+  for row in current {
+    match previous.newest.get(row.id) {
+      none => added.push(row)
+      some(was) => if was != row { changed.push(Change { was, now: row }) }
+    }
+  }
+
+  removed = previous.newest.values().filter(row => gone.has(row.id))
+  Changes { added, changed, removed }
+}

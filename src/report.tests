@@ -1,0 +1,26 @@
+import ./samples { page, row }
+
+fn sightings_of(rows: [Row]) -> Sightings {
+  var seen = Sightings.new()
+  for each_row in rows { seen.add(each_row) }
+  seen
+}
+
+test "entries are added, changed, carried over and removed" {
+  previous = sightings_of(page("same renamed unseen closed").rows)
+  seen = sightings_of(page("same new closed brief").rows + [row("renamed", version: 2)])
+  gone = Set.of<Text>(["closed", "brief"])
+
+  current = current_list(previous, seen, gone)
+  expect current == [row("new"), row("renamed", version: 2), row("same"), row("unseen")]
+  expect changes_since(previous, current, gone) == Changes {
+    added: [row("new")],
+    changed: [Change { was: row("renamed"), now: row("renamed", version: 2) }],
+    removed: [row("closed")],
+  }
+}
+
+test "what this run saw replaces the previous row, even with a lower version" {
+  previous = sightings_of([row("a", version: 7)])
+  expect current_list(previous, sightings_of([row("a")]), Set()) == [row("a")]
+}
