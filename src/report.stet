@@ -20,6 +20,17 @@ pub data Change { was: Row, now: Row }
 // Whether there's nothing in doubt.
 pub fn Report.is_complete(self) -> Bool { @unverified.is_empty() and @unconfirmed.is_empty() }
 
+pub fn Report.summary(self) -> Text {
+  addresses = @addresses.size.with_noun("address", "addresses")
+  changes =
+    "{@changes.added.size} added, {@changes.changed.size} changed, {@changes.removed.size} removed"
+  if @is_complete() { return "{addresses}: {changes}. The whole list is verified." }
+
+  stretches = @unverified.size.with_noun("unverified stretch", "unverified stretches")
+  entries = @unconfirmed.size.with_noun("unconfirmed entry", "unconfirmed entries")
+  "{addresses}: {changes}. In doubt: {stretches}, {entries}."
+}
+
 // The list to bill, sorted by id. An entry leaves it only by being in `gone`, so one that this run
 // never saw is carried over from the previous list.
 pub fn current_list(previous: Sightings, seen: Sightings, gone: Set<Text>) -> List<Row> {
