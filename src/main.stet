@@ -1,11 +1,14 @@
-// rollcall URL --out FILE
+// rollcall URL --out FILE [--previous FILE]
 //
 // Reads every service address from a listing that changes while it's being read.
 import cli
+import error
 import io
 import json
 import settings
+import ./coverage { Unchanged }
 import ./listing { Window }
+import ./lookups
 import ./report { Report }
 import ./server { Server }
 import ./sightings { Sightings }
@@ -15,6 +18,7 @@ import ./walk { Walk }
 data Options {
   url: cli.Setting,
   out: cli.File,              // where to write the report
+  previous: cli.File?,        // the report of the last billing run
   page_size: PageSize = 100,  // the most rows to ask for at once
 }
 
@@ -30,6 +34,20 @@ fn connect(address: cli.Setting) -> Server {
   url = settings.parse_url(address.setting())
     else fail Failure.bad_input("URL has to be an http or https address")
   server.at(url) catch e { fail Failure.bad_input("can't use that URL: {e}") }
+}
+
+fn read_previous(file: Path, out: Path) -> Sightings {
+  // If the report replaced the previous one, running again would lose the changes since billing.
+  if io.is_same_file(file, out) { fail error.other("--out would overwrite it") }
+
+  earlier = json.decode<Report>(io.read(file))
+  var billed = Sightings.new()
+  for row in earlier.addresses {
+    if billed.newest.has(row.id) { fail error.other("it lists {row.id} twice") }
+    billed.add(row)
+  }
+
+  billed
 }
 
 fn read_listing(source: Server, page_size: PageSize) -> Walk {
@@ -50,14 +68,56 @@ fn read_listing(source: Server, page_size: PageSize) -> Walk {
   progress
 }
 
+// Settles the apparent disappearances, and compares what's left with the previous list.
+fn reconcile(source: Server, previous: Sightings, finished: Walk) -> Report {
+  // Nothing is reported as removed until a direct lookup confirms it.
+  claim every row in result.changes.removed { Server.look_up(id: row.id) returned :gone }
+
+  // An entry that stays unchanged is on the list, unless it lies in an unverified stretch or a
+  // lookup denies that it exists.
+  claim every entry: Unchanged {
+    if finished.coverage.pages.all(page => entry.fits(page)) {
+      result.addresses.any(row => row.id == entry.row.id)
+        or result.unverified.any(gap => entry.lies_in(gap))
+        or Server.look_up(id: entry.row.id) returned :gone
+    }
+  }
+
+  // Each entry has the newest version that any page showed, or a newer one.
+  claim every listed in finished.seen.history {
+    result.addresses.any(row => row.id == listed.id and row.version >= listed.version)
+      or Server.look_up(id: listed.id) returned :gone
+  }
+
+  // Whatever was billed last time is still on the list, or is reported as removed.
+  claim every id, billed in previous.newest {
+    result.addresses.any(row => row.id == id) or result.changes.removed.has(billed)
+  }
+
+  var seen = finished.seen
+  unseen = previous.newest.keys().filter(id => not seen.newest.has(id))
+  findings = lookups.confirm(source, finished.vanished.keys() + unseen, edit seen)
+
+  addresses = report.current_list(previous, seen, findings.gone)
+  changes = report.changes_since(previous, addresses, findings.gone)
+  Report {
+    addresses,
+    changes,
+    unverified: finished.unverified(),
+    unconfirmed: findings.unconfirmed,
+  }
+}
+
 fn run(options: Options) -> Report {
   source = connect(options.url)
-  previous = Sightings.new()
-  finished = read_listing(source, options.page_size)
+  previous = match options.previous {
+    none => Sightings.new()
+    some(file) => read_previous(file.path(), options.out.path()) catch e {
+      fail Failure.bad_input("can't use the previous report: {e}")
+    }
+  }
 
-  addresses = report.current_list(previous, finished.seen, Set())
-  changes = report.changes_since(previous, addresses, Set())
-  outcome = Report { addresses, changes, unverified: finished.unverified(), unconfirmed: [] }
+  outcome = reconcile(source, previous, read_listing(source, options.page_size))
   io.save(options.out.path(), json.pretty(json.encode(outcome)) + "\n") catch e {
     fail Failure.not_saved("can't save the report: {e}")
   }

@@ -15,6 +15,11 @@ shared type OldServer {
   churn: Int = 0,
   // Any answer that would have one of these entries is an error.
   corrupt_ids: List<Text> = [],
+  // Entries to close, each just after it's first listed.
+  closing_ids: List<Text> = [],
+  // If this is set, it's the response to every lookup.
+  lookup_response: FakeResponse? = none,
+  looked_up: List<Text> = [],
 }
 
 OldServer is Peers {
@@ -23,6 +28,7 @@ OldServer is Peers {
     match request.route {
       ["GET", "addresses"] =>
         @list(Window { offset: number(request, "offset"), limit: number(request, "limit") })
+      ["GET", "addresses", id] => @look_up(id)
       else => FakeResponse { status: 404 }
     }
   }
@@ -32,14 +38,31 @@ fn number(request: PeerRequest, name: Str) -> Int {
   request.query[name].to_int() else panic("{name} should be a number")
 }
 
-fn OldServer.list(self, window: Window) -> FakeResponse {
+fn OldServer.list(edit self, window: Window) -> FakeResponse {
   reply = @register.reply(window)
   if reply.rows.any(row => @corrupt_ids.has(row.id)) { return FakeResponse { status: 500 } }
+  for index, row in reverse reply.rows {
+    if @closing_ids.has(row.id) { @close(window.offset + index, window.offset + index + 1) }
+  }
+
   FakeResponse { body: json.encode(reply) }
+}
+
+fn OldServer.look_up(edit self, id: Str) -> FakeResponse {
+  @looked_up.push(id)
+  if @lookup_response is some(response) { return response }
+  if @corrupt_ids.has(id) { return FakeResponse { status: 500 } }
+  row = @register.rows.first_where(row => row.id == id) else return FakeResponse { status: 404 }
+  FakeResponse { body: json.encode(row) }
 }
 
 fn OldServer.set_churn(edit self, changes: Int) { @churn = changes }
 fn OldServer.corrupt(edit self, id: Str) { @corrupt_ids.push(id) }
+fn OldServer.close_once_listed(edit self, id: Str) { @closing_ids.push(id) }
+fn OldServer.answer_lookups(edit self, response: FakeResponse) { @lookup_response = response }
+fn OldServer.add(edit self, address: Int) { @register.add(address) }
+fn OldServer.close(edit self, start: Size, end: Size) { @register.close(start, end) }
+fn OldServer.rename(edit self, index: Size, address: Int) { @register.rename(index, address) }
 
 with Peers = OldServer {}
 
@@ -53,6 +76,16 @@ fn with_server(scene: fn()) {
 fn command(options: Str) -> Text { "{peer_address("old")}/addresses --page-size 10 {options}" }
 
 fn rollcall(options: Str = "--out new.json") -> CommandResult { run_command(command(options)) }
+
+// Runs a scene in which last.json is a report of the register as it starts.
+fn after_billing(scene: fn()) {
+  with_server(() => {
+    expect rollcall("--out last.json").exit_code == 0
+    scene()
+  })
+}
+
+const again = "--previous last.json --out new.json"
 
 fn saved_report() -> Report {
   json.decode<Report>(read_file("new.json") else panic("there should be a report"))
@@ -92,7 +125,110 @@ test "a page that always fails is reported as unverified" {
   })
 }
 
+// ## Changes and lookups
+
+test "changes since the last run are reported, and only the disappearance is looked up" {
+  after_billing(() => {
+    Peers.close(3, 4)
+    Peers.rename(0, 77_000)
+    Peers.add(500)
+    expect rollcall(again) == CommandResult {
+      stdout: "30 addresses: 1 added, 1 changed, 1 removed. The whole list is verified.\n",
+    }
+
+    changes = saved_report().changes
+    expect changes.added.map(row => row.id) == ["e30"]
+    expect changes.changed.map(change => (change.was.address, change.now.address))
+      == [("000001000", "000077000")]
+    expect changes.removed.map(row => row.id) == ["e3"]
+    expect Peers.looked_up == ["e3", "e0"]  // The second is the control.
+  })
+}
+
+test "an entry that closes after it was listed is looked up and dropped" {
+  after_billing(() => {
+    Peers.close_once_listed("e9")
+    expect rollcall(again).exit_code == 0
+    saved = saved_report()
+    expect saved.addresses.size == 29 and saved.changes.removed.map(row => row.id) == ["e9"]
+  })
+}
+
+test "billed entries in an unverified stretch are found by lookup, or kept as unconfirmed" {
+  after_billing(() => {
+    Peers.corrupt("e15")
+    Peers.rename(16, 17_001)
+    expect rollcall(again).exit_code == 1
+    saved = saved_report()
+    expect saved.addresses == Peers.register.rows.sorted_by(row => row.id)
+    expect saved.unconfirmed == ["e15"] and saved.changes.removed.is_empty()
+  })
+}
+
+test "lookups that can't find even a listed entry remove nothing" {
+  after_billing(() => {
+    Peers.close(3, 5)
+    Peers.answer_lookups(
+      each(
+        FakeResponse { status: 404 },
+        FakeResponse { status: 410 },
+        FakeResponse { status: 403 },
+        FakeResponse { status: 500 },
+        FakeResponse { status: 0 },
+        FakeResponse { body: "<html>" },
+        FakeResponse { body: `{"id": "other", "version": 1, "address": ""}` },
+      )
+    )
+    expect rollcall(again).exit_code == 1
+    saved = saved_report()
+    expect saved.addresses.size == 30 and saved.changes.removed.is_empty()
+    expect saved.unconfirmed == ["e3", "e4"] and not Peers.looked_up.has("e4")
+  })
+}
+
+test "a server that has lost all of its data doesn't close every account" {
+  after_billing(() => {
+    Peers.close(0, 30)
+    expect rollcall(again).exit_code == 1
+    expect saved_report().addresses.size == 30 and saved_report().unconfirmed.size == 30
+  })
+}
+
+test "with busy clerks and a failing network, no open entry is lost" {
+  after_billing(() => {
+    billed = Peers.register.rows
+    Peers.set_churn(2)
+    set_peer("old", :flaky(30))
+    run = simulate(only: [], () => rollcall(again))
+    if run.exit_code == 3 {
+      expect read_file("new.json") is none
+      return
+    }
+
+    saved = saved_report()
+    expect run.exit_code == if saved.is_complete() { 0 } else { 1 }
+    listed = Set.of(saved.addresses.map(row => row.id))
+    expect listed.size == saved.addresses.size
+    for row in billed {
+      expect listed.has(row.id) != saved.changes.removed.has(row)
+      if Peers.register.rows.any(open => open.id == row.id) { expect listed.has(row.id) }
+    }
+  })
+}
+
 // ## Failures
+
+test "a previous report that's missing, damaged or about to be overwritten is refused" {
+  after_billing(() => {
+    last = read_file("last.json") else panic("it was just written")
+    write_file("cut.json", last[..200])
+    write_file("twice.json", last.replace(`"e1"`, `"e0"`))
+    name = each("absent.json", "cut.json", "twice.json", "./last.json")
+    run = rollcall("--previous {name} --out last.json")
+    expect run.exit_code == 2 and run.stderr.contains("can't use the previous report")
+    expect read_file("last.json") == last
+  })
+}
 
 test "nothing is written if the first page can't be read" {
   with_server(() => {

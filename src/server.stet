@@ -1,6 +1,6 @@
 // The calls to the old server.
 import web
-import ./listing { Reply, Window }
+import ./listing { Reply, Row, Window }
 
 pub type Server { api: web.Client }
 
@@ -23,4 +23,28 @@ pub fn at(url: Url) -> Server {
 
 pub fn Server.fetch(self, window: Window) -> Reply {
   @api.get_json<Reply>("?offset={window.offset}&limit={window.limit}")
+}
+
+pub type Answer = found(Row) | gone | unknown(LogLine)
+
+// Asks for one entry by its id.
+pub fn Server.look_up(self, id: Str) -> Answer {
+  // Only the server's own "not found" or "gone" counts, and never an error or a silence.
+  claim if result is :gone {
+    any web.Client.send(_, _, _) returned sent {
+      sent is :response(response) and (response.status == 404 or response.status == 410)
+    }
+  }
+
+  claim if result is :found(row) { row.id == id }
+
+  sent = @api.send("/{id}", web.Request {})
+  :response(response) = sent else return :unknown("{sent}")
+  if response.status == 404 or response.status == 410 { return :gone }
+  if response.status != 200 {
+    return :unknown("the server responded with {response.status}")
+  }
+
+  row = response.parse_json<Row>() catch e { return :unknown("{e}") }
+  if row.id == id { :found(row) } else { :unknown("the server sent another entry") }
 }
