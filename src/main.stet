@@ -9,6 +9,7 @@ import settings
 import ./coverage { Unchanged }
 import ./listing { Window }
 import ./lookups
+import ./paging { Paging }
 import ./report { Report }
 import ./server { Server }
 import ./sightings { Sightings }
@@ -19,10 +20,11 @@ data Options {
   url: cli.Setting,
   out: cli.File,              // where to write the report
   previous: cli.File?,        // the report of the last billing run
+  paging: Paging = :offset,   // how the server takes a position
   page_size: PageSize = 100,  // the most rows to ask for at once
 }
 
-Options is cli.Cli { url as "URL" }
+Options is cli.Cli { url as "URL", paging as "--paging" }
 
 // A page needs room for a known row and a new one.
 type PageSize = Int where 2 <= it <= 100_000
@@ -30,10 +32,10 @@ type PageSize = Int where 2 <= it <= 100_000
 // The ways that a run can end with no report. Each one holds the message for the user.
 type Failure = bad_input(LogLine) | no_listing(LogLine) | not_saved(LogLine)
 
-fn connect(address: cli.Setting) -> Server {
+fn connect(address: cli.Setting, paging: Paging) -> Server {
   url = settings.parse_url(address.setting())
     else fail Failure.bad_input("URL has to be an http or https address")
-  server.at(url) catch e { fail Failure.bad_input("can't use that URL: {e}") }
+  server.at(url, paging) catch e { fail Failure.bad_input("can't use that URL: {e}") }
 }
 
 fn read_previous(file: Path, out: Path) -> Sightings {
@@ -54,7 +56,7 @@ fn read_listing(source: Server, page_size: PageSize) -> Walk {
   start = Window { offset: 0, limit: page_size }
   first = source.fetch(start) catch e { fail Failure.no_listing("can't read the first page: {e}") }
 
-  var progress = Walk.new(start, first)
+  var progress = Walk.new(source.paging, start, first)
   while progress.next_window() is some(window) {
     reply = source.fetch(window) catch e {
       Log.line("rollcall: can't read the page at offset {window.offset}: {e}")
@@ -109,7 +111,7 @@ fn reconcile(source: Server, previous: Sightings, finished: Walk) -> Report {
 }
 
 fn run(options: Options) -> Report {
-  source = connect(options.url)
+  source = connect(options.url, options.paging)
   previous = match options.previous {
     none => Sightings.new()
     some(file) => read_previous(file.path(), options.out.path()) catch e {

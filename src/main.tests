@@ -26,6 +26,10 @@ OldServer is Peers {
   fn respond(edit self, request: PeerRequest) -> FakeResponse {
     @register.churn(@churn)
     match request.route {
+      ["GET", "addresses"] if request.query.has("page") => {
+        size = number(request, "size")
+        @list(Window { offset: (number(request, "page") - 1) * size, limit: size })
+      }
       ["GET", "addresses"] =>
         @list(Window { offset: number(request, "offset"), limit: number(request, "limit") })
       ["GET", "addresses", id] => @look_up(id)
@@ -110,7 +114,7 @@ test "a still list is written whole" {
 test "a list that changes at every request is verified" {
   with_server(() => {
     Peers.set_churn(4)
-    expect rollcall().exit_code == 0
+    expect rollcall("--out new.json --paging {each("offset", "numbered")}").exit_code == 0
     expect_nothing_missed(saved_report())
   })
 }

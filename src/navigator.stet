@@ -1,9 +1,11 @@
 // Chooses where to read next. All of this is guesswork about positions: a bad guess costs requests,
 // and coverage.stet alone decides what's verified.
 import ./listing { Window }
+import ./paging { Paging }
 import ./trail { Overlay }
 
 pub type Navigator {
+  paging: Paging,
   page_size: Size,
   // Where the first unread row stood, when a page last showed that.
   place: Int = 0,
@@ -24,7 +26,9 @@ pub type Navigator {
   turbulence: Int = 0,
 }
 
-pub fn Navigator.new(page_size: Size) -> Navigator { Navigator { page_size } }
+pub fn Navigator.new(paging: Paging, page_size: Size) -> Navigator {
+  Navigator { paging, page_size }
+}
 
 // How many known rows to read again: a twentieth of a page when the list is calm, and up to half.
 pub fn Navigator.overlap(self) -> Int {
@@ -33,7 +37,7 @@ pub fn Navigator.overlap(self) -> Int {
 
 // `total` is the latest size of the list. Past that there's nothing to overlap with.
 pub fn Navigator.window(self, total: Size) -> Window {
-  Window { offset: max(min(@aim, total) + @drift - @overlap(), 0), limit: @page_size }
+  @paging.window(min(@aim, total) + @drift, @overlap(), @page_size)
 }
 
 // Takes a bearing from a page that was laid over the trail, and ended at this position.

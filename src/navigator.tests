@@ -10,7 +10,7 @@ fn Navigator.advance(edit self, slide: Int = 0) {
 
 // A navigator whose first unread row is at 1,050.
 fn under_way() -> Navigator {
-  var navigator = Navigator.new(100)
+  var navigator = Navigator.new(:offset, 100)
   for _ in 0..11 { navigator.advance() }
   navigator
 }

@@ -1,11 +1,12 @@
 // The calls to the old server.
 import web
 import ./listing { Reply, Row, Window }
+import ./paging { Paging }
 
-pub type Server { api: web.Client }
+pub type Server { api: web.Client, pub readonly paging: Paging }
 
 // Every call only reads, so one that fails can simply be made again.
-pub fn at(url: Url) -> Server {
+pub fn at(url: Url, paging: Paging) -> Server {
   api = web.Client {
     site: web.site(url),
     timeout: 30s,
@@ -18,11 +19,17 @@ pub fn at(url: Url) -> Server {
     },
   }
 
-  Server { api }
+  Server { api, paging }
 }
 
 pub fn Server.fetch(self, window: Window) -> Reply {
-  @api.get_json<Reply>("?offset={window.offset}&limit={window.limit}")
+  match @paging {
+    :offset => @api.get_json<Reply>("?offset={window.offset}&limit={window.limit}")
+    :numbered => {
+      number = window.offset / window.limit + 1
+      @api.get_json<Reply>("?page={number}&size={window.limit}")
+    }
+  }
 }
 
 pub type Answer = found(Row) | gone | unknown(LogLine)

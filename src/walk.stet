@@ -2,6 +2,7 @@
 import ./coverage { Coverage, Gap, Unchanged }
 import ./listing { Page, Reply, Window }
 import ./navigator { Navigator }
+import ./paging { Paging }
 import ./sightings { Sightings }
 import ./trail { Trail }
 
@@ -26,7 +27,7 @@ pub type Walk {
   claim every row in @coverage.placed { @seen.newest.has(row.id) }
 
 // Begins with the reply to the window at offset 0.
-pub fn Walk.new(window: Window, take first: Reply) -> Walk {
+pub fn Walk.new(paging: Paging, window: Window, take first: Reply) -> Walk {
   // If the server has a lower limit of its own, keep to that, so that its pages don't look short.
   is_capped = 0 < first.rows.size < min(window.limit, first.total)
   page_size = if is_capped { first.rows.size } else { window.limit }
@@ -35,7 +36,7 @@ pub fn Walk.new(window: Window, take first: Reply) -> Walk {
   // over every half page of the list as it first stood.
   requests_left = (2 * first.total.ceil_div(page_size) + 10) * patience
 
-  var walk = Walk { navigator: Navigator.new(page_size), total: first.total, requests_left }
+  var walk = Walk { navigator: Navigator.new(paging, page_size), total: first.total, requests_left }
   walk.record(window, first)
   walk
 }

@@ -6,12 +6,14 @@ data Outcome { gaps: List<Gap>, requests: Int, seen: Map<Text, Row>, vanished: L
 // Walks the register, and checks that nothing unchanged is missed. `serve` is given the number of
 // the request, from 0. It may change the register before it answers, and returns none to fail.
 fn walk_with(
+  paging: Paging,
   take register: Register,
   page_size: Size,
   serve: fn(edit Register, Int, Window) -> Reply?,
 ) -> Outcome {
   first = Window { offset: 0, limit: page_size }
-  var walk = Walk.new(first, serve(edit register, 0, first) else panic("the first page is served"))
+  var walk =
+    Walk.new(paging, first, serve(edit register, 0, first) else panic("the first page is served"))
   var requests = 1
   while walk.next_window() is some(window) {
     match serve(edit register, requests, window) {
@@ -29,7 +31,7 @@ fn walk_with(
 
 // Walks 5,000 entries by pages of 100. The change comes when 2,000 of them have been read.
 fn walk_with_one_change(change: fn(edit Register)) -> Outcome {
-  walk_with(Register.new(5000), 100, (register, request, window) => {
+  walk_with(:offset, Register.new(5000), 100, (register, request, window) => {
     if request == 21 { change(edit register) }
     register.reply(window)
   })
@@ -37,13 +39,20 @@ fn walk_with_one_change(change: fn(edit Register)) -> Outcome {
 
 test "a still list of any size is verified" {
   size = each(0..14)
-  outcome =
-    walk_with(Register.new(size), each(2..7), (register, _, window) => register.reply(window))
+  outcome = walk_with(
+    :offset,
+    Register.new(size),
+    each(2..7),
+    (register, _, window) => register.reply(window),
+  )
   expect outcome.gaps.is_empty() and outcome.seen.size == size and outcome.vanished.is_empty()
 }
 
 test "a calm list takes few extra requests" {
-  expect walk_with_one_change(_ => {}).requests == 53
+  (paging, most) = each((Paging.offset, 53), (Paging.numbered, 65))
+  outcome =
+    walk_with(paging, Register.new(5000), 100, (register, _, window) => register.reply(window))
+  expect outcome.gaps.is_empty() and outcome.requests <= most
 }
 
 test "it backs up for the rows that slipped past" {
@@ -58,9 +67,17 @@ test "it jumps over the rows that slid back into view" {
 }
 
 test "it finds its place when the rows it just read are all closed" {
-  outcome = walk_with_one_change(
-    register => register.close(each(0, 700, 1234, 1850, 1900, 1950, 1995), 2000)
-  )
+  closed = each(5, 50, 100, 150, 766, 1300, 2000)
+  var rows_read = 0
+  outcome = walk_with(each(Paging.all), Register.new(5000), 100, (register, _, window) => {
+    if rows_read >= 2000 and register.rows.size == 5000 {
+      register.close(rows_read - closed, rows_read)
+    }
+
+    rows_read = window.offset + window.limit
+    register.reply(window)
+  })
+
   expect outcome.gaps.is_empty() and outcome.seen.size == 5000
 }
 
@@ -90,7 +107,7 @@ test "rows that drop out of an overlap are noticed" {
 
 test "it keeps up with a batch job that slides the list at every request" {
   slide = each(-70, 70, 250)
-  outcome = walk_with(Register.new(3000), 100, (register, request, window) => {
+  outcome = walk_with(each(Paging.all), Register.new(3000), 100, (register, request, window) => {
     if request == 0 {
       for _ in 0..4000 { register.add(0) }
     }
@@ -108,16 +125,21 @@ test "it keeps up with a batch job that slides the list at every request" {
 
 test "busy clerks leave nothing unverified" {
   changes = each(1, 10, 50)
-  outcome = walk_with(Register.new(2000, seed: u64(each(1..6))), 50, (register, _, window) => {
-    register.churn(changes)
-    register.reply(window)
-  })
+  outcome = walk_with(
+    each(Paging.all),
+    Register.new(2000, seed: u64(each(1..6))),
+    50,
+    (register, _, window) => {
+      register.churn(changes)
+      register.reply(window)
+    },
+  )
 
   expect outcome.gaps.is_empty()
 }
 
 test "a stretch that can't be read is skipped and reported" {
-  outcome = walk_with(Register.new(1000), 100, (register, _, window) => {
+  outcome = walk_with(:offset, Register.new(1000), 100, (register, _, window) => {
     reply = register.reply(window)
     if reply.rows.any(row => row.id == "e500") { none } else { reply }
   })
@@ -127,7 +149,7 @@ test "a stretch that can't be read is skipped and reported" {
 }
 
 test "a server's own limit on a page isn't taken for the end" {
-  outcome = walk_with(Register.new(200), 100, (register, _, window) => {
+  outcome = walk_with(each(Paging.all), Register.new(200), 100, (register, _, window) => {
     register.reply(Window { ..window, limit: min(window.limit, 30) })
   })
 
@@ -138,7 +160,7 @@ type Fault = goes_down | ignores_offset | sends_nothing | understates_total | gr
 
 test "a server that never shows the end is given up on" {
   fault = each(Fault.all)
-  outcome = walk_with(Register.new(30), 10, (register, request, window) => {
+  outcome = walk_with(each(Paging.all), Register.new(30), 10, (register, request, window) => {
     match fault {
       :goes_down => if request == 0 { register.reply(window) } else { none }
       :ignores_offset => register.reply(Window { offset: 0, limit: 5 })
@@ -158,17 +180,23 @@ test "a server that never shows the end is given up on" {
 data Turn { changes: u8, is_failing: Bool }
 
 test "whatever the clerks do, nothing unchanged is missed" (
+  paging: Paging,
   size: u8,
   page_size: u8,
   seed: u64,
   turns: List<Turn>,
 ) {
-  _ = walk_with(Register.new(size, seed), 2 + Int(page_size) % 20, (register, request, window) => {
-    if request > 0 and turns.get(request - 1) is some(turn) {
-      register.churn(turn.changes % 40)
-      if turn.is_failing { return none }
-    }
+  _ = walk_with(
+    paging,
+    Register.new(size, seed),
+    2 + Int(page_size) % 20,
+    (register, request, window) => {
+      if request > 0 and turns.get(request - 1) is some(turn) {
+        register.churn(turn.changes % 40)
+        if turn.is_failing { return none }
+      }
 
-    register.reply(window)
-  })
+      register.reply(window)
+    },
+  )
 }
