@@ -1,0 +1,44 @@
+#!/usr/bin/env python3
+# Runs the built command twice against a large, busy list over a real socket, and checks each report
+# against the server's own records. PROGRAM is the command, and PORT is a free port.
+import json
+import os
+import subprocess
+import threading
+
+from old_server import Register, make_server
+
+register = Register(size=100_000, churn=5)
+server = make_server(int(os.environ["PORT"]), register)
+threading.Thread(target=server.serve_forever, daemon=True).start()
+
+
+def run(out, *options):
+    """Returns the report, and its list as a dictionary."""
+    at_start = set(register.rows)
+    url = f"http://127.0.0.1:{server.server_port}/addresses"
+    subprocess.run([os.environ["PROGRAM"], url, "--out", out, *options], check=True)
+    with open(out, encoding="utf-8") as file:
+        report = json.load(file)
+
+    listed = {row["id"]: (row["address"], row["id"], row["version"]) for row in report["addresses"]}
+    assert len(listed) == len(report["addresses"]), "an id appears twice"
+    assert report["unverified"] == [] and report["unconfirmed"] == []
+    missed = (at_start & set(register.rows)) - set(listed.values())
+    assert not missed, missed
+    return report, listed
+
+
+_, billed = run("january.json")
+closed_between_runs = billed.keys() - register.by_id.keys()
+report, listed = run("february.json", "--previous", "january.json", "--paging", "numbered")
+
+changes = report["changes"]
+removed = {row["id"] for row in changes["removed"]}
+assert removed == billed.keys() - listed.keys()
+assert closed_between_runs and closed_between_runs <= removed
+assert not removed & register.by_id.keys(), "an open entry was reported as removed"
+assert {row["id"] for row in changes["added"]} == listed.keys() - billed.keys()
+assert {change["now"]["id"] for change in changes["changed"]} == {
+    id for id in billed.keys() & listed.keys() if billed[id] != listed[id]
+}
