@@ -1,4 +1,4 @@
-// rollcall URL --out FILE [--previous FILE]
+// rollcall URL --out FILE [--previous FILE] [--paging offset|numbered] [--page-size N]
 //
 // Reads every service address from a listing that changes while it's being read.
 import cli

@@ -22,8 +22,10 @@ pub fn Report.is_complete(self) -> Bool { @unverified.is_empty() and @unconfirme
 
 pub fn Report.summary(self) -> Text {
   addresses = @addresses.size.with_noun("address", "addresses")
-  changes =
-    "{@changes.added.size} added, {@changes.changed.size} changed, {@changes.removed.size} removed"
+  added = @changes.added.size.with_commas()
+  changed = @changes.changed.size.with_commas()
+  removed = @changes.removed.size.with_commas()
+  changes = "{added} added, {changed} changed, {removed} removed"
   if @is_complete() { return "{addresses}: {changes}. The whole list is verified." }
 
   stretches = @unverified.size.with_noun("unverified stretch", "unverified stretches")

@@ -24,3 +24,11 @@ test "what this run saw replaces the previous row, even with a lower version" {
   previous = sightings_of([row("a", version: 7)])
   expect current_list(previous, sightings_of([row("a")]), Set()) == [row("a")]
 }
+
+test "the summary counts the changes and what's in doubt" {
+  rows = List.filled(1200, row("a"))
+  changes = Changes { added: rows, changed: [], removed: [row("b")] }
+  expect Report { addresses: rows, changes, unverified: [], unconfirmed: ["a"] }.summary()
+    == "1,200 addresses: 1,200 added, 0 changed, 1 removed. "
+      + "In doubt: 0 unverified stretches, 1 unconfirmed entry."
+}
