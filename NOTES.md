@@ -3,10 +3,15 @@
 ## Open questions about the spec
 - **What does the old server speak?** The spec doesn't say. The command assumes JSON pages that are
   asked for by position and give the list's total, rows with an `id`, a `version` and an `address`,
-  and a lookup by id that answers 404 or 410 for a closed entry.
+  and a lookup by id that answers 404 or 410 for a closed entry. The spec speaks of both positions
+  and numbered pages, so `--paging` offers both. A server with numbered pages of one fixed size
+  can't be overlapped, and so can't be verified.
 - **Does the server keep a fixed order?** "Verified" takes it that entries which don't change never
   swap places, and that each page is cut from the list as it stood at one moment. A server that
   sorts by address and breaks ties at random breaks this, and the command can't tell.
+- **Is a 404 always a confirmation?** A broken route or an empty database would then close every
+  account. So a 404 only counts if an entry that's still listed can be looked up right after it. If
+  the whole list is really closed, its entries are reported as unconfirmed, and not as removed.
 
 ## Rules that must always hold
 1. An entry that nobody touches during the run is on my list, unless it lies in a stretch that the
@@ -18,3 +23,21 @@
    as removed.
 6. The run ends, however the server behaves, and tells me if anything is in doubt.
 7. I never get half a report, and never lose the previous one.
+
+## Other rules
+- An entry that's added, renamed or closed during the run may show as it was before the change. The
+  next run catches up.
+- The entries that are looked up are those of the previous list that no page showed, and those that
+  dropped out of an overlap. If no listed entry can be looked up, the rest are left unconfirmed.
+- "Newest" is among this run's rows. They replace the previous report's even with a lower version, as
+  after a restore from backup. Of two rows with one version, the later is kept.
+- With no `--previous`, every entry counts as added. `--out` can't be the `--previous` file.
+- The overlap is between a twentieth and a half of a page. `--page-size` is 100 by default, and may be
+  2 to 100,000. If the server sends a shorter first page, that becomes the size.
+- Numbered pages need a size of 20 or more, or some positions can't be straddled and are unverified.
+- The list ends at a page that's short and also reaches the server's total.
+- A request is tried up to five times, for 30 seconds each, and its answer may be up to 16 MB.
+- After 30 pages in a row that gain no ground, or two that can't be read, the run skips ahead and
+  reports the stretch. After six skips that find nowhere to resume, the rest is unverified.
+- So that a list that grows forever can't hold it up, a run asks for at most 60 pages for each that
+  the list had at first, and 300 more. The rest is then unverified.
