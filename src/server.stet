@@ -23,6 +23,16 @@ pub fn at(url: Url, paging: Paging) -> Server {
 }
 
 pub fn Server.fetch(self, window: Window) -> Reply {
+  // The reply is the server's answer to a request for this very window.
+  claim if succeeds {
+    any web.Client.get_json<Reply>(_, path) returned reply {
+      reply == result and match @paging {
+        :offset => path == "?offset={window.offset}&limit={window.limit}"
+        :numbered => path == "?page={window.offset / window.limit + 1}&size={window.limit}"
+      }
+    }
+  }
+
   match @paging {
     :offset => @api.get_json<Reply>("?offset={window.offset}&limit={window.limit}")
     :numbered => {
@@ -34,16 +44,24 @@ pub fn Server.fetch(self, window: Window) -> Reply {
 
 pub type Answer = found(Row) | gone | unknown(LogLine)
 
+// Where the server keeps an entry. Only the claims use this, to check the request that's made.
+fn entry_path(id: Str) -> Url { "/{id}" }
+
 // Asks for one entry by its id.
 pub fn Server.look_up(self, id: Str) -> Answer {
-  // Only the server's own "not found" or "gone" counts, and never an error or a silence.
-  claim if result is :gone {
-    any web.Client.send(_, _, _) returned sent {
-      sent is :response(response) and (response.status == 404 or response.status == 410)
-    }
+  // It makes one request, which is for this id.
+  claim web.Client.send.calls.size == 1
+  claim before web.Client.send(api, path, request) {
+    identical(api, @api) and path == entry_path(id) and request.method == "GET"
   }
 
-  claim if result is :found(row) { row.id == id }
+  // The server's own "not found" or "gone" counts, and never an error or a silence.
+  claim every web.Client.send(_, _, _) returned sent {
+    (result is :gone) == (sent is :response(response) and response.status is 404 | 410)
+  }
+
+  // A row is only found if the server sent it, and it's this entry's.
+  claim if result is :found(row) { row.id == id and web.Response.parse_json<Row> returned row }
 
   sent = @api.send("/{id}", web.Request {})
   :response(response) = sent else return :unknown("{sent}")

@@ -1,0 +1,79 @@
+import json
+import web { FakeHttp, Http, SendResult, reply }
+import ./samples { row }
+
+const listing_url = "http://old.example/addresses"
+
+fn old_server(paging: Paging = :offset) -> Server { at("http://old.example/addresses", paging) }
+
+// What a lookup of the entry "a" comes to, if the server answers each try in this way.
+fn answer_to(response: SendResult) -> Answer {
+  with Http = FakeHttp { replies: List.filled(5, response) } { old_server().look_up("a") }
+}
+
+const empty_page = `{"rows": [], "total": 0}`
+
+test "a window is asked for by its offset, or by its number from 1" {
+  (paging, query) =
+    each((Paging.offset, "?offset=60&limit=20"), (Paging.numbered, "?page=4&size=20"))
+  var http = FakeHttp { replies: [reply(200, empty_page)] }
+  with Http = edit http {
+    _ = old_server(paging).fetch(Window { offset: 60, limit: 20 })
+  }
+
+  expect http.sent.map(request => request.url) == [listing_url + query]
+}
+
+test "an id can't be mistaken for another path or a query" {
+  var http = FakeHttp {}
+  with Http = edit http { _ = old_server().look_up("S/17?x=é #2%") }
+  expect http.sent.map(request => request.url) == [listing_url + "/S%2F17%3Fx%3D%C3%A9%20%232%25"]
+}
+
+test "an id that no path can name is never taken to be gone" {
+  var http = FakeHttp {}  // This answers everything with 404.
+  with Http = edit http {
+    expect old_server().look_up(each("", ".", "..", "a/../b")) is :unknown(_)
+  }
+
+  expect http.sent.is_empty()
+}
+
+test "no page or lookup may come from a cache" {
+  var http = FakeHttp { replies: [reply(503), reply(200, empty_page), reply(404)] }
+  with Http = edit http {
+    source = old_server(each(Paging.all))
+    _ = source.fetch(Window { offset: 0, limit: 20 })
+    _ = source.look_up("a")
+  }
+
+  expect http.sent.size == 3
+  for request in http.sent { expect request.header("cache-control") == "no-cache" }
+}
+
+test "only 404 and 410 say that an entry is gone" {
+  for status in 200..600 {
+    expect (answer_to(reply(u16(status))) is :gone) == [404, 410].has(status)
+  }
+}
+
+test "only a 200 with the entry's own row finds it" {
+  own = json.encode(row("a"))
+  expect answer_to(reply(200, own)) is :found(found) and found == row("a")
+
+  wrong = each(
+    reply(200, json.encode(row("b"))),
+    reply(200, own[..20]),
+    reply(203, own),
+    reply(403, own),
+    SendResult.timed_out,
+  )
+  expect answer_to(wrong) is :unknown(_)
+}
+
+test "a request that may work later is tried five times, and any other once" {
+  (status, tries) = each((429, 5), (500, 5), (502, 5), (503, 5), (504, 5), (403, 1), (404, 1))
+  var http = FakeHttp { replies: List.filled(tries, reply(u16(status))) }
+  with Http = edit http { _ = old_server().look_up("a") }
+  expect http.sent.size == tries
+}
