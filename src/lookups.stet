@@ -4,14 +4,62 @@ import ./sightings { Sightings }
 
 pub data Findings { gone: Set<Text>, unconfirmed: List<Text> }
 
+pub spec fn was_found(id: Str) -> Bool {
+  any Server.look_up(_, _) returned :found(row) { row.id == id }
+}
+
+pub spec fn has_no_repeats(ids: [Text]) -> Bool {
+  every i in 0..ids.size {
+    every j in 0..i { ids[i] != ids[j] }
+  }
+}
+
 // Looks up each of the ids. The rows that turn up are added to `seen`.
 pub fn confirm(source: Server, ids: [Text], edit seen: Sightings) -> Findings {
-  claim every id in result.gone { Server.look_up(id: id) returned :gone }
+  claim every id in result.gone { ids.has(id) and Server.look_up(id: id) returned :gone }
+
+  // A "gone" only counts if a later lookup finds an entry, which shows that lookups work.
+  claim after Server.look_up(_, id) returned :gone {
+    not ids.has(id) or result.unconfirmed.has(id) or Server.look_up returned :found(_)
+  }
+
+  // No id is passed over.
+  claim every id in ids {
+    was_found(id) or result.gone.has(id) or result.unconfirmed.has(id)
+  }
+
+  claim every id in result.unconfirmed { ids.has(id) }
+  claim if has_no_repeats(ids) {
+    every id in result.unconfirmed { not result.gone.has(id) }
+  }
+
+  // `seen` gains just the rows that lookups returned, including the controls'.
   claim every row in old seen.history { seen.history.has(row) }
+  claim every Server.look_up(_, _) returned answer {
+    if answer is :found(row) { seen.history.has(row) }
+  }
+
+  claim every row in seen.history {
+    (old seen.history).has(row) or Server.look_up returned :found(row)
+  }
 
   controls = choose_controls(seen, ids)
   var findings = Findings { gone: Set(), unconfirmed: [] }
   for index, id in ids {
+    invariant every done in findings.gone { ids[..index].has(done) }
+    invariant every done in findings.unconfirmed { ids[..index].has(done) }
+    invariant if has_no_repeats(ids) {
+      every done in findings.unconfirmed { not findings.gone.has(done) }
+    }
+
+    invariant every Server.look_up(_, _) returned earlier {
+      if earlier is :found(row) { seen.history.has(row) }
+    }
+
+    invariant after Server.look_up(_, asked) returned :gone {
+      not ids.has(asked) or Server.look_up returned :found(_)
+    }
+
     answer = source.look_up(id)
     if answer is :found(row) {
       seen.add(row)
@@ -35,6 +83,8 @@ pub fn confirm(source: Server, ids: [Text], edit seen: Sightings) -> Findings {
 
 // A few entries that should still exist. They're far apart, since neighbors may close together.
 fn choose_controls(seen: Sightings, in_doubt: [Text]) -> List<Text> {
+  claim every id in result { seen.newest.has(id) and not in_doubt.has(id) }
+
   doubted = Set.of(in_doubt)
   listed = seen.newest.keys().filter(id => not doubted.has(id))
   if listed.size <= 3 { return listed }
@@ -42,6 +92,13 @@ fn choose_controls(seen: Sightings, in_doubt: [Text]) -> List<Text> {
 }
 
 fn finds_any(source: Server, controls: [Text], edit seen: Sightings) -> Bool {
+  claim result == Server.look_up returned :found(_)
+  claim every Server.look_up(_, id) returned answer {
+    controls.has(id) and if answer is :found(row) { seen.history == old seen.history + [row] }
+  }
+
+  claim if not result { seen.history == old seen.history }
+
   for id in controls {
     if source.look_up(id) is :found(row) {
       seen.add(row)

@@ -1,0 +1,56 @@
+import json
+import web { FakeHttp, Http, SendResult, reply }
+import ./listing { Row }
+import ./samples { page, row }
+
+data Outcome { findings: Findings, newest: Map<Text, Row> }
+
+fn found(id: Str, version: Int = 1) -> SendResult { reply(200, json.encode(row(id, version))) }
+
+// Confirms the ids in `doubted`, after the pages showed those in `listed`.
+fn confirm_with(take http: FakeHttp, listed: Str, doubted: Str) -> Outcome {
+  var seen = Sightings.new()
+  for each_row in page(listed).rows { seen.add(each_row) }
+  ids = page(doubted).rows.map(row => row.id)
+  with Http = edit http {
+    findings = confirm(server.at("http://old.example", :offset), ids, edit seen)
+    Outcome { findings, newest: seen.newest }
+  }
+}
+
+// A server that has just these entries, and answers 404 for any other.
+fn server_with(ids: Str) -> FakeHttp {
+  FakeHttp { by_url: Map.of(page(ids).rows, row => ("http://old.example/{row.id}", found(row.id))) }
+}
+
+test "the newer row that a control's lookup returns is kept" {
+  outcome = confirm_with(FakeHttp { replies: [reply(404), found("a", version: 2)] }, "a", "x")
+  expect outcome.findings.gone == Set.of<Text>(["x"]) and outcome.newest["a"].version == 2
+}
+
+test "a lookup that's behind the pages doesn't bring back an older row" {
+  outcome = confirm_with(FakeHttp { replies: [found("a", version: 0)] }, "a b", "a")
+  expect outcome.newest["a"] == row("a") and outcome.findings.unconfirmed.is_empty()
+}
+
+test "one control that's still open is enough" {
+  outcome = confirm_with(server_with(each("a", "d", "g")), "a b c d e f g", "x")
+  expect outcome.findings == Findings { gone: Set.of<Text>(["x"]), unconfirmed: [] }
+}
+
+test "an entry that's in doubt isn't used as a control" {
+  outcome = confirm_with(server_with("b"), "a b c d e", "a c e")
+  expect outcome.findings == Findings { gone: Set.of<Text>(["a", "c", "e"]), unconfirmed: [] }
+}
+
+test "one lookup that fails doesn't stop the others" {
+  replies = [reply(403), found("a"), reply(410), found("a"), found("z")]
+  outcome = confirm_with(FakeHttp { replies }, "a", "x y z")
+  expect outcome.findings == Findings { gone: Set.of<Text>(["y"]), unconfirmed: ["x"] }
+  expect outcome.newest.has("z")
+}
+
+test "if the route breaks partway, the later 404s don't count" {
+  outcome = confirm_with(FakeHttp { replies: [reply(404), found("a")] }, "a", "x y z")
+  expect outcome.findings == Findings { gone: Set.of<Text>(["x"]), unconfirmed: ["y", "z"] }
+}
