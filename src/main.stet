@@ -7,7 +7,7 @@ import io
 import json
 import settings
 import ./coverage { Unchanged }
-import ./listing { Window }
+import ./listing { Row, Window }
 import ./lookups
 import ./paging { Paging }
 import ./report { Report }
@@ -72,6 +72,10 @@ fn read_listing(source: Server, page_size: PageSize) -> Walk {
 
 // Settles the apparent disappearances, and compares what's left with the previous list.
 fn reconcile(source: Server, previous: Sightings, finished: Walk) -> Report {
+  // No identifier appears twice, and the changes are just those between the two lists.
+  claim report.has_no_id_twice(result.addresses) and result.changes.have_no_repeats()
+  claim result.changes.match_rows(previous.newest, result.addresses)
+
   // Nothing is reported as removed until a direct lookup confirms it.
   claim every row in result.changes.removed { Server.look_up(id: row.id) returned :gone }
 
@@ -91,14 +95,49 @@ fn reconcile(source: Server, previous: Sightings, finished: Walk) -> Report {
       or Server.look_up(id: listed.id) returned :gone
   }
 
-  // Whatever was billed last time is still on the list, or is reported as removed.
-  claim every id, billed in previous.newest {
-    result.addresses.any(row => row.id == id) or result.changes.removed.has(billed)
+  // The same goes for what any lookup showed.
+  claim every Server.look_up(_, _) returned answer {
+    if answer is :found(found) {
+      result.addresses.any(row => row.id == found.id and row.version >= found.version)
+        or Server.look_up(id: found.id) returned :gone
+    }
   }
+
+  // Whatever was billed last time is either still on the list or reported as removed, and nothing
+  // else is removed.
+  claim every row: Row {
+    result.changes.removed.has(row)
+      == (previous.newest.get(row.id) == row and not result.lists(row.id))
+  }
+
+  // Each row is one that the server showed in this run, or is carried over as unconfirmed.
+  claim every row in result.addresses {
+    finished.seen.history.has(row)
+      or Server.look_up returned :found(row)
+      or (previous.newest.get(row.id) == row and result.unconfirmed.has(row.id))
+  }
+
+  // An entry that dropped out of an overlap only stays if a lookup finds it, or as unconfirmed.
+  claim every id in finished.vanished {
+    not result.lists(id) or lookups.was_found(id) or result.unconfirmed.has(id)
+  }
+
+  claim every id in result.unconfirmed { result.lists(id) }
 
   var seen = finished.seen
   unseen = previous.newest.keys().filter(id => not seen.newest.has(id))
-  findings = lookups.confirm(source, finished.vanished.keys() + unseen, edit seen)
+  in_doubt = finished.vanished.keys() + unseen
+  findings = lookups.confirm(source, in_doubt, edit seen)
+
+  prove every id, _ in previous.newest { finished.seen.newest.has(id) or in_doubt.has(id) }
+  prove every id in in_doubt {
+    if lookups.was_found(id) { seen.newest.has(id) }
+  }
+
+  prove every id, _ in finished.seen.newest { seen.newest.has(id) }
+  prove every id, _ in previous.newest {
+    seen.newest.has(id) or findings.gone.has(id) or findings.unconfirmed.has(id)
+  }
 
   addresses = report.current_list(previous, seen, findings.gone)
   changes = report.changes_since(previous, addresses, findings.gone)

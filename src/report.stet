@@ -33,13 +33,38 @@ pub fn Report.summary(self) -> Text {
   "{addresses}: {changes}. In doubt: {stretches}, {entries}."
 }
 
+pub spec fn Report.lists(self, id: Str) -> Bool { @addresses.any(row => row.id == id) }
+
+pub spec fn has_no_id_twice(rows: [Row]) -> Bool {
+  every i in 0..rows.size {
+    every j in 0..i { rows[i].id != rows[j].id }
+  }
+}
+
+// `added` and `changed` hold just the rows that are new, or differ from the previous list.
+pub spec fn Changes.match_rows(self, previous: Map<Text, Row>, current: [Row]) -> Bool {
+  every row: Row {
+    @added.has(row) == (current.has(row) and not previous.has(row.id))
+  }
+    and every change: Change {
+      @changed.has(change)
+        == (current.has(change.now)
+          and previous.get(change.now.id) == change.was
+          and change.was != change.now)
+    }
+}
+
+// No change is reported twice.
+pub spec fn Changes.have_no_repeats(self) -> Bool {
+  has_no_id_twice(@added)
+    and has_no_id_twice(@changed.map(change => change.now))
+    and has_no_id_twice(@removed)
+}
+
 // The list to bill, sorted by id. An entry leaves it only by being in `gone`, so one that this run
 // never saw is carried over from the previous list.
 pub fn current_list(previous: Sightings, seen: Sightings, gone: Set<Text>) -> List<Row> {
-  // No identifier appears twice.
-  claim every i in 0..result.size {
-    every j in 0..i { result[i].id != result[j].id }
-  }
+  claim has_no_id_twice(result)
 
   // Whatever was seen is on the list, in that version or a newer one, unless it's gone.
   claim every row in seen.history {
@@ -52,7 +77,7 @@ pub fn current_list(previous: Sightings, seen: Sightings, gone: Set<Text>) -> Li
   // Nothing that's gone is billed, and a row is only carried over if its entry wasn't seen.
   claim every row in result { not gone.has(row.id) }
   claim every row in result {
-    if seen.newest.has(row.id) { seen.history.has(row) } else { previous.history.has(row) }
+    if seen.newest.has(row.id) { seen.history.has(row) } else { previous.newest.get(row.id) == row }
   }
 
   in_id_order(merge(previous.newest, seen.newest, gone))
@@ -83,10 +108,7 @@ fn merge(previous: Map<Text, Row>, seen: Map<Text, Row>, gone: Set<Text>) -> Map
 
 fn in_id_order(by_id: Map<Text, Row>) -> List<Row> {
   proved require every id, row in by_id { row.id == id }
-  claim every i in 0..result.size {
-    every j in 0..i { result[i].id != result[j].id }
-  }
-
+  claim has_no_id_twice(result)
   claim every row in result { by_id.get(row.id) == row }
   claim every _, row in by_id { result.has(row) }
 
@@ -95,16 +117,8 @@ fn in_id_order(by_id: Map<Text, Row>) -> List<Row> {
 
 // How the current list differs from the previous one.
 pub fn changes_since(previous: Sightings, current: [Row], gone: Set<Text>) -> Changes {
-  claim every row: Row {
-    result.added.has(row) == (current.has(row) and not previous.newest.has(row.id))
-  }
-
-  claim every change: Change {
-    result.changed.has(change)
-      == (current.has(change.now)
-        and previous.newest.get(change.now.id) == change.was
-        and change.was != change.now)
-  }
+  claim result.match_rows(previous.newest, current)
+  claim if has_no_id_twice(current) { result.have_no_repeats() }
 
   // Just the previous entries that a lookup found to be gone are reported as removed.
   claim every row: Row {

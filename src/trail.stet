@@ -2,7 +2,7 @@
 // where it falls.
 import ./listing { Page, Row }
 
-pub type Trail { rows: List<Row> = [], index_of: Map<Row, Size> = Map() }
+pub type Trail { pub readonly rows: List<Row> = [], index_of: Map<Row, Size> = Map() }
 
 // What a page showed when it was laid over the trail.
 pub data Overlay {
@@ -24,6 +24,9 @@ pub fn Trail.is_met_by(self, page: Page) -> Bool {
 // Lays a page over the trail. A page that goes past the rows it shares becomes the trail's new end,
 // and so does one that shares none.
 pub fn Trail.overlay(edit self, page: Page) -> Overlay {
+  claim every row in @rows { (old @rows).has(row) or page.rows.has(row) }
+  claim every row in result.vanished { (old @rows).has(row) }
+
   shared = page.rows.filter_map(row => @index_of.get(row))
   last_shared = page.rows.find_last_where(row => @index_of.has(row))
   rows_gained = if last_shared is some(at) { page.rows.size - 1 - at } else { page.rows.size }

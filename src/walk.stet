@@ -25,6 +25,8 @@ pub type Walk {
   requests_left: Int,
 }
   claim every row in @coverage.placed { @seen.newest.has(row.id) }
+  claim every row in @trail.rows { @seen.newest.has(row.id) }
+  claim every id in @vanished { @seen.newest.has(id) }
 
 // Begins with the reply to the window at offset 0.
 pub fn Walk.new(paging: Paging, window: Window, take first: Reply) -> Walk {
