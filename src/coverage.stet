@@ -4,7 +4,7 @@
 // A row is placed once every unchanged entry before it is accounted for. A page that shares a row
 // with the placed ones continues them with nothing in between, so all of its rows are placed too.
 import json { Json }
-import ./listing { Page, Row }
+import ./listing { Page, Reply, Row, Window }
 
 // An unverified stretch, which lies between two rows that were read. With no `after` it begins at
 // the start of the list, and with no `before` it runs to the end.
@@ -15,15 +15,37 @@ pub Gap is Json { writes_null = true }
 // Every other row sorts after it.
 pub spec data Unchanged { row: Row, earlier: Set<Row> }
 
-// All that's assumed of the server: a page leaves out an unchanged entry only by lying wholly
-// before it, and so not at the end of the list, or wholly after it, and so not at the start.
+// Whether the entry is in the list, with just its earlier rows before it. Anything else may have
+// been added, closed or renamed.
+pub spec fn Unchanged.has_place_in(self, list: [Row]) -> Bool {
+  any at in 0..list.size {
+    list[at] == @row and every i in 0..list.size { @earlier.has(list[i]) == (i < at) }
+  }
+}
+
+// All that's assumed of the server: the reply was cut from a list in which the entry had its place.
+pub spec fn Unchanged.was_in_place(self, window: Window, reply: Reply) -> Bool {
+  any list: [Row] { reply.is_cut_from(list, window) and @has_place_in(list) }
+}
+
+// That isn't too much to ask: a server that simply skips `offset` rows and takes `limit` meets it.
+pub proof fn plain_server_will_do(entry: Unchanged, list: [Row], window: Window, reply: Reply) {
+  require entry.has_place_in(list) and reply.total == list.size
+  require reply.rows == list[min(window.offset, list.size)..].first_items(window.limit)
+  claim entry.was_in_place(window, reply)
+
+  prove reply.is_cut_from(list, window)
+}
+
+// A page leaves out an unchanged entry only by lying wholly before it, and so not at the end of
+// the list, or wholly after it, and so not at the start.
 pub spec fn Unchanged.fits(self, page: Page) -> Bool {
   page.rows.has(@row)
     or (not page.is_last and every row in page.rows { @earlier.has(row) })
     or (not page.is_first and every row in page.rows { not @earlier.has(row) })
 }
 
-// The assumption holds of any run of rows from a sorted list that has the entry, whatever else has
+// That holds of any run of rows from a sorted list that has the entry, whatever else has
 // been added, closed or renamed.
 pub proof fn any_slice_fits(
   entry: Unchanged,
@@ -38,6 +60,12 @@ pub proof fn any_slice_fits(
   require 0 <= start <= end <= list.size and page.rows == list[start..end]
   require if page.is_first { start == 0 }
   require if page.is_last { end == list.size }
+  claim entry.fits(page)
+}
+
+// So it holds of the page that's made from any such reply.
+pub proof fn any_reply_fits(entry: Unchanged, window: Window, reply: Reply, page: Page) {
+  require entry.was_in_place(window, reply) and page.stands_for(window, reply)
   claim entry.fits(page)
 }
 

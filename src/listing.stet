@@ -20,9 +20,27 @@ pub data Window { offset: Size, limit: Size }
 pub data Reply { rows: List<Row>, total: Size }
 pub Reply is Json
 
+// Whether the reply is a true answer for the window, when this is the whole list. It may have too
+// few rows, or a total that's out of date, but not both.
+pub spec fn Reply.is_cut_from(self, list: [Row], window: Window) -> Bool {
+  rest = list[min(window.offset, list.size)..]
+  @rows.size <= rest.size
+    and @rows == rest[..@rows.size]
+    and (@total == list.size or @rows.size >= min(window.limit, rest.size))
+}
+
+// Whether the page has the reply's rows, and is only at an end of the list if the reply was.
+pub spec fn Page.stands_for(self, window: Window, reply: Reply) -> Bool {
+  @rows == reply.rows and (if @is_first { window.offset == 0 }) and every list: [Row] {
+    if @is_last and reply.is_cut_from(list, window) { window.offset + @rows.size >= list.size }
+  }
+}
+
 // A short page alone doesn't show the end of the list, since a server may send fewer rows than it's
 // asked for. Nor does the total alone, which may have been counted a moment earlier.
 pub fn Reply.into_page(take self, window: Window) -> Page {
+  claim result.stands_for(window, old self)
+
   is_last = @rows.size < window.limit and window.offset + @rows.size == @total
   Page { rows: take @rows, is_first: window.offset == 0, is_last }
 }

@@ -52,7 +52,24 @@ fn read_previous(file: Path, out: Path) -> Sightings {
   billed
 }
 
+spec fn was_fetched(row: Row) -> Bool {
+  any Server.fetch(_, _) returned reply { reply.rows.has(row) }
+}
+
 fn read_listing(source: Server, page_size: PageSize) -> Walk {
+  // What's verified rests only on replies that were fetched, each with the window that was asked
+  // for.
+  claim if succeeds {
+    every page in result.coverage.pages {
+      any Server.fetch(_, window) returned reply { page.stands_for(window, reply) }
+    }
+  }
+
+  // The walk has seen just the rows of those replies.
+  claim if succeeds {
+    every row: Row { result.seen.history.has(row) == was_fetched(row) }
+  }
+
   start = Window { offset: 0, limit: page_size }
   first = source.fetch(start) catch e { fail Failure.no_listing("can't read the first page: {e}") }
 
@@ -150,6 +167,26 @@ fn reconcile(source: Server, previous: Sightings, finished: Walk) -> Report {
 }
 
 fn run(options: Options) -> Report {
+  // An entry that had its place in the server's list at every request is on ours, unless it lies in
+  // an unverified stretch or a lookup denies that it exists.
+  claim every entry: Unchanged {
+    if succeeds
+        and every Server.fetch(_, window) returned reply { entry.was_in_place(window, reply) } {
+      result.lists(entry.row.id)
+        or result.unverified.any(gap => entry.lies_in(gap))
+        or Server.look_up(id: entry.row.id) returned :gone
+    }
+  }
+
+  // No row is older than one that was fetched.
+  claim if succeeds {
+    every listed: Row {
+      not was_fetched(listed)
+        or result.addresses.any(row => row.id == listed.id and row.version >= listed.version)
+        or Server.look_up(id: listed.id) returned :gone
+    }
+  }
+
   source = connect(options.url, options.paging)
   previous = match options.previous {
     none => Sightings.new()

@@ -30,6 +30,9 @@ pub type Walk {
 
 // Begins with the reply to the window at offset 0.
 pub fn Walk.new(paging: Paging, window: Window, take first: Reply) -> Walk {
+  claim result.seen.history == (old first).rows
+  claim every page in result.coverage.pages { page.stands_for(window, old first) }
+
   // If the server has a lower limit of its own, keep to that, so that its pages don't look short.
   is_capped = 0 < first.rows.size < min(window.limit, first.total)
   page_size = if is_capped { first.rows.size } else { window.limit }
@@ -51,6 +54,9 @@ pub fn Walk.next_window(self) -> Window? {
 
 pub fn Walk.record(edit self, window: Window, take reply: Reply) {
   claim @seen.history == old @seen.history + (old reply).rows
+  claim every page in @coverage.pages {
+    (old @coverage.pages).has(page) or page.stands_for(window, old reply)
+  }
 
   @requests_left -= 1
   @total = reply.total
@@ -78,6 +84,8 @@ pub fn Walk.record(edit self, window: Window, take reply: Reply) {
 
 // Notes that the window couldn't be read. The client has already retried, so this counts for more.
 pub fn Walk.record_failure(edit self) {
+  claim identical(@seen, old @seen) and identical(@coverage, old @coverage)
+
   @requests_left -= 1
   @add_setbacks(patience / 2)
 }
