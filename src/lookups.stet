@@ -43,9 +43,13 @@ pub fn confirm(source: Server, ids: [Text], edit seen: Sightings) -> Findings {
     (old seen.history).has(row) or Server.look_up returned :found(row)
   }
 
+  // Each id takes one lookup, and at most three for the controls.
+  claim Server.look_up.calls.size <= 4 * ids.size
+
   controls = choose_controls(seen, ids)
   var findings = Findings { gone: Set(), unconfirmed: [] }
   for index, id in ids {
+    invariant Server.look_up.calls.size <= 4 * index
     invariant every done in findings.gone { ids[..index].has(done) }
     invariant every done in findings.unconfirmed { ids[..index].has(done) }
     invariant if has_no_repeats(ids) {
@@ -83,6 +87,7 @@ pub fn confirm(source: Server, ids: [Text], edit seen: Sightings) -> Findings {
 
 // A few entries that should still exist. They're far apart, since neighbors may close together.
 fn choose_controls(seen: Sightings, in_doubt: [Text]) -> List<Text> {
+  claim result.size <= 3
   claim every id in result { seen.newest.has(id) and not in_doubt.has(id) }
 
   doubted = Set.of(in_doubt)
@@ -97,6 +102,7 @@ fn finds_any(source: Server, controls: [Text], edit seen: Sightings) -> Bool {
     controls.has(id) and if answer is :found(row) { seen.history == old seen.history + [row] }
   }
 
+  claim Server.look_up.calls.size <= controls.size
   claim if not result { seen.history == old seen.history }
 
   for id in controls {

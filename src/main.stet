@@ -70,11 +70,28 @@ fn read_listing(source: Server, page_size: PageSize) -> Walk {
     every row: Row { result.seen.history.has(row) == was_fetched(row) }
   }
 
+  // However the server answers, its first reply limits the number of requests.
+  claim Walk.new.calls.size <= 1
+  claim before Server.fetch(_, _) {
+    not Server.fetch called
+      or any Walk.new(_, window, first) returned _ {
+        window == Window { offset: 0, limit: page_size }
+          and Server.fetch(window: window) returned first
+          and Server.fetch.calls.size < walk.most_requests(window, first)
+      }
+  }
+
   start = Window { offset: 0, limit: page_size }
   first = source.fetch(start) catch e { fail Failure.no_listing("can't read the first page: {e}") }
 
+  spec allowed = walk.most_requests(start, first)
   var progress = Walk.new(source.paging, start, first)
   while progress.next_window() is some(window) {
+    // Each pass uses up a request, so the loop ends.
+    decreases progress.requests_left
+    invariant Server.fetch.calls.size + progress.requests_left <= allowed
+    invariant progress.requests_left >= 0
+
     reply = source.fetch(window) catch e {
       Log.line("rollcall: can't read the page at offset {window.offset}: {e}")
       progress.record_failure()

@@ -253,6 +253,15 @@ test "nothing is written if the first page can't be read" {
   })
 }
 
+test "a server that never answers is given five tries of 30 seconds" {
+  with_server(() => {
+    set_peer("old", :stall)
+    started = Clock.now()
+    expect rollcall().exit_code == 3
+    expect 150s <= Clock.now() - started <= 166s  // The waits between tries add up to 15 seconds.
+  })
+}
+
 test "a bad command line is refused" {
   with_server(() => {
     expect run_command("ftp://old.example --out new.json").exit_code == 2

@@ -22,16 +22,25 @@ pub type Walk {
   total: Size,
   setbacks: Int = 0,
   skips: Int = 0,
-  requests_left: Int,
+  pub readonly requests_left: Int,
 }
   claim every row in @coverage.placed { @seen.newest.has(row.id) }
   claim every row in @trail.rows { @seen.newest.has(row.id) }
   claim every id in @vanished { @seen.newest.has(id) }
 
+// The most requests that a walk may make: 60 for each page that the list had at first, and 300
+// more. A first page that has rows but is short sets the size.
+pub spec fn most_requests(window: Window, first: Reply) -> Int {
+  is_short = 0 < first.rows.size < window.limit
+  60 * first.total.ceil_div(if is_short { first.rows.size } else { max(window.limit, 1) }) + 300
+}
+
 // Begins with the reply to the window at offset 0.
 pub fn Walk.new(paging: Paging, window: Window, take first: Reply) -> Walk {
   claim result.seen.history == (old first).rows
   claim every page in result.coverage.pages { page.stands_for(window, old first) }
+  claim result.requests_left < most_requests(window, old first)
+  claim terminates
 
   // If the server has a lower limit of its own, keep to that, so that its pages don't look short.
   is_capped = 0 < first.rows.size < min(window.limit, first.total)
@@ -48,6 +57,9 @@ pub fn Walk.new(paging: Paging, window: Window, take first: Reply) -> Walk {
 
 // Returns none when the walk is over.
 pub fn Walk.next_window(self) -> Window? {
+  claim if result is not none { @requests_left > 0 }
+  claim terminates
+
   if @coverage.has_reached_end or @skips > max_skips or @requests_left <= 0 { return none }
   @navigator.window(@total)
 }
@@ -57,6 +69,9 @@ pub fn Walk.record(edit self, window: Window, take reply: Reply) {
   claim every page in @coverage.pages {
     (old @coverage.pages).has(page) or page.stands_for(window, old reply)
   }
+
+  claim @requests_left == old @requests_left - 1
+  claim terminates
 
   @requests_left -= 1
   @total = reply.total
@@ -85,6 +100,8 @@ pub fn Walk.record(edit self, window: Window, take reply: Reply) {
 // Notes that the window couldn't be read. The client has already retried, so this counts for more.
 pub fn Walk.record_failure(edit self) {
   claim identical(@seen, old @seen) and identical(@coverage, old @coverage)
+  claim @requests_left == old @requests_left - 1
+  claim terminates
 
   @requests_left -= 1
   @add_setbacks(patience / 2)

@@ -1,5 +1,6 @@
 import ./listing { Row }
 import ./register { Register }
+import ./samples { row }
 
 data Outcome { gaps: List<Gap>, requests: Int, seen: Map<Text, Row>, vanished: List<Text> }
 
@@ -174,6 +175,60 @@ test "a server that never shows the end is given up on" {
   })
 
   expect outcome.gaps.last() is some(gap) and gap.before is none
+}
+
+// The number of requests that a walk makes, if `serve` answers all but the first.
+fn requests_until_over(first: Reply, serve: fn(Int) -> Reply?) -> Int {
+  walk_with(:offset, Register.new(0), 10, (_, request, _) => {
+    if request == 0 { first } else { serve(request) }
+  }).requests
+}
+
+fn rows_between(start: Int, end: Int) -> List<Row> {
+  List.filled_by(end - start, i => row("e{start + i}"))
+}
+
+test "it gives up after the numbers of requests that the notes state" {
+  first = Reply { rows: rows_between(0, 10), total: 30 }
+  expect requests_until_over(first, _ => none) == 1 + 2 + 6
+  expect requests_until_over(first, _ => first) == 1 + 30 + 6
+
+  growing = requests_until_over(first, request => {
+    Reply { rows: rows_between(request * 9, request * 9 + 10), total: 1_000_000 }
+  })
+
+  expect growing == 3 * 60 + 300
+}
+
+test "each stretch that can't be read gets the same patience" {
+  outcome = walk_with(:offset, Register.new(1000), 10, (register, _, window) => {
+    reply = register.reply(window)
+    if reply.rows.any(row => row.id.ends_with("50")) { none } else { reply }
+  })
+
+  expect outcome.gaps.size == 10 and outcome.gaps.all(gap => gap.before is not none)
+}
+
+// A reply that needn't have anything to do with the request. Its rows may repeat.
+data Nonsense { numbers: List<u8>, total: Size }
+
+fn Nonsense.reply(self) -> Reply {
+  Reply { rows: @numbers.map(n => row("e{n % 12}", version: n % 5 / 4)), total: @total }
+}
+
+test "whatever the server sends, the walk ends without a panic" (
+  paging: Paging,
+  page_size: u8,
+  first: Nonsense,
+  later: List<Nonsense?>,
+) {
+  outcome = walk_with(paging, Register.new(0), 2 + Int(page_size), (_, request, _) => {
+    if request == 0 { return first.reply() }
+    (try try later.get(request - 1)).reply()
+  })
+
+  // Once the replies run out, it fails twice and skips six times at most.
+  expect outcome.requests <= 1 + later.size + 8
 }
 
 // What happens before one request.
