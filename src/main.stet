@@ -39,6 +39,19 @@ fn connect(address: cli.Setting, paging: Paging) -> Server {
 }
 
 fn read_previous(file: Path, out: Path) -> Sightings {
+  claim if succeeds { io.is_same_file(file, out) returned false }
+
+  // The result has just the addresses of the report in that file.
+  claim if succeeds {
+    any io.read(path, _) returned contents {
+      path == file and any json.decode<Report>(source, _) returned earlier {
+        source == contents and every row: Row {
+          (result.newest.get(row.id) == row) == earlier.addresses.has(row)
+        }
+      }
+    }
+  }
+
   // If the report replaced the previous one, running again would lose the changes since billing.
   if io.is_same_file(file, out) { fail error.other("--out would overwrite it") }
 
@@ -204,6 +217,32 @@ fn run(options: Options) -> Report {
     }
   }
 
+  // The result is the walk, reconciled with the previous report, so `reconcile`'s claims hold.
+  claim if succeeds {
+    last reconcile returned outcome and identical(outcome, result)
+  }
+
+  claim before reconcile(_, _, finished) {
+    last read_listing returned walked and identical(walked, finished)
+  }
+
+  claim before reconcile(_, billed, _) {
+    match options.previous {
+      none => billed.newest.is_empty()
+      some(file) => any read_previous(from, out) returned loaded {
+        from == file.path() and out == options.out.path() and identical(loaded, billed)
+      }
+    }
+  }
+
+  // The only change to any file is one atomic save, of the whole result as JSON.
+  claim never uses files except [files.read, io.save]
+  claim io.save.calls.size <= 1
+  claim before io.save(path, _, durable) { path == options.out.path() and durable }
+  claim if succeeds {
+    any io.save(_, contents, _) returned _ { json.means(contents, result) }
+  }
+
   source = connect(options.url, options.paging)
   previous = match options.previous {
     none => Sightings.new()
@@ -221,6 +260,15 @@ fn run(options: Options) -> Report {
 }
 
 fn main() -> u8 {
+  // Exit code 0 means that the report was saved and nothing in it is in doubt.
+  claim every run(_) returned outcome {
+    result == if outcome.unverified.is_empty() and outcome.unconfirmed.is_empty() { 0 } else { 1 }
+  }
+
+  claim if run failed _ { 2 <= result <= 4 }
+  claim not cli.read<Options> returned _ or run called
+  claim never uses files except [run]
+
   options = cli.read<Options>("rollcall") catch e { return cli.report(e) }
   outcome = run(options) catch failure {
     return match failure {
