@@ -23,6 +23,8 @@ pub fn confirm(source: Server, ids: [Text], edit seen: Sightings) -> Findings {
     not ids.has(id) or result.unconfirmed.has(id) or Server.look_up returned :found(_)
   }
 
+  claim every Server.look_up(_, id) returned _ { ids.has(id) or old seen.newest.has(id) }
+
   // No id is passed over.
   claim every id in ids {
     was_found(id) or result.gone.has(id) or result.unconfirmed.has(id)

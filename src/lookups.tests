@@ -38,6 +38,11 @@ test "one control that's still open is enough" {
   expect outcome.findings == Findings { gone: Set.of<Text>(["x"]), unconfirmed: [] }
 }
 
+test "in a list of three, each entry is a control" {
+  outcome = confirm_with(server_with(each("a", "b", "c")), "a b c", "x")
+  expect outcome.findings.gone.has("x")
+}
+
 test "an entry that's in doubt isn't used as a control" {
   outcome = confirm_with(server_with("b"), "a b c d e", "a c e")
   expect outcome.findings == Findings { gone: Set.of<Text>(["a", "c", "e"]), unconfirmed: [] }

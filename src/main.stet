@@ -126,6 +126,11 @@ fn reconcile(source: Server, previous: Sightings, finished: Walk) -> Report {
   // Nothing is reported as removed until a direct lookup confirms it.
   claim every row in result.changes.removed { Server.look_up(id: row.id) returned :gone }
 
+  // A 404 takes nothing off the list until a later lookup has found an entry.
+  claim after Server.look_up(_, id) returned :gone {
+    result.lists(id) or Server.look_up returned :found(_)
+  }
+
   // An entry that stays unchanged is on the list, unless it lies in an unverified stretch or a
   // lookup denies that it exists.
   claim every entry: Unchanged {
@@ -174,6 +179,7 @@ fn reconcile(source: Server, previous: Sightings, finished: Walk) -> Report {
   var seen = finished.seen
   unseen = previous.newest.keys().filter(id => not seen.newest.has(id))
   in_doubt = finished.vanished.keys() + unseen
+  prove lookups.has_no_repeats(in_doubt)
   findings = lookups.confirm(source, in_doubt, edit seen)
 
   prove every id, _ in previous.newest { finished.seen.newest.has(id) or in_doubt.has(id) }
@@ -186,7 +192,14 @@ fn reconcile(source: Server, previous: Sightings, finished: Walk) -> Report {
     seen.newest.has(id) or findings.gone.has(id) or findings.unconfirmed.has(id)
   }
 
+  prove every id in in_doubt { seen.newest.has(id) or previous.newest.has(id) }
+  prove every id in findings.unconfirmed { not findings.gone.has(id) }
   addresses = report.current_list(previous, seen, findings.gone)
+  prove every Server.look_up(_, id) returned _ {
+    in_doubt.has(id) or addresses.any(row => row.id == id)
+  }
+
+  prove every id in findings.unconfirmed { addresses.any(row => row.id == id) }
   changes = report.changes_since(previous, addresses, findings.gone)
   Report {
     addresses,

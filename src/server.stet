@@ -49,10 +49,13 @@ fn entry_path(id: Str) -> Url { "/{id}" }
 
 // Asks for one entry by its id.
 pub fn Server.look_up(self, id: Str) -> Answer {
-  // It makes one request, which is for this id.
+  // It makes one request, which is for this id. After a redirect, a 404 could be about anything.
   claim web.Client.send.calls.size == 1
   claim before web.Client.send(api, path, request) {
-    identical(api, @api) and path == entry_path(id) and request.method == "GET"
+    identical(api, @api)
+      and path == entry_path(id)
+      and request.method == "GET"
+      and request.max_redirects == 0
   }
 
   // The server's own "not found" or "gone" counts, and never an error or a silence.
