@@ -53,6 +53,25 @@ test "it leads a list that keeps sliding one way" {
   expect navigator.window(total).offset == navigator.place + 20 - navigator.overlap()
 }
 
+test "it stops leading the list once it's lost" {
+  var navigator = under_way()
+  for _ in 0..2 { navigator.advance(slide: 30) }
+  navigator.lost(total)
+  expect navigator.window(total).offset == navigator.place - 50 - navigator.overlap()
+}
+
+test "a slide is spread over the requests that it took, and then it starts afresh" {
+  var navigator = under_way()
+  for _ in 0..3 { navigator.lost(total) }
+  navigator.advance(slide: -400)
+  expect navigator.slide == -100
+
+  navigator.advance(slide: 8)
+  expect navigator.slide == 8
+  navigator.lost(total)
+  expect navigator.window(total).offset == navigator.place - 50 - navigator.overlap()
+}
+
 test "it doesn't aim past the end of a list that has shrunk" {
   expect under_way().window(300).offset == 295
 }

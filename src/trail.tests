@@ -27,6 +27,12 @@ test "rows that are missing from an overlap have vanished" {
   expect trail.overlay(page("e ]")).vanished == [row("g")]
 }
 
+test "a row of any version can vanish" {
+  var trail = Trail.new()
+  _ = trail.overlay(Page { ..page("["), rows: [row("a"), row("b", version: 7), row("c")] })
+  expect trail.overlay(page("a c")).vanished == [row("b", version: 7)]
+}
+
 test "a row that was renamed within the page hasn't vanished" {
   var trail = trail_of("[ a b c")
   renamed = Page { ..page(""), rows: [row("a"), row("c"), row("b", version: 2)] }

@@ -209,6 +209,28 @@ test "each stretch that can't be read gets the same patience" {
   expect outcome.gaps.size == 10 and outcome.gaps.all(gap => gap.before is not none)
 }
 
+test "setbacks that are far apart don't add up to giving up" {
+  outcome = walk_with(:offset, Register.new(5000), 100, (register, request, window) => {
+    if request == 3 or request == 10 { return none }
+    if request == 21 { register.close(0, 1000) }
+    if request == 20 { return none }
+    register.reply(window)
+  })
+
+  expect outcome.gaps.is_empty()
+}
+
+test "it skips further and further, to get past a long stretch that fails or comes back empty" {
+  // It resumes 31 pages past e108, less the overlap, which an empty page widens from 1 to 5.
+  (is_failing, resumed_at) = each((true, "e418"), (false, "e414"))
+  outcome = walk_with(:offset, Register.new(1000), 10, (register, _, window) => {
+    if window.offset < 100 or window.offset >= 300 { return register.reply(window) }
+    if is_failing { none } else { Reply { rows: [], total: 1000 } }
+  })
+
+  expect outcome.gaps.map(gap => (gap.after?.id, gap.before?.id)) == [("e108", resumed_at)]
+}
+
 // A reply that needn't have anything to do with the request. Its rows may repeat.
 data Nonsense { numbers: List<u8>, total: Size }
 
