@@ -3,6 +3,7 @@ import server/scenarios {
   Behavior, CommandResult, FakeResponse, PeerRequest, Peers, check_all_or_nothing, peer_address,
   read_file, run_command, set_peer, set_peer_behavior, write_file,
 }
+import tasks
 import ./register { Register }
 
 with scenarios
@@ -20,11 +21,13 @@ shared type OldServer {
   // If this is set, it's the response to every lookup.
   lookup_response: FakeResponse? = none,
   looked_up: List<Text> = [],
+  page_queries: List<Map<Text, Text>> = [],
 }
 
 OldServer is Peers {
   fn respond(edit self, request: PeerRequest) -> FakeResponse {
     @register.churn(@churn)
+    if request.route == ["GET", "addresses"] { @page_queries.push(request.query) }
     match request.route {
       ["GET", "addresses"] if request.query.has("page") => {
         size = number(request, "size")
@@ -129,6 +132,19 @@ test "a page that always fails is reported as unverified" {
   })
 }
 
+test "the options choose the form and the size of a request" {
+  with_server(() => {
+    (options, query) = each(
+      ("", "limit=100 offset=0"),
+      ("--page-size 2", "limit=2 offset=0"),
+      ("--page-size 100000", "limit=100000 offset=0"),
+      ("--paging numbered", "page=1 size=100"),
+    )
+    expect run_command("{peer_address("old")}/addresses --out new.json {options}").exit_code == 0
+    expect Peers.page_queries[0].map((name, value) => "{name}={value}").sorted().join(" ") == query
+  })
+}
+
 // ## Changes and lookups
 
 test "changes since the last run are reported, and only the disappearance is looked up" {
@@ -155,6 +171,15 @@ test "an entry that closes after it was listed is looked up and dropped" {
     expect rollcall(again).exit_code == 0
     saved = saved_report()
     expect saved.addresses.size == 29 and saved.changes.removed.map(row => row.id) == ["e9"]
+  })
+}
+
+test "a new entry that closes after it was listed is dropped, and isn't reported as removed" {
+  with_server(() => {
+    Peers.close_once_listed("e9")
+    expect rollcall() == CommandResult {
+      stdout: "29 addresses: 29 added, 0 changed, 0 removed. The whole list is verified.\n",
+    }
   })
 }
 
@@ -198,11 +223,22 @@ test "a server that has lost all of its data doesn't close every account" {
   })
 }
 
+test "two runs at once leave one whole report, and don't touch the previous one" {
+  after_billing(() => {
+    last = read_file("last.json")
+    Peers.set_churn(1)
+    runs = simulate(only: [], () => tasks.map_index(2, _ => rollcall(again)))
+    expect runs.all(run => run.exit_code == 0)
+    expect runs.any(run => run.stdout == saved_report().summary() + "\n")
+    expect read_file("last.json") == last
+  })
+}
+
 test "with busy clerks and a failing network, no open entry is lost" {
   after_billing(() => {
     billed = Peers.register.rows
     Peers.set_churn(2)
-    set_peer("old", :flaky(30))
+    set_peer("old", :flaky(each(30, 90)))
     run = simulate(only: [], () => rollcall(again))
     if run.exit_code == 3 {
       expect read_file("new.json") is none
@@ -253,6 +289,14 @@ test "nothing is written if the first page can't be read" {
   })
 }
 
+test "a page may be up to 16 MB" {
+  with_server(() => {
+    (padding, exit_code) = each((16_000_000, 0), (17_000_000, 3))
+    set_peer_behavior("old", Behavior { body: `{"rows": [], "total": 0}` + " ".repeat(padding) })
+    expect rollcall().exit_code == exit_code
+  })
+}
+
 test "a server that never answers is given five tries of 30 seconds" {
   with_server(() => {
     set_peer("old", :stall)
@@ -266,6 +310,7 @@ test "a bad command line is refused" {
   with_server(() => {
     expect run_command("ftp://old.example --out new.json").exit_code == 2
     expect run_command("http://old.example --out new.json --page-size 1").exit_code == 2
+    expect run_command("http://old.example --out new.json --page-size 100001").exit_code == 2
     expect rollcall("").exit_code == 2
   })
 }

@@ -1,3 +1,4 @@
+import json
 import ./samples { page, row }
 
 fn sightings_of(rows: [Row]) -> Sightings {
@@ -31,4 +32,20 @@ test "the summary counts the changes and what's in doubt" {
   expect Report { addresses: rows, changes, unverified: [], unconfirmed: ["a"] }.summary()
     == "1,200 addresses: 1,200 added, 0 changed, 1 removed. "
       + "In doubt: 0 unverified stretches, 1 unconfirmed entry."
+}
+
+test "the JSON has the fields that README.md describes" {
+  (was, now) =
+    (Row { id: "a", version: 1, address: "x" }, Row { id: "a", version: 2, address: "y" })
+  written = json.encode(Report {
+    addresses: [],
+    changes: Changes { added: [], changed: [Change { was, now }], removed: [] },
+    unverified: [Gap { after: none, before: none }],
+    unconfirmed: [],
+  })
+
+  expect written
+    == `{"addresses":[],"changes":{"added":[],"changed":[`
+      + `{"was":{"id":"a","version":1,"address":"x"},"now":{"id":"a","version":2,"address":"y"}}`
+      + `],"removed":[]},"unverified":[{"after":null,"before":null}],"unconfirmed":[]}`
 }
