@@ -58,6 +58,7 @@ pub fn confirm(source: Server, ids: [Text], edit seen: Sightings) -> Findings {
       every done in findings.unconfirmed { not findings.gone.has(done) }
     }
 
+    invariant every row in old seen.history { seen.history.has(row) }
     invariant every Server.look_up(_, _) returned earlier {
       if earlier is :found(row) { seen.history.has(row) }
     }
@@ -106,6 +107,7 @@ fn finds_any(source: Server, controls: [Text], edit seen: Sightings) -> Bool {
 
   claim Server.look_up.calls.size <= controls.size
   claim if not result { seen.history == old seen.history }
+  claim every row in old seen.history { seen.history.has(row) }
 
   for id in controls {
     if source.look_up(id) is :found(row) {
