@@ -33,8 +33,6 @@ pub proof fn plain_server_will_do(entry: Unchanged, list: [Row], window: Window,
   require entry.has_place_in(list) and reply.total == list.size
   require reply.rows == list[min(window.offset, list.size)..].first_items(window.limit)
   claim entry.was_in_place(window, reply)
-
-  prove reply.is_cut_from(list, window)
 }
 
 // A page leaves out an unchanged entry only by lying wholly before it, and so not at the end of

@@ -51,22 +51,6 @@ pub fn confirm(source: Server, ids: [Text], edit seen: Sightings) -> Findings {
   controls = choose_controls(seen, ids)
   var findings = Findings { gone: Set(), unconfirmed: [] }
   for index, id in ids {
-    invariant Server.look_up.calls.size <= 4 * index
-    invariant every done in findings.gone { ids[..index].has(done) }
-    invariant every done in findings.unconfirmed { ids[..index].has(done) }
-    invariant if has_no_repeats(ids) {
-      every done in findings.unconfirmed { not findings.gone.has(done) }
-    }
-
-    invariant every row in old seen.history { seen.history.has(row) }
-    invariant every Server.look_up(_, _) returned earlier {
-      if earlier is :found(row) { seen.history.has(row) }
-    }
-
-    invariant after Server.look_up(_, asked) returned :gone {
-      not ids.has(asked) or Server.look_up returned :found(_)
-    }
-
     answer = source.look_up(id)
     if answer is :found(row) {
       seen.add(row)

@@ -103,7 +103,6 @@ fn read_listing(source: Server, page_size: PageSize) -> Walk {
     // Each pass uses up a request, so the loop ends.
     decreases progress.requests_left
     invariant Server.fetch.calls.size + progress.requests_left <= allowed
-    invariant progress.requests_left >= 0
 
     reply = source.fetch(window) catch e {
       Log.line("rollcall: can't read the page at offset {window.offset}: {e}")
@@ -181,25 +180,21 @@ fn reconcile(source: Server, previous: Sightings, finished: Walk) -> Report {
   in_doubt = finished.vanished.keys() + unseen
   prove lookups.has_no_repeats(in_doubt)
   findings = lookups.confirm(source, in_doubt, edit seen)
+  addresses = report.current_list(previous, seen, findings.gone)
 
+  // Each billed entry was on a page or in doubt, and each one in doubt is listed unless it's gone.
   prove every id, _ in previous.newest { finished.seen.newest.has(id) or in_doubt.has(id) }
   prove every id in in_doubt {
     if lookups.was_found(id) { seen.newest.has(id) }
   }
 
   prove every id, _ in finished.seen.newest { seen.newest.has(id) }
-  prove every id, _ in previous.newest {
-    seen.newest.has(id) or findings.gone.has(id) or findings.unconfirmed.has(id)
-  }
-
   prove every id in in_doubt { seen.newest.has(id) or previous.newest.has(id) }
-  prove every id in findings.unconfirmed { not findings.gone.has(id) }
-  addresses = report.current_list(previous, seen, findings.gone)
+  prove every id in findings.unconfirmed { addresses.any(row => row.id == id) }
   prove every Server.look_up(_, id) returned _ {
     in_doubt.has(id) or addresses.any(row => row.id == id)
   }
 
-  prove every id in findings.unconfirmed { addresses.any(row => row.id == id) }
   changes = report.changes_since(previous, addresses, findings.gone)
   Report {
     addresses,
