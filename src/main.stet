@@ -143,14 +143,14 @@ fn reconcile(source: Server, previous: Sightings, finished: Walk) -> Report {
   // Each entry has the newest version that any page showed, or a newer one.
   claim every listed in finished.seen.history {
     result.addresses.any(row => row.id == listed.id and row.version >= listed.version)
-      or Server.look_up(id: listed.id) returned :gone
+      or (not result.lists(listed.id) and Server.look_up(id: listed.id) returned :gone)
   }
 
   // The same goes for what any lookup showed.
   claim every Server.look_up(_, _) returned answer {
     if answer is :found(found) {
       result.addresses.any(row => row.id == found.id and row.version >= found.version)
-        or Server.look_up(id: found.id) returned :gone
+        or (not result.lists(found.id) and Server.look_up(id: found.id) returned :gone)
     }
   }
 
@@ -221,7 +221,7 @@ fn run(options: Options) -> Report {
     every listed: Row {
       not was_fetched(listed)
         or result.addresses.any(row => row.id == listed.id and row.version >= listed.version)
-        or Server.look_up(id: listed.id) returned :gone
+        or (not result.lists(listed.id) and Server.look_up(id: listed.id) returned :gone)
     }
   }
 
