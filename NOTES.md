@@ -12,6 +12,9 @@
 - **Is a 404 always a confirmation?** A broken route or an empty database would then close every
   account. So a 404 only counts if an entry that's still listed can be looked up right after it. If
   the whole list is really closed, its entries are reported as unconfirmed, and not as removed.
+- **How long may a list be?** The spec gives no limit, so a run's limit on requests comes from the
+  total on the first page. A server that states an absurd total and never stops sending new rows
+  looks like a huge list, and the run goes on until memory runs out. A largest size would stop that.
 
 ## Rules that must always hold
 1. An entry that nobody touches during the run is on my list, unless it lies in a stretch that the
@@ -29,6 +32,8 @@
   next run catches up.
 - The entries that are looked up are those of the previous list that no page showed, and those that
   dropped out of an overlap. If no listed entry can be looked up, the rest are left unconfirmed.
+- No redirect is followed. An id that a path can't name, such as `..` or an empty one, can't be
+  looked up, so once it disappears it stays unconfirmed.
 - "Newest" is among this run's rows. They replace the previous report's even with a lower version, as
   after a restore from backup. Of two rows with one version, the later is kept.
 - With no `--previous`, every entry counts as added. `--out` can't be the `--previous` file.
