@@ -39,6 +39,9 @@ pub fn Register.rename(edit self, index: Size, address: Int) {
   @insert(Row { id: row.id, version: row.version + 1, address: address.zero_pad(9) })
 }
 
+// Changes an entry in a way that leaves it where it is.
+pub fn Register.touch(edit self, index: Size) { @rows[index].version += 1 }
+
 // Adds, closes or renames this many entries at random.
 pub fn Register.churn(edit self, changes: Int) {
   for _ in 0..changes {

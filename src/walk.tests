@@ -149,6 +149,17 @@ test "a stretch that can't be read is skipped and reported" {
   expect outcome.seen.size == 905
 }
 
+test "a stretch that changes at every request is reported, and the rest is still read" {
+  end = each(600, 1000)
+  outcome = walk_with(each(Paging.all), Register.new(5000), 100, (register, _, window) => {
+    for index in 500..end { register.touch(index) }
+    register.reply(window)
+  })
+
+  expect outcome.seen.size == 5000 and outcome.requests <= 130
+  expect outcome.gaps.size == 1 and outcome.gaps[0].before is not none
+}
+
 test "a server's own limit on a page isn't taken for the end" {
   outcome = walk_with(each(Paging.all), Register.new(200), 100, (register, _, window) => {
     register.reply(Window { ..window, limit: min(window.limit, 30) })
