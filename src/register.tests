@@ -70,7 +70,7 @@ pub fn Register.missed(self, found_ids: [Text], gaps: [Gap]) -> List<Row> {
   })
 }
 
-fn is_in(gap: Gap, row: Row) -> Bool {
+pub fn is_in(gap: Gap, row: Row) -> Bool {
   if gap.after is some(first) and not sorts_before(first, row) { return false }
   if gap.before is some(last) and not sorts_before(row, last) { return false }
   true

@@ -1,5 +1,6 @@
+import random
 import ./listing { Row }
-import ./register { Register }
+import ./register { Register, is_in }
 import ./samples { row }
 
 data Outcome { gaps: List<Gap>, requests: Int, seen: Map<Text, Row>, vanished: List<Text> }
@@ -240,6 +241,49 @@ test "it skips further and further, to get past a long stretch that fails or com
   })
 
   expect outcome.gaps.map(gap => (gap.after?.id, gap.before?.id)) == [("e108", resumed_at)]
+}
+
+// What may go on in one stretch of the list, for the whole of a run.
+type Trouble = fails_to_load | comes_back_empty | all_change | most_change | half_change
+
+test "whatever goes on in one stretch, the list on both sides is read and verified" (
+  paging: Paging,
+  trouble: Trouble,
+  extra_page_size: u8,
+  place: u8,
+  width: u8,
+  seed: u64,
+) {
+  page_size = 20 + Int(extra_page_size) % 20
+  start = page_size + Int(place)
+  end = start + 1 + Int(width)
+
+  // The skips double, so they may overshoot by as much as they've covered.
+  clear_from = end + (end - start) + 5 * page_size
+  size = clear_from + 5 * page_size
+  var rng = random.new(seed)
+  outcome = walk_with(paging, Register.new(size), page_size, (register, _, window) => {
+    is_in_window = window.offset < end and start < window.offset + window.limit
+    percent = match trouble {
+      :fails_to_load => if is_in_window { return none } else { 0 }
+      :comes_back_empty => if is_in_window { return Reply { rows: [], total: size } } else { 0 }
+      :all_change => 100
+      :most_change => 90
+      :half_change => 50
+    }
+
+    for index in start..end {
+      if rng.below(100) < percent { register.touch(index) }
+    }
+
+    register.reply(window)
+  })
+
+  for index, entry in Register.new(size).rows {
+    if index < start - 2 * page_size or index >= clear_from {
+      expect outcome.seen.has(entry.id) and not outcome.gaps.any(gap => is_in(gap, entry))
+    }
+  }
 }
 
 // A reply that needn't have anything to do with the request. Its rows may repeat.
