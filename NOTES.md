@@ -43,6 +43,8 @@
 - The list ends at a page that's short and also reaches the server's total.
 - A request is tried up to five times, for 30 seconds each, and its answer may be up to 16 MB.
 - After 30 pages in a row that gain no ground, or two that can't be read, the run skips ahead and
-  reports the stretch. After six skips that find nowhere to resume, the rest is unverified.
+  reports the stretch. New versions of entries that were already read aren't ground. After a skip it
+  reads on without backing up, and the stretch lasts until pages overlap again. After six skips that
+  find nowhere to resume, the rest is unverified.
 - So that a list that grows forever can't hold it up, a run asks for at most 60 pages for each that
   the list had at first, and 300 more. The rest is then unverified.

@@ -7,7 +7,7 @@ import io
 import json
 import settings
 import ./coverage { Unchanged }
-import ./listing { Row, Window }
+import ./listing { Page, Row, Window }
 import ./lookups
 import ./paging { Paging }
 import ./report { Report }
@@ -103,6 +103,11 @@ fn read_listing(source: Server, page_size: PageSize) -> Walk {
     // Each pass uses up a request, so the loop ends.
     decreases progress.requests_left
     invariant Server.fetch.calls.size + progress.requests_left <= allowed
+    invariant every page: Page {
+      if progress.rests_on(page) {
+        any Server.fetch(_, asked) returned answer { page.stands_for(asked, answer) }
+      }
+    }
 
     reply = source.fetch(window) catch e {
       Log.line("rollcall: can't read the page at offset {window.offset}: {e}")

@@ -6,7 +6,7 @@ import ./trail { Overlay }
 
 pub type Navigator {
   paging: Paging,
-  page_size: Size,
+  pub readonly page_size: Size,
   // Where the first unread row stood, when a page last showed that.
   place: Int = 0,
   // Where that page ended.
@@ -74,4 +74,19 @@ pub fn Navigator.lost(edit self, total: Size) {
 }
 
 // Aims this many pages past the first unread row, to get beyond a stretch that can't be read.
-pub fn Navigator.skip(edit self, pages: Int) { @aim = @place + pages * @page_size }
+pub fn Navigator.skip(edit self, pages: Int) {
+  @aim = @place + pages * @page_size
+  @drift = 0
+}
+
+// Starts afresh from a page that shared no row with the trail, and ended at this position.
+pub fn Navigator.resume(edit self, page_end: Int) {
+  self = Navigator {
+    paging: @paging,
+    page_size: @page_size,
+    place: page_end,
+    foothold: page_end,
+    aim: page_end,
+    turbulence: @page_size,
+  }
+}

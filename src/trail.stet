@@ -2,7 +2,11 @@
 // where it falls.
 import ./listing { Page, Row }
 
-pub type Trail { pub readonly rows: List<Row> = [], index_of: Map<Row, Size> = Map() }
+pub type Trail {
+  pub readonly rows: List<Row> = [],
+  index_of: Map<Row, Size> = Map(),
+  reached: Set<Text> = Set(),
+}
 
 // What a page showed when it was laid over the trail.
 pub data Overlay {
@@ -15,6 +19,9 @@ pub data Overlay {
 }
 
 pub fn Trail.new() -> Trail { Trail {} }
+
+// How many different entries have ever been on the trail.
+pub fn Trail.entries_reached(self) -> Size { @reached.size }
 
 // Whether the page has a known place on the trail.
 pub fn Trail.is_met_by(self, page: Page) -> Bool {
@@ -47,5 +54,6 @@ fn Trail.replace_from(edit self, start: Size, rows: [Row]) {
   for row in rows {
     @index_of[row] = @rows.size
     @rows.push(row)
+    @reached.add(row.id)
   }
 }

@@ -6,7 +6,7 @@ import ./paging { Paging }
 import ./sightings { Sightings }
 import ./trail { Trail }
 
-// After this many requests in a row that gain no ground, the walk accepts a gap and moves on.
+// After this many setbacks with no ground gained between them, the walk accepts a gap and moves on.
 const patience = 30
 
 // It then looks further and further ahead for a page to resume from, this many times.
@@ -20,13 +20,25 @@ pub type Walk {
   trail: Trail = Trail.new(),
   navigator: Navigator,
   total: Size,
+  // How many entries the trail has to reach, for the walk to have gained ground.
+  milestone: Int = 0,
   setbacks: Int = 0,
   skips: Int = 0,
+  // The latest page after a skip. It only ends the gap once the walk has gained ground from it.
+  pub readonly landing: Page? = none,
   pub readonly requests_left: Int,
 }
   claim every row in @coverage.placed { @seen.newest.has(row.id) }
   claim every row in @trail.rows { @seen.newest.has(row.id) }
   claim every id in @vanished { @seen.newest.has(id) }
+  claim if @landing is some(page) {
+    every row in page.rows { @seen.newest.has(row.id) }
+  }
+
+// Whether the page has been placed, or may be later.
+pub spec fn Walk.rests_on(self, page: Page) -> Bool {
+  @coverage.pages.has(page) or @landing == page
+}
 
 // The most requests that a walk may make: 60 for each page that the list had at first, and 300
 // more. A first page that has rows but is short sets the size.
@@ -38,7 +50,10 @@ pub spec fn most_requests(window: Window, first: Reply) -> Int {
 // Begins with the reply to the window at offset 0.
 pub fn Walk.new(paging: Paging, window: Window, take first: Reply) -> Walk {
   claim result.seen.history == (old first).rows
-  claim every page in result.coverage.pages { page.stands_for(window, old first) }
+  claim every page: Page {
+    if result.rests_on(page) { page.stands_for(window, old first) }
+  }
+
   claim result.requests_left < most_requests(window, old first)
   claim terminates
 
@@ -66,8 +81,10 @@ pub fn Walk.next_window(self) -> Window? {
 
 pub fn Walk.record(edit self, window: Window, take reply: Reply) {
   claim @seen.history == old @seen.history + (old reply).rows
-  claim every page in @coverage.pages {
-    (old @coverage.pages).has(page) or page.stands_for(window, old reply)
+  claim every page: Page {
+    if @rests_on(page) {
+      (old self).rests_on(page) or page.stands_for(window, old reply)
+    }
   }
 
   claim @requests_left == old @requests_left - 1
@@ -81,25 +98,44 @@ pub fn Walk.record(edit self, window: Window, take reply: Reply) {
     _ = @vanished.swap_remove(row.id)
   }
 
-  can_resume_here = @skips > 0 and not page.rows.is_empty()
-  if not @trail.is_met_by(page) and not can_resume_here {
+  page_end = window.offset + page.rows.size
+  is_met = @trail.is_met_by(page)
+  is_skipping = @skips > 0 or @landing is not none
+  if not is_met and (page.rows.is_empty() or not is_skipping) {
     @navigator.lost(@total)
     return @add_setbacks(1)
   }
 
-  @coverage.place(page)
+  trail_size = @trail.rows.size
   overlay = @trail.overlay(page)
   for row in overlay.vanished { @vanished.add(row.id) }
-  @navigator.found(window.offset + page.rows.size, overlay)
-  if overlay.rows_gained == 0 { return @add_setbacks(1) }
+  if is_met { @navigator.found(page_end, overlay) } else { @navigator.resume(page_end) }
+  if overlay.rows_gained == 0 and not page.is_last { return @add_setbacks(1) }
 
-  @setbacks = 0
-  @skips = 0
+  // Ground is a tenth of a page of new entries. A busy stretch never runs out of new versions, and
+  // now and then it gets a new entry too.
+  reached = @trail.entries_reached()
+  has_gained_ground = is_met and reached >= @milestone
+  if has_gained_ground { @milestone = reached + @navigator.page_size.ceil_div(10) }
+  if has_gained_ground or page.is_last or @coverage.is_joined_by(page) {
+    if @landing.take() is some(landing) and is_met { @coverage.place(landing) }
+    @coverage.place(page)
+  } else {
+    @landing = page
+  }
+
+  if has_gained_ground or not is_met {
+    @setbacks = 0
+    @skips = 0
+  } else if @trail.rows.size <= trail_size {
+    @add_setbacks(1)  // A longer trail is no setback, as when changed rows have to be read again.
+  }
 }
 
 // Notes that the window couldn't be read. The client has already retried, so this counts for more.
 pub fn Walk.record_failure(edit self) {
   claim identical(@seen, old @seen) and identical(@coverage, old @coverage)
+  claim @landing == old @landing
   claim @requests_left == old @requests_left - 1
   claim terminates
 

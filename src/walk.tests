@@ -125,6 +125,15 @@ test "it keeps up with a batch job that slides the list at every request" {
   expect outcome.gaps.is_empty()
 }
 
+test "it outlasts a purge that closes entries faster than they're read" {
+  outcome = walk_with(each(Paging.all), Register.new(6000), 100, (register, _, window) => {
+    if register.rows.size > 1000 { register.close(0, 120) }
+    register.reply(window)
+  })
+
+  expect outcome.gaps.is_empty()
+}
+
 test "busy clerks leave nothing unverified" {
   changes = each(1, 10, 50)
   outcome = walk_with(
