@@ -4,6 +4,7 @@ import server/scenarios {
   read_file, run_command, set_peer, set_peer_behavior, write_file,
 }
 import tasks
+import ./listing { Reply }
 import ./register { Register }
 
 with scenarios
@@ -18,6 +19,8 @@ shared type OldServer {
   corrupt_ids: List<Text> = [],
   // Entries to close, each just after it's first listed.
   closing_ids: List<Text> = [],
+  // The listing has these rows in turn, in place of the register's. Lookups aren't affected.
+  listings: List<List<Row>> = [],
   // If this is set, it's the response to every lookup.
   lookup_response: FakeResponse? = none,
   looked_up: List<Text> = [],
@@ -46,6 +49,12 @@ fn number(request: PeerRequest, name: Str) -> Int {
 }
 
 fn OldServer.list(edit self, window: Window) -> FakeResponse {
+  if not @listings.is_empty() {
+    rows = @listings[@page_queries.size % @listings.size]
+    shown = rows[min(window.offset, rows.size)..].first_items(window.limit)
+    return FakeResponse { body: json.encode(Reply { rows: copy shown, total: rows.size }) }
+  }
+
   reply = @register.reply(window)
   if reply.rows.any(row => @corrupt_ids.has(row.id)) { return FakeResponse { status: 500 } }
   for index, row in reverse reply.rows {
@@ -66,6 +75,7 @@ fn OldServer.look_up(edit self, id: Str) -> FakeResponse {
 fn OldServer.set_churn(edit self, changes: Int) { @churn = changes }
 fn OldServer.corrupt(edit self, id: Str) { @corrupt_ids.push(id) }
 fn OldServer.close_once_listed(edit self, id: Str) { @closing_ids.push(id) }
+fn OldServer.show_in_turn(edit self, take listings: List<List<Row>>) { @listings = listings }
 fn OldServer.answer_lookups(edit self, response: FakeResponse) { @lookup_response = response }
 fn OldServer.add(edit self, address: Int) { @register.add(address) }
 fn OldServer.close(edit self, start: Size, end: Size) { @register.close(start, end) }
@@ -191,6 +201,28 @@ test "billed entries in an unverified stretch are found by lookup, or kept as un
     saved = saved_report()
     expect saved.addresses == Peers.register.rows.sorted_by(row => row.id)
     expect saved.unconfirmed == ["e15"] and saved.changes.removed.is_empty()
+  })
+}
+
+test "the list isn't called verified if unchanged entries are seen to swap places" {
+  with_server(() => {
+    // The server sorts by address alone, and each six entries share one.
+    rows = Peers.register.rows
+    Peers.show_in_turn([List.filled_by(30, i => rows[i / 6 * 6 + 5 - i % 6]), rows])
+    run = rollcall()
+    expect_nothing_missed(saved_report())
+    expect run.exit_code == 1
+  })
+}
+
+test "the list isn't called verified if it leaves out a billed entry that hasn't changed" {
+  after_billing(() => {
+    Peers.show_in_turn([copy Peers.register.rows[each(1, 30)..]])
+    run = rollcall(again)
+    expect run.exit_code == 1 and run.stderr.contains("e0")
+    saved = saved_report()
+    expect saved.addresses.size == 30
+    expect saved.unverified.map(gap => (gap.after?.id, gap.before?.id)) == [(none, none)]
   })
 }
 
