@@ -145,6 +145,17 @@ fn reconcile(source: Server, previous: Sightings, finished: Walk) -> Report {
     }
   }
 
+  // Whatever the server does, the list is never called verified once a lookup has found an entry
+  // that the pages left out, just as it was last known.
+  claim every Server.look_up(_, _) returned answer {
+    if answer is :found(row) and result.unverified.is_empty() {
+      match finished.seen.newest.get(row.id) {
+        some(listed) => listed != row or not finished.vanished.has(row.id)
+        none => previous.newest.get(row.id) != row
+      }
+    }
+  }
+
   // Each entry has the newest version that any page showed, or a newer one.
   claim every listed in finished.seen.history {
     result.addresses.any(row => row.id == listed.id and row.version >= listed.version)
