@@ -8,7 +8,9 @@
   can't be overlapped, and so can't be verified.
 - **Does the server keep a fixed order?** "Verified" takes it that entries which don't change never
   swap places, and that each page is cut from the list as it stood at one moment. A server that
-  sorts by address and breaks ties at random breaks this, and the command can't tell.
+  sorts by address and breaks ties at random breaks this. The command only notices if a lookup finds
+  an unchanged entry that the pages left out, in a run with no unverified stretch to explain it.
+  Otherwise such a server can lose entries with no warning, so ask how it breaks ties.
 - **Is a 404 always a confirmation?** A broken route or an empty database would then close every
   account. So a 404 only counts if an entry that's still listed can be looked up right after it. If
   the whole list is really closed, its entries are reported as unconfirmed, and not as removed.
@@ -32,6 +34,8 @@
   next run catches up.
 - The entries that are looked up are those of the previous list that no page showed, and those that
   dropped out of an overlap. If no listed entry can be looked up, the rest are left unconfirmed.
+- If a lookup finds such an entry unchanged, and no stretch is unverified, the pages can't be trusted.
+  The whole list is then reported as one unverified stretch.
 - No redirect is followed. An id that a path can't name, such as `..` or an empty one, can't be
   looked up, so once it disappears it stays unconfirmed.
 - "Newest" is among this run's rows. They replace the previous report's even with a lower version, as

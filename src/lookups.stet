@@ -1,8 +1,9 @@
 // Asks the server, one at a time, about the entries that seem to have disappeared.
+import ./listing { Row }
 import ./server { Server }
 import ./sightings { Sightings }
 
-pub data Findings { gone: Set<Text>, unconfirmed: List<Text> }
+pub data Findings { found: List<Row> = [], gone: Set<Text>, unconfirmed: List<Text> }
 
 pub spec fn was_found(id: Str) -> Bool {
   any Server.look_up(_, _) returned :found(row) { row.id == id }
@@ -30,6 +31,12 @@ pub fn confirm(source: Server, ids: [Text], edit seen: Sightings) -> Findings {
     was_found(id) or result.gone.has(id) or result.unconfirmed.has(id)
   }
 
+  claim every Server.look_up(_, id) returned answer {
+    if answer is :found(row) {
+      row.id == id and if ids.has(id) { result.found.has(row) }
+    }
+  }
+
   claim every id in result.unconfirmed { ids.has(id) }
   claim if has_no_repeats(ids) {
     every id in result.unconfirmed { not result.gone.has(id) }
@@ -51,9 +58,16 @@ pub fn confirm(source: Server, ids: [Text], edit seen: Sightings) -> Findings {
   controls = choose_controls(seen, ids)
   var findings = Findings { gone: Set(), unconfirmed: [] }
   for index, id in ids {
+    invariant every Server.look_up(_, asked) returned earlier {
+      if earlier is :found(row) {
+        row.id == asked and if ids.has(asked) { findings.found.has(row) }
+      }
+    }
+
     answer = source.look_up(id)
     if answer is :found(row) {
       seen.add(row)
+      findings.found.push(row)
       continue
     }
 
@@ -86,7 +100,8 @@ fn choose_controls(seen: Sightings, in_doubt: [Text]) -> List<Text> {
 fn finds_any(source: Server, controls: [Text], edit seen: Sightings) -> Bool {
   claim result == Server.look_up returned :found(_)
   claim every Server.look_up(_, id) returned answer {
-    controls.has(id) and if answer is :found(row) { seen.history == old seen.history + [row] }
+    controls.has(id)
+      and if answer is :found(row) { row.id == id and seen.history == old seen.history + [row] }
   }
 
   claim Server.look_up.calls.size <= controls.size

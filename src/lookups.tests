@@ -1,6 +1,5 @@
 import json
 import web { FakeHttp, Http, SendResult, reply }
-import ./listing { Row }
 import ./samples { page, row }
 
 data Outcome { findings: Findings, newest: Map<Text, Row> }
@@ -51,7 +50,8 @@ test "an entry that's in doubt isn't used as a control" {
 test "one lookup that fails doesn't stop the others" {
   replies = [reply(403), found("a"), reply(410), found("a"), found("z")]
   outcome = confirm_with(FakeHttp { replies }, "a", "x y z")
-  expect outcome.findings == Findings { gone: Set.of<Text>(["y"]), unconfirmed: ["x"] }
+  expect outcome.findings
+    == Findings { found: [row("z")], gone: Set.of<Text>(["y"]), unconfirmed: ["x"] }
   expect outcome.newest.has("z")
 }
 

@@ -6,7 +6,7 @@ import error
 import io
 import json
 import settings
-import ./coverage { Unchanged }
+import ./coverage { Gap, Unchanged }
 import ./listing { Page, Row, Window }
 import ./lookups
 import ./paging { Paging }
@@ -121,6 +121,20 @@ fn read_listing(source: Server, page_size: PageSize) -> Walk {
   progress
 }
 
+// The first of the rows that's just as it was when it dropped out, or else when it was billed.
+fn first_unchanged(rows: [Row], vanished: Map<Text, Row>, previous: Sightings) -> Row? {
+  claim (result is none) == every row in rows {
+    (vanished.get(row.id) else previous.newest.get(row.id)) != row
+  }
+
+  for row in rows {
+    last_known = vanished.get(row.id) else previous.newest.get(row.id)
+    if last_known == row { return row }
+  }
+
+  none
+}
+
 // Settles the apparent disappearances, and compares what's left with the previous list.
 fn reconcile(source: Server, previous: Sightings, finished: Walk) -> Report {
   // No identifier appears twice, and the changes are just those between the two lists.
@@ -149,10 +163,8 @@ fn reconcile(source: Server, previous: Sightings, finished: Walk) -> Report {
   // that the pages left out, just as it was last known.
   claim every Server.look_up(_, _) returned answer {
     if answer is :found(row) and result.unverified.is_empty() {
-      match finished.seen.newest.get(row.id) {
-        some(listed) => listed != row or not finished.vanished.has(row.id)
-        none => previous.newest.get(row.id) != row
-      }
+      finished.vanished.get(row.id) != row
+        and (finished.seen.newest.has(row.id) or previous.newest.get(row.id) != row)
     }
   }
 
@@ -185,7 +197,7 @@ fn reconcile(source: Server, previous: Sightings, finished: Walk) -> Report {
   }
 
   // An entry that dropped out of an overlap only stays if a lookup finds it, or as unconfirmed.
-  claim every id in finished.vanished {
+  claim every id, _ in finished.vanished {
     not result.lists(id) or lookups.was_found(id) or result.unconfirmed.has(id)
   }
 
@@ -211,13 +223,22 @@ fn reconcile(source: Server, previous: Sightings, finished: Walk) -> Report {
     in_doubt.has(id) or addresses.any(row => row.id == id)
   }
 
-  changes = report.changes_since(previous, addresses, findings.gone)
-  Report {
-    addresses,
-    changes,
-    unverified: finished.unverified(),
-    unconfirmed: findings.unconfirmed,
+  prove every id, _ in finished.vanished { in_doubt.has(id) }
+  prove every Server.look_up(_, _) returned answer {
+    if answer is :found(row) and in_doubt.has(row.id) { findings.found.has(row) }
   }
+
+  // If the pages left out an unchanged entry, and no gap explains that, their overlaps show
+  // nothing.
+  var unverified = finished.unverified()
+  if unverified.is_empty()
+      and first_unchanged(findings.found, finished.vanished, previous) is some(row) {
+    Log.line("rollcall: the pages left out {row.id}, which hasn't changed, so nothing is verified")
+    unverified.push(Gap { after: none, before: none })
+  }
+
+  changes = report.changes_since(previous, addresses, findings.gone)
+  Report { addresses, changes, unverified, unconfirmed: findings.unconfirmed }
 }
 
 fn run(options: Options) -> Report {

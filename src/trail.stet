@@ -23,8 +23,10 @@ pub fn Trail.new() -> Trail { Trail {} }
 // How many different entries have ever been on the trail.
 pub fn Trail.entries_reached(self) -> Size { @reached.size }
 
-// Whether the page has a known place on the trail.
+// Whether the page has a known place on the trail. An empty one shows nothing, unless it's the
+// whole list.
 pub fn Trail.is_met_by(self, page: Page) -> Bool {
+  if page.rows.is_empty() { return page.is_first and page.is_last }
   page.is_first or page.rows.any(row => @index_of.has(row))
 }
 

@@ -1,6 +1,6 @@
 // One pass through the list. It says which window to fetch next, and is told what came back.
 import ./coverage { Coverage, Gap, Unchanged }
-import ./listing { Page, Reply, Window }
+import ./listing { Page, Reply, Row, Window }
 import ./navigator { Navigator }
 import ./paging { Paging }
 import ./sightings { Sightings }
@@ -14,8 +14,8 @@ const max_skips = 6
 
 pub type Walk {
   pub readonly seen: Sightings = Sightings.new(),
-  // The ids that dropped out of an overlap, and haven't turned up since.
-  pub readonly vanished: Set<Text> = Set(),
+  // The rows that dropped out of an overlap, by id, unless that id has turned up since.
+  pub readonly vanished: Map<Text, Row> = Map(),
   pub readonly coverage: Coverage = Coverage.new(),
   trail: Trail = Trail.new(),
   navigator: Navigator,
@@ -30,7 +30,7 @@ pub type Walk {
 }
   claim every row in @coverage.placed { @seen.newest.has(row.id) }
   claim every row in @trail.rows { @seen.newest.has(row.id) }
-  claim every id in @vanished { @seen.newest.has(id) }
+  claim every id, _ in @vanished { @seen.newest.has(id) }
   claim if @landing is some(page) {
     every row in page.rows { @seen.newest.has(row.id) }
   }
@@ -108,7 +108,7 @@ pub fn Walk.record(edit self, window: Window, take reply: Reply) {
 
   trail_size = @trail.rows.size
   overlay = @trail.overlay(page)
-  for row in overlay.vanished { @vanished.add(row.id) }
+  for row in overlay.vanished { @vanished[row.id] = row }
   if is_met { @navigator.found(page_end, overlay) } else { @navigator.resume(page_end) }
   if overlay.rows_gained == 0 and not page.is_last { return @add_setbacks(1) }
 

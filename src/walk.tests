@@ -1,9 +1,8 @@
 import random
-import ./listing { Row }
 import ./register { Register, is_in }
 import ./samples { row }
 
-data Outcome { gaps: List<Gap>, requests: Int, seen: Map<Text, Row>, vanished: List<Text> }
+data Outcome { gaps: List<Gap>, requests: Int, seen: Map<Text, Row>, vanished: Map<Text, Row> }
 
 // Walks the register, and checks that nothing unchanged is missed. `serve` is given the number of
 // the request, from 0. It may change the register before it answers, and returns none to fail.
@@ -28,7 +27,7 @@ fn walk_with(
 
   gaps = walk.unverified()
   expect register.missed(walk.seen.newest.keys(), gaps).is_empty()
-  Outcome { gaps, requests, seen: walk.seen.newest, vanished: walk.vanished.keys() }
+  Outcome { gaps, requests, seen: walk.seen.newest, vanished: walk.vanished }
 }
 
 // Walks 5,000 entries by pages of 100. The change comes when 2,000 of them have been read.
@@ -104,7 +103,20 @@ test "rows that drop out of an overlap are noticed" {
     register.rename(1997, 0)
   })
 
-  expect outcome.vanished.sorted() == ["e1997", "e1998"]
+  expect outcome.vanished.keys().sorted() == ["e1997", "e1998"]
+}
+
+test "a first page that comes back empty doesn't make entries drop out" {
+  var is_due = true
+  outcome = walk_with(:offset, Register.new(1000), 100, (register, request, window) => {
+    if request == 0 or not is_due { return register.reply(window) }
+
+    // Empty pages make the walk back up, as far as the start.
+    is_due = window.offset > 0
+    if request < 5 { register.reply(window) } else { Reply { rows: [], total: 1000 } }
+  })
+
+  expect outcome.gaps.is_empty() and outcome.vanished.is_empty()
 }
 
 test "it keeps up with a batch job that slides the list at every request" {
@@ -136,17 +148,22 @@ test "it outlasts a purge that closes entries faster than they're read" {
 
 test "busy clerks leave nothing unverified" {
   changes = each(1, 10, 50)
+  var at_end = List<Row>()
   outcome = walk_with(
     each(Paging.all),
     Register.new(2000, seed: u64(each(1..6))),
     50,
     (register, _, window) => {
       register.churn(changes)
+      at_end = register.rows
       register.reply(window)
     },
   )
 
   expect outcome.gaps.is_empty()
+
+  // Nor does an unchanged entry seem to drop out, which would put the whole list in doubt.
+  for _, dropped in outcome.vanished { expect not at_end.has(dropped) }
 }
 
 test "a stretch that can't be read is skipped and reported" {
