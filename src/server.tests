@@ -77,3 +77,26 @@ test "a request that may work later is tried five times, and any other once" {
   with Http = edit http { _ = old_server().look_up("a") }
   expect http.sent.size == tries
 }
+
+// What arrives if a server that gives no length breaks off after this many bytes.
+fn cut_off(body: Str, size: Size) -> SendResult {
+  :response(web.Response {
+    status: 200,
+    body: copy body.bytes[..size],
+    maybe_truncated: true,
+    may_have_dropped: true,
+  })
+}
+
+test "a page that's cut off is asked for again, though it had no length" {
+  with Http = FakeHttp { replies: [cut_off(empty_page, 9), reply(200, empty_page)] } {
+    expect old_server().fetch(Window { offset: 0, limit: 20 }).total == 0
+  }
+}
+
+test "a lookup's answer that's cut off is asked for again" {
+  own = json.encode(row("a"))
+  with Http = FakeHttp { replies: [cut_off(own, 9), reply(200, own)] } {
+    expect old_server().look_up("a") is :found(_)
+  }
+}
