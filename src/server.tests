@@ -100,3 +100,36 @@ test "a lookup's answer that's cut off is asked for again" {
     expect old_server().look_up("a") is :found(_)
   }
 }
+
+// The ways in which one try can go wrong, though the next may work.
+type Mishap = busy | timed_out | lost | cut_with_length | cut_without_length(u8)
+
+fn Mishap.instead_of(self, body: Str) -> SendResult {
+  match self {
+    :busy => reply(503)
+    :timed_out => :timed_out
+    :lost => :lost(:no_response)
+    :cut_with_length => :truncated(200, :ended_early)
+    :cut_without_length(size) => cut_off(body, Int(size) % body.size)
+  }
+}
+
+test "whatever goes wrong on the way, a request gets its five tries and no more" (
+  is_lookup: Bool,
+  mishaps: List<Mishap>,
+) {
+  body: Text = if is_lookup { json.encode(row("a")) } else { empty_page }
+  replies = mishaps.map(mishap => mishap.instead_of(body)) + [cut_off(body, body.size)]
+  var http = FakeHttp { replies }
+  with Http = edit http {
+    is_answered = if is_lookup {
+      old_server().look_up("a") is :found(_)
+    } else {
+      (old_server().fetch(Window { offset: 0, limit: 20 }).total == 0) catch _ { false }
+    }
+
+    expect is_answered == (mishaps.size < 5)
+  }
+
+  expect http.sent.size == min(mishaps.size + 1, 5)
+}
