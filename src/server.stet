@@ -1,45 +1,86 @@
 // The calls to the old server.
+import json
 import web
 import ./listing { Reply, Row, Window }
 import ./paging { Paging }
 
 pub type Server { api: web.Client, pub readonly paging: Paging }
 
-// Every call only reads, so one that fails can simply be made again.
 pub fn at(url: Url, paging: Paging) -> Server {
   api = web.Client {
     site: web.site(url),
-    timeout: 30s,
     headers: [("cache-control", "no-cache")],  // A cached page could be older than the run.
-    retry: web.Retry {
-      max_attempts: 5,
-      statuses: [429, 500, 502, 503, 504],
-      first_delay: 1s,
-      max_delay: 8s,
-    },
   }
 
   Server { api, paging }
 }
 
-pub fn Server.fetch(self, window: Window) -> Reply {
-  // The reply is the server's answer to a request for this very window.
-  claim if succeeds {
-    any web.Client.get_json<Reply>(_, path) returned reply {
-      reply == result and match @paging {
-        :offset => path == "?offset={window.offset}&limit={window.limit}"
-        :numbered => path == "?page={window.offset / window.limit + 1}&size={window.limit}"
-      }
+// Every call only reads, so one that fails can simply be made again.
+const retry = web.Retry {
+  max_attempts: 5,
+  statuses: [429, 500, 502, 503, 504],
+  first_delay: 1s,
+  max_delay: 8s,
+  retry_truncated: true,
+}
+
+const get_request = web.Request { timeout: 30s, decompress: true, allow_close_delimited: true }
+
+// Sends a GET whose answer is JSON. If a body has no length, only its JSON shows that it was cut
+// off.
+fn Server.get(self, path: Url) -> web.SendResult {
+  // Each try is for this path. After a redirect, a 404 could be about anything.
+  claim before web.Client.send(api, asked, request) {
+    identical(api, @api)
+      and asked == path
+      and request.method == "GET"
+      and request.max_redirects == 0
+  }
+
+  // A response is one that the server sent.
+  claim if result is :response(response) {
+    any web.Client.send(_, _, _) returned :response(sent) {
+      sent.status == response.status and sent.body == response.body
     }
   }
 
-  match @paging {
-    :offset => @api.get_json<Reply>("?offset={window.offset}&limit={window.limit}")
-    :numbered => {
-      number = window.offset / window.limit + 1
-      @api.get_json<Reply>("?page={number}&size={window.limit}")
+  web.with_retries(get_request, retry, () => {
+    sent = @api.send(path, get_request)
+    match sent {
+      :response(response) if is_cut_off(response) => :truncated(200, :unmarked_end)
+      :truncated(429 | 503, _) => :lost(:unusable_body)  // `with_retries` wouldn't repeat these.
+      else => sent
+    }
+  })
+}
+
+fn is_cut_off(response: web.Response) -> Bool {
+  if response.status != 200 or not response.maybe_truncated { return false }
+  _ = json.parse(response.body) catch e { return e.cause is :not_json }
+  false
+}
+
+pub fn Server.fetch(self, window: Window) -> Reply {
+  // The reply is the server's answer to a request for this very window.
+  claim if succeeds {
+    any Server.get(_, asked) returned :response(sent) {
+      any web.Response.parse_json<Reply>(parsed) returned reply {
+        reply == result and parsed.body == sent.body
+      }
+        and 200 <= sent.status < 300
+        and match @paging {
+          :offset => asked == "?offset={window.offset}&limit={window.limit}"
+          :numbered => asked == "?page={window.offset / window.limit + 1}&size={window.limit}"
+        }
     }
   }
+
+  path: Url = match @paging {
+    :offset => "?offset={window.offset}&limit={window.limit}"
+    :numbered => "?page={window.offset / window.limit + 1}&size={window.limit}"
+  }
+
+  @get(path).require_success(get_request).parse_json<Reply>()
 }
 
 pub type Answer = found(Row) | gone | unknown(LogLine)
@@ -49,24 +90,19 @@ fn entry_path(id: Str) -> Url { "/{id}" }
 
 // Asks for one entry by its id.
 pub fn Server.look_up(self, id: Str) -> Answer {
-  // It makes one request, which is for this id. After a redirect, a 404 could be about anything.
-  claim web.Client.send.calls.size == 1
-  claim before web.Client.send(api, path, request) {
-    identical(api, @api)
-      and path == entry_path(id)
-      and request.method == "GET"
-      and request.max_redirects == 0
-  }
+  // It makes one request, which is for this id.
+  claim Server.get.calls.size == 1
+  claim before Server.get(source, path) { identical(source, self) and path == entry_path(id) }
 
   // The server's own "not found" or "gone" counts, and never an error or a silence.
-  claim every web.Client.send(_, _, _) returned sent {
+  claim every Server.get(_, _) returned sent {
     (result is :gone) == (sent is :response(response) and response.status is 404 | 410)
   }
 
   // A row is only found if the server sent it, and it's this entry's.
   claim if result is :found(row) { row.id == id and web.Response.parse_json<Row> returned row }
 
-  sent = @api.send("/{id}", web.Request {})
+  sent = @get("/{id}")
   :response(response) = sent else return :unknown("{sent}")
   if response.status == 404 or response.status == 410 { return :gone }
   if response.status != 200 {

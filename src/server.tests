@@ -102,11 +102,12 @@ test "a lookup's answer that's cut off is asked for again" {
 }
 
 // The ways in which one try can go wrong, though the next may work.
-type Mishap = busy | timed_out | lost | cut_with_length | cut_without_length(u8)
+type Mishap = busy | busy_and_cut | timed_out | lost | cut_with_length | cut_without_length(u8)
 
 fn Mishap.instead_of(self, body: Str) -> SendResult {
   match self {
     :busy => reply(503)
+    :busy_and_cut => :truncated(503, :ended_early)
     :timed_out => :timed_out
     :lost => :lost(:no_response)
     :cut_with_length => :truncated(200, :ended_early)

@@ -43,9 +43,14 @@ def as_json(row):
     return dict(zip(["address", "id", "version"], row))
 
 
-def make_server(port, register):
+def make_server(port, register, first_answers=()):
+    """`first_answers` are sent as they are, in place of the first real ones."""
+    first_answers = list(first_answers)
+
     class Handler(http.server.BaseHTTPRequestHandler):
         def do_GET(self):
+            if first_answers:
+                return self.wfile.write(first_answers.pop(0))
             for _ in range(register.churn):
                 register.change()
             url = urllib.parse.urlsplit(self.path)

@@ -9,7 +9,11 @@ import threading
 from old_server import Register, make_server
 
 register = Register(size=100_000, churn=5)
-server = make_server(int(os.environ["PORT"]), register)
+cut_off_answers = [
+    b"HTTP/1.0 503 Busy\r\nContent-Length: 500\r\n\r\nbusy",
+    b'HTTP/1.0 200 OK\r\n\r\n{"rows": [{"id',
+]
+server = make_server(int(os.environ["PORT"]), register, cut_off_answers)
 threading.Thread(target=server.serve_forever, daemon=True).start()
 
 
