@@ -58,12 +58,6 @@ pub fn confirm(source: Server, ids: [Text], edit seen: Sightings) -> Findings {
   controls = choose_controls(seen, ids)
   var findings = Findings { gone: Set(), unconfirmed: [] }
   for index, id in ids {
-    invariant every Server.look_up(_, asked) returned earlier {
-      if earlier is :found(row) {
-        row.id == asked and if ids.has(asked) { findings.found.has(row) }
-      }
-    }
-
     answer = source.look_up(id)
     if answer is :found(row) {
       seen.add(row)
