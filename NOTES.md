@@ -5,7 +5,7 @@
   asked for by position and give the list's total, rows with an `id`, a `version` and an `address`,
   and a lookup by id that answers 404 or 410 for a closed entry. The spec speaks of both positions
   and numbered pages, so `--paging` offers both. A server with numbered pages of one fixed size
-  can't be overlapped, and so can't be verified.
+  can't be overlapped, so it can't be verified, and some of its pages aren't even read.
 - **Does the server keep a fixed order?** "Verified" takes it that entries which don't change never
   swap places, and that each page is cut from the list as it stood at one moment. A server that
   sorts by address and breaks ties at random breaks this. The command only notices if a lookup finds
@@ -13,7 +13,20 @@
   Otherwise such a server can lose entries with no warning, so ask how it breaks ties.
 - **Is a 404 always a confirmation?** A broken route or an empty database would then close every
   account. So a 404 only counts if an entry that's still listed can be looked up right after it. If
-  the whole list is really closed, its entries are reported as unconfirmed, and not as removed.
+  the whole list is really closed, its entries are reported as unconfirmed, and not as removed. A
+  404 that's wrong for just some ids, as from a proxy that refuses an escaped slash, still counts.
+- **May a new entry be missed if it's renamed during the run?** If it moves into the part that's
+  been read, and the previous report doesn't have it, it's on no page and isn't looked up. The list
+  is still called verified, as the spec allows. A second pass would catch most, at twice the
+  requests.
+- **Is the server's total exact?** If it's always off, as a cached count is, the end is never
+  verified, and rows more than a page past it aren't read. Trusting a short page alone would mend
+  that, but would miss rows with no warning if the server ever sent too few.
+- **Is a short first page the server's limit?** It's taken to be. If it was a fluke, the run is
+  slow, and with one row, or few on numbered pages, it can't verify. Asking again would tell them
+  apart.
+- **How long may a run wait for a busy server?** It waits for a Retry-After of up to about three
+  minutes. A longer one counts as a failure, so the rest of the list soon ends up unverified.
 - **How long may a list be?** The spec gives no limit, so a run's limit on requests comes from the
   total on the first page. A server that states an absurd total and never stops sending new rows
   looks like a huge list, and the run goes on until memory runs out. A largest size would stop that.
@@ -30,25 +43,28 @@
 7. I never get half a report, and never lose the previous one.
 
 ## Other rules
-- An entry that's added, renamed or closed during the run may show as it was before the change. The
-  next run catches up.
+- An entry that's added, renamed or closed during the run may show as it was before the change, or
+  not at all if it wasn't billed last time. The next run catches up.
 - The entries that are looked up are those of the previous list that no page showed, and those that
-  dropped out of an overlap. If no listed entry can be looked up, the rest are left unconfirmed.
-- If a lookup finds such an entry unchanged, and no stretch is unverified, the pages can't be trusted.
-  The whole list is then reported as one unverified stretch.
+  dropped out of an overlap. Three listed entries serve to check that lookups work, and once none of
+  those three can be found, the rest are left unconfirmed.
+- If a lookup finds a missing entry unchanged, and no stretch is unverified, the pages can't be
+  trusted. The whole list is then reported as one unverified stretch.
 - No redirect is followed. An id that a path can't name, such as `..` or an empty one, can't be
   looked up, so once it disappears it stays unconfirmed.
-- "Newest" is among this run's rows. They replace the previous report's even with a lower version, as
-  after a restore from backup. Of two rows with one version, the later is kept.
+- "Newest" is among this run's rows. They replace the previous report's even with a lower version,
+  as after a restore from backup. Of two rows with one version, the later is kept.
 - With no `--previous`, every entry counts as added. `--out` can't be the `--previous` file.
-- The overlap is between a twentieth and a half of a page. `--page-size` is 100 by default, and may be
-  2 to 100,000. If the server sends a shorter first page, that becomes the size.
+- The overlap is between a twentieth and a half of a page. `--page-size` is 100 by default, and may
+  be 2 to 100,000. If the server sends a shorter first page, that becomes the size.
 - Numbered pages need a size of 20 or more, or some positions can't be straddled and are unverified.
-- The list ends at a page that's short and also reaches the server's total.
+- The list ends at a page that's short and ends exactly at the server's total.
 - A request is tried up to five times, for 30 seconds each, and its answer may be up to 16 MB.
-- After 30 pages in a row that gain no ground, or two that can't be read, the run skips ahead and
-  reports the stretch. New versions of entries that were already read aren't ground. After a skip it
+- After 30 pages that get it no further, or two that can't be read, the run skips ahead and reports
+  the stretch. That count starts again with each tenth of a page of new entries. After a skip it
   reads on without backing up, and the stretch lasts until pages overlap again. After six skips that
   find nowhere to resume, the rest is unverified.
+- If pages did overlap, but all the entries that they share had changed, the stretch's `after` may
+  sort later than its `before`. Stretches may also overlap each other.
 - So that a list that grows forever can't hold it up, a run asks for at most 60 pages for each that
   the list had at first, and 300 more. The rest is then unverified.
