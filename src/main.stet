@@ -311,6 +311,7 @@ fn main() -> u8 {
   }
 
   claim if run failed _ { 2 <= result <= 4 }
+  claim cli.read<Options> called
   claim not cli.read<Options> returned _ or run called
   claim never uses files except [run]
 
