@@ -13,6 +13,8 @@ with scenarios
 
 shared type OldServer {
   register: Register = Register.new(30),
+  // This takes the register's place just before the second page is cut.
+  later_register: Register? = none,
   // How many entries the clerks change before each request.
   churn: Int = 0,
   // Any answer that would have one of these entries is an error.
@@ -23,6 +25,10 @@ shared type OldServer {
   listings: List<List<Row>> = [],
   // If this is set, it's the response to every lookup.
   lookup_response: FakeResponse? = none,
+  // Whether a proxy answers 404 to any path with an escaped slash.
+  refuses_slashes: Bool = false,
+  // The status for an entry that's closed.
+  closed_status: u16 = 404,
   looked_up: List<Text> = [],
   page_queries: List<Map<Text, Text>> = [],
 }
@@ -49,6 +55,7 @@ fn number(request: PeerRequest, name: Str) -> Int {
 }
 
 fn OldServer.list(edit self, window: Window) -> FakeResponse {
+  if @page_queries.size == 2 and @later_register.take() is some(later) { @register = later }
   if not @listings.is_empty() {
     rows = @listings[@page_queries.size % @listings.size]
     shown = rows[min(window.offset, rows.size)..].first_items(window.limit)
@@ -68,10 +75,21 @@ fn OldServer.look_up(edit self, id: Str) -> FakeResponse {
   @looked_up.push(id)
   if @lookup_response is some(response) { return response }
   if @corrupt_ids.has(id) { return FakeResponse { status: 500 } }
-  row = @register.rows.first_where(row => row.id == id) else return FakeResponse { status: 404 }
+  if @refuses_slashes and id.has('/') { return FakeResponse { status: 404 } }
+  row = @register.rows.first_where(row => row.id == id)
+    else return FakeResponse { status: @closed_status }
   FakeResponse { body: json.encode(row) }
 }
 
+fn OldServer.hold(edit self, rows: [Row]) { @register = Register.of(rows) }
+
+fn OldServer.hold_from_second_page(edit self, rows: [Row]) {
+  @later_register = Register.of(rows)
+  @page_queries.clear()
+}
+
+fn OldServer.refuse_slashes(edit self) { @refuses_slashes = true }
+fn OldServer.set_closed_status(edit self, status: u16) { @closed_status = status }
 fn OldServer.set_churn(edit self, changes: Int) { @churn = changes }
 fn OldServer.corrupt(edit self, id: Str) { @corrupt_ids.push(id) }
 fn OldServer.close_once_listed(edit self, id: Str) { @closing_ids.push(id) }
@@ -93,6 +111,11 @@ fn with_server(scene: fn()) {
 fn command(options: Str) -> Text { "{peer_address("old")}/addresses --page-size 10 {options}" }
 
 fn rollcall(options: Str = "--out new.json") -> CommandResult { run_command(command(options)) }
+
+// Leaves the page size as it is by default.
+fn rollcall_by_default(options: Str = "--out new.json") -> CommandResult {
+  run_command("{peer_address("old")}/addresses {options}")
+}
 
 // Runs a scene in which last.json is a report of the register as it starts.
 fn after_billing(scene: fn()) {
@@ -150,7 +173,7 @@ test "the options choose the form and the size of a request" {
       ("--page-size 100000", "limit=100000 offset=0"),
       ("--paging numbered", "page=1 size=100"),
     )
-    expect run_command("{peer_address("old")}/addresses --out new.json {options}").exit_code == 0
+    expect rollcall_by_default("--out new.json {options}").exit_code == 0
     expect Peers.page_queries[0].map((name, value) => "{name}={value}").sorted().join(" ") == query
   })
 }
@@ -284,6 +307,61 @@ test "with busy clerks and a failing network, no open entry is lost" {
     for row in billed {
       expect listed.has(row.id) != saved.changes.removed.has(row)
       if Peers.register.rows.any(open => open.id == row.id) { expect listed.has(row.id) }
+    }
+  })
+}
+
+// ## Ids with a slash
+
+// Bills "Elm Row 001" to "Elm Row 300" in last.json. Their ids are S1 to S300, except that those
+// with these numbers have a slash.
+fn bill_elm_row(with_slash: [Int]) -> List<Row> {
+  rows = List.filled_by(300, i => {
+    id: Text = if with_slash.has(i + 1) { "S/{i + 1}" } else { "S{i + 1}" }
+    Row { id, version: 1, address: "Elm Row {(i + 1).zero_pad(3)}" }
+  })
+
+  Peers.hold(rows)
+  expect rollcall_by_default("--out last.json").exit_code == 0
+  rows
+}
+
+fn without_250_and_280(rows: [Row]) -> List<Row> { rows[..249] + rows[250..279] + rows[280..] }
+
+test "an open entry isn't removed because a proxy refuses the slash in its id" {
+  with_server(() => {
+    billed = bill_elm_row([17, 250])
+    renamed = Row { id: "S/250", version: 2, address: "Ash Row 001" }
+    Peers.hold_from_second_page([renamed] + without_250_and_280(billed))
+    Peers.refuse_slashes()
+    run = rollcall_by_default(again)
+    saved = saved_report()
+    expect saved.changes.removed.map(row => row.id) == ["S280"]
+    expect saved.unconfirmed == ["S/250"] and saved.addresses.has(billed[249])
+    expect saved.unverified.is_empty() and run.exit_code == 1
+  })
+}
+
+test "a closed entry with a slash is removed if another with a slash can be found" {
+  with_server(() => {
+    Peers.hold(without_250_and_280(bill_elm_row([17, 250])))
+    expect rollcall_by_default(again).exit_code == 0
+    expect saved_report().changes.removed.map(row => row.id) == ["S/250", "S280"]
+  })
+}
+
+test "the only entry with a slash is removed by a 410, and not by a 404" {
+  with_server(() => {
+    Peers.hold(without_250_and_280(bill_elm_row([250])))
+    is_410 = each(false, true)
+    Peers.set_closed_status(if is_410 { 410 } else { 404 })
+    run = rollcall_by_default(again)
+    saved = saved_report()
+    removed = saved.changes.removed.map(row => row.id)
+    if is_410 {
+      expect removed == ["S/250", "S280"] and run.exit_code == 0
+    } else {
+      expect removed == ["S280"] and saved.unconfirmed == ["S/250"] and run.exit_code == 1
     }
   })
 }

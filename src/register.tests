@@ -19,6 +19,11 @@ pub fn Register.new(size: Int, seed: u64 = 1) -> Register {
   register
 }
 
+// Just these rows, in this order.
+pub fn Register.of(rows: [Row]) -> Register {
+  Register { rows: copy rows, original: copy rows, rng: random.new(1) }
+}
+
 fn sorts_before(a: Row, b: Row) -> Bool {
   a.address < b.address or (a.address == b.address and a.id < b.id)
 }
