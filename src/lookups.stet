@@ -17,10 +17,10 @@ pub spec fn has_no_repeats(ids: [Text]) -> Bool {
 
 // Looks up each of the ids. The rows that turn up are added to `seen`.
 pub fn confirm(source: Server, ids: [Text], edit seen: Sightings) -> Findings {
-  claim every id in result.gone { ids.has(id) and Server.look_up(id: id) returned :gone }
+  claim every id in result.gone { ids.has(id) and Server.look_up(id: id) returned :gone(_) }
 
   // A "gone" only counts if a later lookup finds an entry, which shows that lookups work.
-  claim after Server.look_up(_, id) returned :gone {
+  claim after Server.look_up(_, id) returned :gone(_) {
     not ids.has(id) or result.unconfirmed.has(id) or Server.look_up returned :found(_)
   }
 
@@ -74,7 +74,7 @@ pub fn confirm(source: Server, ids: [Text], edit seen: Sightings) -> Findings {
       break
     }
 
-    if answer is :gone { findings.gone.add(id) } else { findings.unconfirmed.push(id) }
+    if answer is :gone(_) { findings.gone.add(id) } else { findings.unconfirmed.push(id) }
   }
 
   findings

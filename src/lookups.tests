@@ -59,3 +59,41 @@ test "if the route breaks partway, the later 404s don't count" {
   outcome = confirm_with(FakeHttp { replies: [reply(404), found("a")] }, "a", "x y z")
   expect outcome.findings == Findings { gone: Set.of<Text>(["x"]), unconfirmed: ["y", "z"] }
 }
+
+// An entry that's in doubt.
+data Doubted { has_slash: Bool, is_open: Bool, is_410_if_closed: Bool }
+
+test "behind any proxy, no open entry is gone, and all that can be settled is" (
+  entries: List<Doubted>,
+  is_slash_listed: Bool,
+  are_slashes_refused: Bool,
+) {
+  listed = if is_slash_listed { "a b/1 c d e" } else { "a b c d e" }
+  var http = server_with("a b c d e"), ids = List<Text>()
+  if not are_slashes_refused { http.by_url["http://old.example/b%2F1"] = found("b/1") }
+
+  var expected = Findings { gone: Set(), unconfirmed: [] }
+  for index, entry in entries {
+    id: Text = if entry.has_slash { "x/{index}" } else { "x{index}" }
+    ids.push(id)
+    if entry.has_slash and are_slashes_refused {
+      expected.unconfirmed.push(id)
+      continue
+    }
+
+    url = "http://old.example/{id.percent_encode()}"
+    if entry.is_open {
+      http.by_url[url] = found(id)
+      expected.found.push(row(id))
+    } else if entry.is_410_if_closed {
+      http.by_url[url] = reply(410)
+      expected.gone.add(id)
+    } else if entry.has_slash and not is_slash_listed {
+      expected.unconfirmed.push(id)
+    } else {
+      expected.gone.add(id)
+    }
+  }
+
+  expect confirm_with(http, listed, ids.join(" ")).findings == expected
+}

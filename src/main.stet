@@ -142,11 +142,21 @@ fn reconcile(source: Server, previous: Sightings, finished: Walk) -> Report {
   claim result.changes.match_rows(previous.newest, result.addresses)
 
   // Nothing is reported as removed until a direct lookup confirms it.
-  claim every row in result.changes.removed { Server.look_up(id: row.id) returned :gone }
+  claim every row in result.changes.removed { Server.look_up(id: row.id) returned :gone(_) }
 
   // A 404 takes nothing off the list until a later lookup has found an entry.
-  claim after Server.look_up(_, id) returned :gone {
+  claim after Server.look_up(_, id) returned :gone(_) {
     result.lists(id) or Server.look_up returned :found(_)
+  }
+
+  // Nor does one that only the id's slash may have caused, until a later lookup has got a slash
+  // through, and found an entry that the pages showed.
+  claim after Server.look_up(_, id) returned :gone(404) {
+    not id.has('/')
+      or result.lists(id)
+      or any Server.look_up(_, other) returned :found(_) {
+        other.has('/') and finished.seen.newest.has(other)
+      }
   }
 
   // An entry that stays unchanged is on the list, unless it lies in an unverified stretch or a
@@ -155,7 +165,7 @@ fn reconcile(source: Server, previous: Sightings, finished: Walk) -> Report {
     if finished.coverage.pages.all(page => entry.fits(page)) {
       result.addresses.any(row => row.id == entry.row.id)
         or result.unverified.any(gap => entry.lies_in(gap))
-        or Server.look_up(id: entry.row.id) returned :gone
+        or Server.look_up(id: entry.row.id) returned :gone(_)
     }
   }
 
@@ -171,14 +181,14 @@ fn reconcile(source: Server, previous: Sightings, finished: Walk) -> Report {
   // Each entry has the newest version that any page showed, or a newer one.
   claim every listed in finished.seen.history {
     result.addresses.any(row => row.id == listed.id and row.version >= listed.version)
-      or (not result.lists(listed.id) and Server.look_up(id: listed.id) returned :gone)
+      or (not result.lists(listed.id) and Server.look_up(id: listed.id) returned :gone(_))
   }
 
   // The same goes for what any lookup showed.
   claim every Server.look_up(_, _) returned answer {
     if answer is :found(found) {
       result.addresses.any(row => row.id == found.id and row.version >= found.version)
-        or (not result.lists(found.id) and Server.look_up(id: found.id) returned :gone)
+        or (not result.lists(found.id) and Server.look_up(id: found.id) returned :gone(_))
     }
   }
 
@@ -249,7 +259,7 @@ fn run(options: Options) -> Report {
         and every Server.fetch(_, window) returned reply { entry.was_in_place(window, reply) } {
       result.lists(entry.row.id)
         or result.unverified.any(gap => entry.lies_in(gap))
-        or Server.look_up(id: entry.row.id) returned :gone
+        or Server.look_up(id: entry.row.id) returned :gone(_)
     }
   }
 
@@ -258,7 +268,7 @@ fn run(options: Options) -> Report {
     every listed: Row {
       not was_fetched(listed)
         or result.addresses.any(row => row.id == listed.id and row.version >= listed.version)
-        or (not result.lists(listed.id) and Server.look_up(id: listed.id) returned :gone)
+        or (not result.lists(listed.id) and Server.look_up(id: listed.id) returned :gone(_))
     }
   }
 

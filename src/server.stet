@@ -83,7 +83,7 @@ pub fn Server.fetch(self, window: Window) -> Reply {
   @get(path).require_success(get_request).parse_json<Reply>()
 }
 
-pub type Answer = found(Row) | gone | unknown(LogLine)
+pub type Answer = found(Row) | gone(status: u16) | unknown(LogLine)
 
 // Where the server keeps an entry. Only the claims use this, to check the request that's made.
 fn entry_path(id: Str) -> Url { "/{id}" }
@@ -96,7 +96,8 @@ pub fn Server.look_up(self, id: Str) -> Answer {
 
   // The server's own "not found" or "gone" counts, and never an error or a silence.
   claim every Server.get(_, _) returned sent {
-    (result is :gone) == (sent is :response(response) and response.status is 404 | 410)
+    (result is :gone(_)) == (sent is :response(response) and response.status is 404 | 410)
+      and if result is :gone(status) { sent is :response(denial) and denial.status == status }
   }
 
   // A row is only found if the server sent it, and it's this entry's.
@@ -104,7 +105,7 @@ pub fn Server.look_up(self, id: Str) -> Answer {
 
   sent = @get("/{id}")
   :response(response) = sent else return :unknown("{sent}")
-  if response.status == 404 or response.status == 410 { return :gone }
+  if response.status == 404 or response.status == 410 { return :gone(response.status) }
   if response.status != 200 {
     return :unknown("the server responded with {response.status}")
   }

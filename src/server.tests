@@ -53,7 +53,7 @@ test "no page or lookup may come from a cache" {
 
 test "only 404 and 410 say that an entry is gone" {
   for status in 200..600 {
-    expect (answer_to(reply(u16(status))) is :gone) == [404, 410].has(status)
+    expect (answer_to(reply(u16(status))) is :gone(_)) == [404, 410].has(status)
   }
 }
 
