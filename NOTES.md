@@ -11,10 +11,6 @@
   sorts by address and breaks ties at random breaks this. The command only notices if a lookup finds
   an unchanged entry that the pages left out, in a run with no unverified stretch to explain it.
   Otherwise such a server can lose entries with no warning, so ask how it breaks ties.
-- **Is a 404 always a confirmation?** A broken route or an empty database would then close every
-  account. So a 404 only counts if an entry that's still listed can be looked up right after it. If
-  the whole list is really closed, its entries are reported as unconfirmed, and not as removed. A
-  404 that's wrong for just some ids, as from a proxy that refuses an escaped slash, still counts.
 - **May a new entry be missed if it's renamed during the run?** If it moves into the part that's
   been read, and the previous report doesn't have it, it's on no page and isn't looked up. The list
   is still called verified, as the spec allows. A second pass would catch most, at twice the
@@ -36,7 +32,8 @@
    report calls unverified.
 2. No identifier is on my list twice.
 3. Each entry is the newest version that the run saw.
-4. Nothing is reported as removed until a direct lookup has confirmed it.
+4. Nothing is reported as removed until a direct lookup has confirmed it. An entry is never removed
+   on a 404 that only its slash may have caused.
 5. An address that I billed last time never just vanishes: it's still on my list, or it's reported
    as removed.
 6. The run ends, however the server behaves, and tells me if anything is in doubt.
@@ -46,8 +43,12 @@
 - An entry that's added, renamed or closed during the run may show as it was before the change, or
   not at all if it wasn't billed last time. The next run catches up.
 - The entries that are looked up are those of the previous list that no page showed, and those that
-  dropped out of an overlap. Three listed entries serve to check that lookups work, and once none of
-  those three can be found, the rest are left unconfirmed.
+  dropped out of an overlap.
+- A 404 or 410 only counts if a listed entry can be looked up right after it. Three serve as that
+  check, and once none of them can be found, the rest are left unconfirmed. So if the whole list is
+  really closed, its entries are reported as unconfirmed, and not as removed.
+- A 404 for an id with a slash is checked against up to three listed ids with a slash instead, and
+  the lookups go on if that fails. A 404 that's wrong for some other kind of id still counts.
 - If a lookup finds a missing entry unchanged, and no stretch is unverified, the pages can't be
   trusted. The whole list is then reported as one unverified stretch.
 - No redirect is followed. An id that a path can't name, such as `..` or an empty one, can't be

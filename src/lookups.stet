@@ -24,6 +24,15 @@ pub fn confirm(source: Server, ids: [Text], edit seen: Sightings) -> Findings {
     not ids.has(id) or result.unconfirmed.has(id) or Server.look_up returned :found(_)
   }
 
+  // If it's a 404 for an id with a slash, that entry's id has to have a slash too.
+  claim after Server.look_up(_, id) returned :gone(404) {
+    not (ids.has(id) and id.has('/'))
+      or result.unconfirmed.has(id)
+      or any Server.look_up(_, other) returned :found(_) {
+        other.has('/') and (old seen.newest).has(other)
+      }
+  }
+
   claim every Server.look_up(_, id) returned _ { ids.has(id) or old seen.newest.has(id) }
 
   // No id is passed over.
@@ -55,13 +64,31 @@ pub fn confirm(source: Server, ids: [Text], edit seen: Sightings) -> Findings {
   // Each id takes one lookup, and at most three for the controls.
   claim Server.look_up.calls.size <= 4 * ids.size
 
-  controls = choose_controls(seen, ids)
+  doubted = Set.of(ids)
+  listed = seen.newest.keys().filter(id => not doubted.has(id))
+  controls = choose_controls(listed)
+  slash_controls = choose_controls(listed.filter(id => id.has('/')))
+  prove every id in controls { seen.newest.has(id) and not ids.has(id) }
+  prove every id in slash_controls { seen.newest.has(id) and not ids.has(id) and id.has('/') }
+
   var findings = Findings { gone: Set(), unconfirmed: [] }
   for index, id in ids {
     answer = source.look_up(id)
     if answer is :found(row) {
       seen.add(row)
       findings.found.push(row)
+      continue
+    }
+
+    // A proxy may say 404 to any path with an escaped slash, while other lookups work.
+    if answer is :gone(404) and id.has('/') {
+      if finds_any(source, slash_controls, edit seen) {
+        findings.gone.add(id)
+      } else {
+        Log.line("rollcall: the 404 for {id} doesn't count, as no listed id with a slash was found")
+        findings.unconfirmed.push(id)
+      }
+
       continue
     }
 
@@ -80,14 +107,13 @@ pub fn confirm(source: Server, ids: [Text], edit seen: Sightings) -> Findings {
   findings
 }
 
-// A few entries that should still exist. They're far apart, since neighbors may close together.
-fn choose_controls(seen: Sightings, in_doubt: [Text]) -> List<Text> {
+// A few of the entries that should still exist. They're far apart, since neighbors may close
+// together.
+fn choose_controls(listed: [Text]) -> List<Text> {
   claim result.size <= 3
-  claim every id in result { seen.newest.has(id) and not in_doubt.has(id) }
+  claim every id in result { listed.has(id) }
 
-  doubted = Set.of(in_doubt)
-  listed = seen.newest.keys().filter(id => not doubted.has(id))
-  if listed.size <= 3 { return listed }
+  if listed.size <= 3 { return copy listed }
   [listed[listed.size - 1], listed[listed.size / 2], listed[0]]
 }
 

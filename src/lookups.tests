@@ -60,6 +60,12 @@ test "if the route breaks partway, the later 404s don't count" {
   expect outcome.findings == Findings { gone: Set.of<Text>(["x"]), unconfirmed: ["y", "z"] }
 }
 
+test "each 404 for an id with a slash needs its own check" {
+  replies = [reply(404), found("b/1"), reply(404), reply(404), reply(404), found("b/1")]
+  outcome = confirm_with(FakeHttp { replies }, "a b/1", "x/1 x/2 x/3")
+  expect outcome.findings == Findings { gone: Set.of<Text>(["x/1", "x/3"]), unconfirmed: ["x/2"] }
+}
+
 // An entry that's in doubt.
 data Doubted { has_slash: Bool, is_open: Bool, is_410_if_closed: Bool }
 
