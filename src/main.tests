@@ -19,6 +19,7 @@ shared type OldServer {
   churn: Int = 0,
   // Any answer that would have one of these entries is an error.
   corrupt_ids: List<Text> = [],
+  corrupt_status: u16 = 500,
   // Entries to close, each just after it's first listed.
   closing_ids: List<Text> = [],
   // The listing has these rows in turn, in place of the register's. Lookups aren't affected.
@@ -63,7 +64,10 @@ fn OldServer.list(edit self, window: Window) -> FakeResponse {
   }
 
   reply = @register.reply(window)
-  if reply.rows.any(row => @corrupt_ids.has(row.id)) { return FakeResponse { status: 500 } }
+  if reply.rows.any(row => @corrupt_ids.has(row.id)) {
+    return FakeResponse { status: @corrupt_status }
+  }
+
   for index, row in reverse reply.rows {
     if @closing_ids.has(row.id) { @close(window.offset + index, window.offset + index + 1) }
   }
@@ -74,7 +78,7 @@ fn OldServer.list(edit self, window: Window) -> FakeResponse {
 fn OldServer.look_up(edit self, id: Str) -> FakeResponse {
   @looked_up.push(id)
   if @lookup_response is some(response) { return response }
-  if @corrupt_ids.has(id) { return FakeResponse { status: 500 } }
+  if @corrupt_ids.has(id) { return FakeResponse { status: @corrupt_status } }
   if @refuses_slashes and id.has('/') { return FakeResponse { status: 404 } }
   row = @register.rows.first_where(row => row.id == id)
     else return FakeResponse { status: @closed_status }
@@ -91,7 +95,12 @@ fn OldServer.hold_from_second_page(edit self, rows: [Row]) {
 fn OldServer.refuse_slashes(edit self) { @refuses_slashes = true }
 fn OldServer.set_closed_status(edit self, status: u16) { @closed_status = status }
 fn OldServer.set_churn(edit self, changes: Int) { @churn = changes }
-fn OldServer.corrupt(edit self, id: Str) { @corrupt_ids.push(id) }
+
+fn OldServer.corrupt(edit self, id: Str, status: u16 = 500) {
+  @corrupt_ids.push(id)
+  @corrupt_status = status
+}
+
 fn OldServer.close_once_listed(edit self, id: Str) { @closing_ids.push(id) }
 fn OldServer.show_in_turn(edit self, take listings: List<List<Row>>) { @listings = listings }
 fn OldServer.answer_lookups(edit self, response: FakeResponse) { @lookup_response = response }
@@ -363,6 +372,53 @@ test "the only entry with a slash is removed by a 410, and not by a 404" {
     } else {
       expect removed == ["S280"] and saved.unconfirmed == ["S/250"] and run.exit_code == 1
     }
+  })
+}
+
+// ## An order that isn't fixed
+
+const whole_list: List<Gap> = [Gap { after: none, before: none }]
+
+// E0001, E0002 and so on.
+fn numbered_rows(count: Size) -> List<Row> {
+  List.filled_by(count, i => Row { id: "E{(i + 1).zero_pad(4)}", version: 1, address: "Elm Row" })
+}
+
+fn swap_99_and_100_from_second_page() {
+  var rows = numbered_rows(1000)
+  Peers.hold(rows)
+  rows.swap(98, 99)
+  Peers.hold_from_second_page(rows)
+}
+
+test "nothing is verified once two pages show unchanged entries in opposite orders" {
+  with_server(() => {
+    swap_99_and_100_from_second_page()
+    run = rollcall_by_default("--out new.json --paging {each("offset", "numbered")}")
+    saved = saved_report()
+    expect saved.addresses == numbered_rows(1000)
+    expect saved.unverified == whole_list and run.exit_code == 1
+    expect run.stderr.count("order isn't fixed") == 1
+    expect run.stderr.contains("E0099") and run.stderr.contains("E0100")
+  })
+}
+
+test "a page that can't be read doesn't hide that entries swapped places" {
+  with_server(() => {
+    swap_99_and_100_from_second_page()
+    Peers.corrupt("E0700", status: 400)
+    expect rollcall_by_default().exit_code == 1
+    expect saved_report().unverified == whole_list
+  })
+}
+
+test "with no swap, only the stretch around a page that can't be read is unverified" {
+  with_server(() => {
+    Peers.hold(numbered_rows(1000))
+    Peers.corrupt("E0700", status: 400)
+    expect rollcall_by_default().exit_code == 1
+    stretches = saved_report().unverified.map(gap => (gap.after?.id, gap.before?.id))
+    expect stretches == [("E0670", "E0766")]
   })
 }
 

@@ -187,6 +187,20 @@ test "a stretch that changes at every request is reported, and the rest is still
   expect outcome.gaps.size == 1 and outcome.gaps[0].before is not none
 }
 
+test "if ties are broken anew for each page, one unreadable page doesn't explain what's missed" {
+  var rng = random.new(1)
+  outcome = walk_with(:offset, Register.new(5000), 100, (register, _, window) => {
+    if window.offset <= 4800 < window.offset + window.limit { return none }
+
+    // Each 40 entries are a block of flats with one address.
+    var rows = copy register.rows
+    for start in 0..5000 by 40 { rng.shuffle(edit rows[start..start + 40]) }
+    Register.of(rows).reply(window)
+  })
+
+  expect outcome.gaps == [Gap { after: none, before: none }]
+}
+
 test "a server's own limit on a page isn't taken for the end" {
   outcome = walk_with(each(Paging.all), Register.new(200), 100, (register, _, window) => {
     register.reply(Window { ..window, limit: min(window.limit, 30) })
