@@ -7,8 +7,9 @@ import io
 import json
 import settings
 import ./coverage { Gap, Unchanged }
-import ./listing { Page, Row, Window }
+import ./listing { Page, Reply, Row, Window }
 import ./lookups
+import ./order
 import ./paging { Paging }
 import ./report { Report }
 import ./server { Server }
@@ -68,6 +69,9 @@ fn read_previous(file: Path, out: Path) -> Sightings {
 spec fn was_fetched(row: Row) -> Bool {
   any Server.fetch(_, _) returned reply { reply.rows.has(row) }
 }
+
+// The replies that were read, in order.
+spec fn replies() -> [Reply] { Server.fetch.calls.filter_map(call => call.result) }
 
 fn read_listing(source: Server, page_size: PageSize) -> Walk {
   // What's verified rests only on replies that were fetched, each with the window that was asked
@@ -261,6 +265,12 @@ fn run(options: Options) -> Report {
         or result.unverified.any(gap => entry.lies_in(gap))
         or Server.look_up(id: entry.row.id) returned :gone(_)
     }
+  }
+
+  // Nothing is called verified once two pages in a row have shown unchanged entries swapping
+  // places.
+  claim if succeeds and order.has_a_swap(replies()) {
+    result.unverified == [Gap { after: none, before: none }]
   }
 
   // No row is older than one that was fetched.
