@@ -6,11 +6,6 @@
   and a lookup by id that answers 404 or 410 for a closed entry. The spec speaks of both positions
   and numbered pages, so `--paging` offers both. A server with numbered pages of one fixed size
   can't be overlapped, so it can't be verified, and some of its pages aren't even read.
-- **Does the server keep a fixed order?** "Verified" takes it that entries which don't change never
-  swap places, and that each page is cut from the list as it stood at one moment. A server that
-  sorts by address and breaks ties at random breaks this. The command only notices if a lookup finds
-  an unchanged entry that the pages left out, in a run with no unverified stretch to explain it.
-  Otherwise such a server can lose entries with no warning, so ask how it breaks ties.
 - **May a new entry be missed if it's renamed during the run?** If it moves into the part that's
   been read, and the previous report doesn't have it, it's on no page and isn't looked up. The list
   is still called verified, as the spec allows. A second pass would catch most, at twice the
@@ -38,6 +33,8 @@
    as removed.
 6. The run ends, however the server behaves, and tells me if anything is in doubt.
 7. I never get half a report, and never lose the previous one.
+8. No part of the list is called verified once two pages in a row have shown unchanged entries
+   swapping places.
 
 ## Other rules
 - An entry that's added, renamed or closed during the run may show as it was before the change, or
@@ -49,6 +46,7 @@
   really closed, its entries are reported as unconfirmed, and not as removed.
 - A 404 for an id with a slash is checked against up to three listed ids with a slash instead, and
   the lookups go on if that fails. A 404 that's wrong for some other kind of id still counts.
+- Two pages are in a row even if requests failed between them. Only the first swap is named.
 - If a lookup finds a missing entry unchanged, and no stretch is unverified, the pages can't be
   trusted. The whole list is then reported as one unverified stretch.
 - No redirect is followed. An id that a path can't name, such as `..` or an empty one, can't be

@@ -87,6 +87,8 @@ fn read_listing(source: Server, page_size: PageSize) -> Walk {
     every row: Row { result.seen.history.has(row) == was_fetched(row) }
   }
 
+  claim if succeeds { result.order.replies == replies() }
+
   // However the server answers, its first reply limits the number of requests.
   claim Walk.new.calls.size <= 1
   claim before Server.fetch(_, _) {
@@ -107,6 +109,7 @@ fn read_listing(source: Server, page_size: PageSize) -> Walk {
     // Each pass uses up a request, so the loop ends.
     decreases progress.requests_left
     invariant Server.fetch.calls.size + progress.requests_left <= allowed
+    invariant progress.order.replies == replies()
     invariant every page: Page {
       if progress.rests_on(page) {
         any Server.fetch(_, asked) returned answer { page.stands_for(asked, answer) }
@@ -120,6 +123,13 @@ fn read_listing(source: Server, page_size: PageSize) -> Walk {
     }
 
     progress.record(window, reply)
+  }
+
+  if progress.order.swap is some(swap) {
+    (one, other) = (swap.first.id, swap.second.id)
+    Log.line(
+      "rollcall: {one} and {other} swapped places, so the order isn't fixed, and nothing is verified"
+    )
   }
 
   progress
@@ -180,6 +190,10 @@ fn reconcile(source: Server, previous: Sightings, finished: Walk) -> Report {
       finished.vanished.get(row.id) != row
         and (finished.seen.newest.has(row.id) or previous.newest.get(row.id) != row)
     }
+  }
+
+  claim if finished.order.swap is not none {
+    result.unverified == [Gap { after: none, before: none }]
   }
 
   // Each entry has the newest version that any page showed, or a newer one.

@@ -2,6 +2,7 @@
 import ./coverage { Coverage, Gap, Unchanged }
 import ./listing { Page, Reply, Row, Window }
 import ./navigator { Navigator }
+import ./order { OrderCheck }
 import ./paging { Paging }
 import ./sightings { Sightings }
 import ./trail { Trail }
@@ -17,6 +18,7 @@ pub type Walk {
   // The rows that dropped out of an overlap, by id, unless that id has turned up since.
   pub readonly vanished: Map<Text, Row> = Map(),
   pub readonly coverage: Coverage = Coverage.new(),
+  pub readonly order: OrderCheck = OrderCheck.new(),
   trail: Trail = Trail.new(),
   navigator: Navigator,
   total: Size,
@@ -50,6 +52,7 @@ pub spec fn most_requests(window: Window, first: Reply) -> Int {
 // Begins with the reply to the window at offset 0.
 pub fn Walk.new(paging: Paging, window: Window, take first: Reply) -> Walk {
   claim result.seen.history == (old first).rows
+  claim result.order.replies == [old first]
   claim every page: Page {
     if result.rests_on(page) { page.stands_for(window, old first) }
   }
@@ -81,6 +84,7 @@ pub fn Walk.next_window(self) -> Window? {
 
 pub fn Walk.record(edit self, window: Window, take reply: Reply) {
   claim @seen.history == old @seen.history + (old reply).rows
+  claim @order.replies == old @order.replies + [old reply]
   claim every page: Page {
     if @rests_on(page) {
       (old self).rests_on(page) or page.stands_for(window, old reply)
@@ -92,6 +96,7 @@ pub fn Walk.record(edit self, window: Window, take reply: Reply) {
 
   @requests_left -= 1
   @total = reply.total
+  @order.add(reply)
   page = reply.into_page(window)
   for row in page.rows {
     @seen.add(row)
@@ -135,7 +140,7 @@ pub fn Walk.record(edit self, window: Window, take reply: Reply) {
 // Notes that the window couldn't be read. The client has already retried, so this counts for more.
 pub fn Walk.record_failure(edit self) {
   claim identical(@seen, old @seen) and identical(@coverage, old @coverage)
-  claim @landing == old @landing
+  claim identical(@order, old @order) and @landing == old @landing
   claim @requests_left == old @requests_left - 1
   claim terminates
 
@@ -159,5 +164,7 @@ pub fn Walk.unverified(self) -> List<Gap> {
     }
   }
 
+  // Overlaps show nothing unless the order is fixed.
+  if @order.swap is not none { return [Gap { after: none, before: none }] }
   @coverage.unverified()
 }
