@@ -15,6 +15,8 @@ shared type OldServer {
   register: Register = Register.new(30),
   // This takes the register's place just before the second page is cut.
   later_register: Register? = none,
+  // If this is set, numbered pages have this size, whatever is asked for.
+  fixed_size: Size? = none,
   // How many entries the clerks change before each request.
   churn: Int = 0,
   // Any answer that would have one of these entries is an error.
@@ -40,7 +42,7 @@ OldServer is Peers {
     if request.route == ["GET", "addresses"] { @page_queries.push(request.query) }
     match request.route {
       ["GET", "addresses"] if request.query.has("page") => {
-        size = number(request, "size")
+        size = @fixed_size else number(request, "size")
         @list(Window { offset: (number(request, "page") - 1) * size, limit: size })
       }
       ["GET", "addresses"] =>
@@ -92,6 +94,7 @@ fn OldServer.hold_from_second_page(edit self, rows: [Row]) {
   @page_queries.clear()
 }
 
+fn OldServer.fix_size(edit self, size: Size) { @fixed_size = size }
 fn OldServer.refuse_slashes(edit self) { @refuses_slashes = true }
 fn OldServer.set_closed_status(edit self, status: u16) { @closed_status = status }
 fn OldServer.set_churn(edit self, changes: Int) { @churn = changes }
@@ -419,6 +422,46 @@ test "with no swap, only the stretch around a page that can't be read is unverif
     expect rollcall_by_default().exit_code == 1
     stretches = saved_report().unverified.map(gap => (gap.after?.id, gap.before?.id))
     expect stretches == [("E0670", "E0766")]
+  })
+}
+
+// ## Numbered pages of one fixed size
+
+test "numbered pages of one fixed size are all read, and aren't verified" {
+  set_time_limit(120s)
+  with_server(() => {
+    (count, size, most_requests) =
+      each((20_000, 50, 410), (3000, 100, 40), (2000, 500, 14), (26, 25, 12))
+    Peers.hold(numbered_rows(count))
+    Peers.fix_size(size)
+    run = rollcall_by_default("--out new.json --paging numbered")
+    saved = saved_report()
+    expect saved.addresses.size == count and Peers.page_queries.size <= most_requests
+    expect saved.unverified == whole_list and run.exit_code == 1
+    expect run.stderr.count("can't overlap") == 1
+  })
+}
+
+test "a list that fits on one short page of a fixed size is verified" {
+  with_server(() => {
+    Peers.hold(numbered_rows(25))
+    Peers.fix_size(25)
+    expect rollcall_by_default("--out new.json --paging numbered") == CommandResult {
+      stdout: "25 addresses: 25 added, 0 changed, 0 removed. The whole list is verified.\n",
+    }
+  })
+}
+
+test "billed entries that no page of a fixed size showed are looked up" {
+  after_billing(() => {
+    Peers.fix_size(7)
+    Peers.close(3, 4)
+    Peers.corrupt("e15")
+    expect rollcall("{again} --paging numbered").exit_code == 1
+    saved = saved_report()
+    expect saved.addresses == Peers.register.rows.sorted_by(row => row.id)
+    expect saved.changes.removed.map(row => row.id) == ["e3"] and saved.unconfirmed == ["e15"]
+    expect saved.unverified == whole_list
   })
 }
 
