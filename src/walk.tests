@@ -209,6 +209,60 @@ test "a server's own limit on a page isn't taken for the end" {
   expect outcome.gaps.is_empty() and outcome.seen.size == 200
 }
 
+// The page with the window's number, from a server whose pages all have this size.
+fn fixed_page(window: Window, size: Size) -> Window {
+  Window { offset: window.offset / window.limit * size, limit: size }
+}
+
+// What a server may do when it's asked for a page that it doesn't have.
+type PastTheEnd = sends_no_rows | refuses | repeats_last_page
+
+fn check_fixed_size(count: Size, size: Size, page_size: Size, past_the_end: PastTheEnd) {
+  require size >= 1
+
+  pages = max(count.ceil_div(size), 1)
+  outcome = walk_with(:numbered, Register.new(count), page_size, (register, _, window) => {
+    cut = fixed_page(window, size)
+    if cut.offset < pages * size { return register.reply(cut) }
+    match past_the_end {
+      :sends_no_rows => register.reply(cut)
+      :refuses => none
+      :repeats_last_page => register.reply(Window { offset: (pages - 1) * size, limit: size })
+    }
+  })
+
+  expect outcome.seen.size == count and outcome.requests <= pages + 10
+  if count <= size and count < page_size {
+    expect outcome.gaps.is_empty() and outcome.requests == 1
+  } else {
+    expect outcome.gaps == [Gap { after: none, before: none }]
+  }
+}
+
+test "every small list is read whole from numbered pages of any fixed size" {
+  for count in 0..=20 {
+    for size in 1..=9 {
+      for page_size in 2..=8 {
+        for past_the_end in PastTheEnd.all {
+          check_fixed_size(count, size, page_size, past_the_end)
+        }
+      }
+    }
+  }
+}
+
+test "so is any other, whether its pages are smaller than is asked for, the same or larger" (
+  full_pages: u8,
+  rest: u8,
+  extra_size: u8,
+  extra_page_size: u8,
+  past_the_end: PastTheEnd,
+) {
+  size = 1 + Int(extra_size)
+  count = Int(full_pages) % 8 * size + Int(rest) % size
+  check_fixed_size(count, size, 2 + Int(extra_page_size), past_the_end)
+}
+
 type Fault = goes_down | ignores_offset | sends_nothing | understates_total | grows_forever
 
 test "a server that never shows the end is given up on" {
