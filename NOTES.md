@@ -4,8 +4,7 @@
 - **What does the old server speak?** The spec doesn't say. The command assumes JSON pages that are
   asked for by position and give the list's total, rows with an `id`, a `version` and an `address`,
   and a lookup by id that answers 404 or 410 for a closed entry. The spec speaks of both positions
-  and numbered pages, so `--paging` offers both. A server with numbered pages of one fixed size
-  can't be overlapped, so it can't be verified, and some of its pages aren't even read.
+  and numbered pages, so `--paging` offers both.
 - **May a new entry be missed if it's renamed during the run?** If it moves into the part that's
   been read, and the previous report doesn't have it, it's on no page and isn't looked up. The list
   is still called verified, as the spec allows. A second pass would catch most, at twice the
@@ -57,7 +56,13 @@
 - The overlap is between a twentieth and a half of a page. `--page-size` is 100 by default, and may
   be 2 to 100,000. If the server sends a shorter first page, that becomes the size.
 - Numbered pages need a size of 20 or more, or some positions can't be straddled and are unverified.
-- The list ends at a page that's short and ends exactly at the server's total.
+- Numbered pages have a fixed size if a request for fewer rows than the first page had gets just as
+  many, or if the first page has one row of several. If the second request doesn't show whether they
+  do, one more asks for the first page again, a row shorter.
+- Pages of a fixed size are then read in turn, from the first, until one that reaches the total is
+  short, fails or has no new entry. One that fails isn't asked for again, and the skips below apply,
+  so a few bad pages in a row may cost as many good ones after them.
+- Any other list ends at a page that's short and ends exactly at the server's total.
 - A request is tried up to five times, for 30 seconds each, and its answer may be up to 16 MB.
 - After 30 pages that get it no further, or two that can't be read, the run skips ahead and reports
   the stretch. That count starts again with each tenth of a page of new entries. After a skip it

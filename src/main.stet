@@ -127,9 +127,11 @@ fn read_listing(source: Server, page_size: PageSize) -> Walk {
 
   if progress.order.swap is some(swap) {
     (one, other) = (swap.first.id, swap.second.id)
-    Log.line(
-      "rollcall: {one} and {other} swapped places, so the order isn't fixed, and nothing is verified"
-    )
+    Log.line("rollcall: {one} and {other} swapped, so the order isn't fixed. Nothing is verified")
+  }
+
+  if progress.sweep is not none {
+    Log.line("rollcall: the pages have one fixed size, so they can't overlap. Nothing is verified")
   }
 
   progress

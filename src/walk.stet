@@ -5,6 +5,8 @@ import ./navigator { Navigator }
 import ./order { OrderCheck }
 import ./paging { Paging }
 import ./sightings { Sightings }
+import ./size_check { SizeCheck }
+import ./sweep { Sweep }
 import ./trail { Trail }
 
 // After this many setbacks with no ground gained between them, the walk accepts a gap and moves on.
@@ -21,6 +23,9 @@ pub type Walk {
   pub readonly order: OrderCheck = OrderCheck.new(),
   trail: Trail = Trail.new(),
   navigator: Navigator,
+  size_check: SizeCheck,
+  // This takes over from the navigator, once the pages turn out to have one fixed size.
+  pub readonly sweep: Sweep? = none,
   total: Size,
   // How many entries the trail has to reach, for the walk to have gained ground.
   milestone: Int = 0,
@@ -68,7 +73,13 @@ pub fn Walk.new(paging: Paging, window: Window, take first: Reply) -> Walk {
   // over every half page of the list as it first stood.
   requests_left = (2 * first.total.ceil_div(page_size) + 10) * patience
 
-  var walk = Walk { navigator: Navigator.new(paging, page_size), total: first.total, requests_left }
+  var walk = Walk {
+    navigator: Navigator.new(paging, page_size),
+    size_check: SizeCheck.new(paging, page_size, first.rows.size),
+    total: first.total,
+    requests_left,
+  }
+
   walk.record(window, first)
   walk
 }
@@ -79,7 +90,8 @@ pub fn Walk.next_window(self) -> Window? {
   claim terminates
 
   if @coverage.has_reached_end or @skips > max_skips or @requests_left <= 0 { return none }
-  @navigator.window(@total)
+  if @sweep is some(sweep) { return sweep.next_window() }
+  @size_check.probe() else @navigator.window(@total)
 }
 
 pub fn Walk.record(edit self, window: Window, take reply: Reply) {
@@ -97,11 +109,35 @@ pub fn Walk.record(edit self, window: Window, take reply: Reply) {
   @requests_left -= 1
   @total = reply.total
   @order.add(reply)
-  page = reply.into_page(window)
-  for row in page.rows {
+  entries_before = @seen.newest.size
+  for row in reply.rows {
     @seen.add(row)
     _ = @vanished.swap_remove(row.id)
   }
+
+  if edit @sweep is some(sweep) {
+    sweep.advance(reply.rows.size, has_new_entries: @seen.newest.size > entries_before, @total)
+    if reply.rows.is_empty() { @add_setbacks(1) } else { @forget_setbacks() }
+  } else if @size_check.shows_size_ignored(window, reply) {
+    @sweep = Sweep.new(@navigator.page_size, fixed_size: reply.rows.size)
+    @forget_setbacks()
+  } else {
+    is_probe = @size_check.probe() is not none
+    @size_check.advance(@size_check.shows_size_honored(window, reply))
+    if not is_probe { @follow(window, reply.into_page(window)) }
+  }
+}
+
+// Lays the page over the trail, places it if it gets the walk further, and takes a bearing from it.
+fn Walk.follow(edit self, window: Window, take page: Page) {
+  proved require every row in page.rows { @seen.newest.has(row.id) }
+  claim identical(@seen, old @seen) and identical(@order, old @order)
+  claim every other: Page {
+    if @rests_on(other) { (old self).rests_on(other) or other == old page }
+  }
+
+  claim @requests_left == old @requests_left
+  claim terminates
 
   page_end = window.offset + page.rows.size
   is_met = @trail.is_met_by(page)
@@ -130,8 +166,7 @@ pub fn Walk.record(edit self, window: Window, take reply: Reply) {
   }
 
   if has_gained_ground or not is_met {
-    @setbacks = 0
-    @skips = 0
+    @forget_setbacks()
   } else if @trail.rows.size <= trail_size {
     @add_setbacks(1)  // A longer trail is no setback, as when changed rows have to be read again.
   }
@@ -145,6 +180,12 @@ pub fn Walk.record_failure(edit self) {
   claim terminates
 
   @requests_left -= 1
+  if edit @sweep is some(sweep) {
+    sweep.advance(rows: 0, has_new_entries: false, @total)
+  } else {
+    @size_check.advance(is_size_honored: false)
+  }
+
   @add_setbacks(patience / 2)
 }
 
@@ -152,8 +193,14 @@ fn Walk.add_setbacks(edit self, count: Int) {
   @setbacks += count
   if @setbacks < patience { return }
 
-  @navigator.skip(2.pow(@skips) - 1)
+  pages = 2.pow(@skips) - 1
+  if edit @sweep is some(sweep) { sweep.skip(pages) } else { @navigator.skip(pages) }
   @skips += 1
+}
+
+fn Walk.forget_setbacks(edit self) {
+  @setbacks = 0
+  @skips = 0
 }
 
 pub fn Walk.unverified(self) -> List<Gap> {
@@ -164,7 +211,7 @@ pub fn Walk.unverified(self) -> List<Gap> {
     }
   }
 
-  // Overlaps show nothing unless the order is fixed.
-  if @order.swap is not none { return [Gap { after: none, before: none }] }
+  // Only overlaps verify anything, and they show nothing unless the order is fixed.
+  if @sweep is not none or @order.swap is not none { return [Gap { after: none, before: none }] }
   @coverage.unverified()
 }

@@ -263,6 +263,80 @@ test "so is any other, whether its pages are smaller than is asked for, the same
   check_fixed_size(count, size, 2 + Int(extra_page_size), past_the_end)
 }
 
+// Walks numbered pages that all have 10 rows. `serve` is given the page's number and its true
+// reply.
+fn sweep_with(count: Size, serve: fn(Int, Reply) -> Reply?) -> Outcome {
+  walk_with(:numbered, Register.new(count), 10, (register, _, window) => {
+    serve(window.offset / window.limit + 1, register.reply(fixed_page(window, 10)))
+  })
+}
+
+test "pages of a fixed size that fail are skipped further and further, and the rest is read" {
+  // From the first that fails, it tries the pages that are 1, 2, 4, 8 and so on further.
+  (first_bad, bad_pages, lost_pages) =
+    each((2, 1, 1), (2, 2, 2), (3, 3, 4), (3, 64, 64), (3, 65, 98), (100, 1, 1))
+  outcome = sweep_with(1000, (number, reply) => {
+    if first_bad <= number < first_bad + bad_pages { none } else { reply }
+  })
+
+  expect outcome.seen.size == 1000 - 10 * lost_pages
+  expect outcome.gaps == [Gap { after: none, before: none }]
+}
+
+test "an empty page of a fixed size isn't the end, unless the total says so" {
+  empty_page = each(2, 5)
+  outcome = sweep_with(100, (number, reply) => {
+    if number == empty_page { Reply { rows: [], total: 100 } } else { reply }
+  })
+
+  expect outcome.seen.size == 90
+}
+
+test "pages of a fixed size aren't asked for all the way to a total that's far too high" {
+  outcome = sweep_with(100, (_, reply) => Reply { ..reply, total: 1_000_000 })
+  expect outcome.seen.size == 100 and outcome.requests == 2 + 10 + 30 + 6
+}
+
+test "pages of a fixed size are read past a total that's out of date" {
+  expect sweep_with(95, (_, reply) => Reply { ..reply, total: 50 }).seen.size == 95
+}
+
+test "pages of a fixed size aren't verified, even where a slide makes them overlap" {
+  count = each(11..40)
+  outcome = walk_with(:numbered, Register.new(count), 10, (register, request, window) => {
+    if request > 0 { register.add(0) }
+    register.reply(fixed_page(window, 10))
+  })
+
+  expect outcome.gaps == [Gap { after: none, before: none }]
+  expect Register.new(count).rows.all(entry => outcome.seen.has(entry.id))
+}
+
+test "a server that honors the size, or caps it, is verified whichever request fails" {
+  (count, page_size, failing) = (each(20, 25, 38, 39, 40, 100), each(20, 50), each(1..4))
+  outcome = walk_with(:numbered, Register.new(count), page_size, (register, request, window) => {
+    if request == failing { return none }
+    register.reply(Window { ..window, limit: min(window.limit, 20) })
+  })
+
+  expect outcome.gaps.is_empty() and outcome.seen.size == count
+}
+
+test "a server that sends one row more than it's asked for isn't taken to ignore the size" {
+  outcome = walk_with(:numbered, Register.new(100), 20, (register, _, window) => {
+    register.reply(Window { ..window, limit: window.limit + 1 })
+  })
+
+  expect outcome.gaps.is_empty() and outcome.seen.size == 100
+}
+
+test "a server that has been seen to honor the size isn't asked for the first page again" {
+  _ = walk_with(:numbered, Register.new(500), 100, (register, request, window) => {
+    expect request == 0 or window.offset > 0
+    if request == 2 { none } else { register.reply(window) }
+  })
+}
+
 type Fault = goes_down | ignores_offset | sends_nothing | understates_total | grows_forever
 
 test "a server that never shows the end is given up on" {

@@ -1,0 +1,34 @@
+// Reads numbered pages of one fixed size, each in turn. They can't overlap, so this verifies
+// nothing.
+import ./listing { Window }
+
+pub type Sweep {
+  // The size that's asked for, and the one that the server uses.
+  page_size: Size,
+  fixed_size: Size,
+  pages_passed: Int = 0,
+  is_over: Bool = false,
+}
+
+pub fn Sweep.new(page_size: Size, fixed_size: Size) -> Sweep { Sweep { page_size, fixed_size } }
+
+// Returns none when the sweep is over.
+pub fn Sweep.next_window(self) -> Window? {
+  if @is_over {
+    none
+  } else {
+    Window { offset: @pages_passed * @page_size, limit: @page_size }
+  }
+}
+
+// Moves on from a page that had this many rows. `total` is the latest size of the list.
+pub fn Sweep.advance(edit self, rows: Size, has_new_entries: Bool, total: Size) {
+  @pages_passed += 1
+
+  // The total may be out of date, so a full page with new entries is never taken to be the last.
+  may_have_more = rows >= @fixed_size and has_new_entries
+  @is_over = @pages_passed * @fixed_size >= total and not may_have_more
+}
+
+// Passes over this many pages, to get beyond a stretch that can't be read.
+pub fn Sweep.skip(edit self, pages: Int) { @pages_passed += pages }
