@@ -6,10 +6,13 @@ import server/scenarios {
 import tasks
 import ./listing { Reply }
 import ./register { Register }
+import ./samples
 
 with scenarios
 
 // ## The fake server
+
+const trillion = 1_000_000_000_000
 
 shared type OldServer {
   register: Register = Register.new(30),
@@ -17,6 +20,9 @@ shared type OldServer {
   later_register: Register? = none,
   // If this is set, numbered pages have this size, whatever is asked for.
   fixed_size: Size? = none,
+  // If this is set, there's a row at every position. It's the first page's total, and the later
+  // ones state a trillion.
+  endless_total: Size? = none,
   // How many entries the clerks change before each request.
   churn: Int = 0,
   // Any answer that would have one of these entries is an error.
@@ -59,6 +65,12 @@ fn number(request: PeerRequest, name: Str) -> Int {
 
 fn OldServer.list(edit self, window: Window) -> FakeResponse {
   if @page_queries.size == 2 and @later_register.take() is some(later) { @register = later }
+  if @endless_total is some(first_total) {
+    rows = List.filled_by(window.limit, i => samples.row("e{window.offset + i}"))
+    total = if @page_queries.size == 1 { first_total } else { trillion }
+    return FakeResponse { body: json.encode(Reply { rows, total }) }
+  }
+
   if not @listings.is_empty() {
     rows = @listings[@page_queries.size % @listings.size]
     shown = rows[min(window.offset, rows.size)..].first_items(window.limit)
@@ -95,6 +107,7 @@ fn OldServer.hold_from_second_page(edit self, rows: [Row]) {
 }
 
 fn OldServer.fix_size(edit self, size: Size) { @fixed_size = size }
+fn OldServer.never_end(edit self, first_total: Size) { @endless_total = first_total }
 fn OldServer.refuse_slashes(edit self) { @refuses_slashes = true }
 fn OldServer.set_closed_status(edit self, status: u16) { @closed_status = status }
 fn OldServer.set_churn(edit self, changes: Int) { @churn = changes }
@@ -462,6 +475,76 @@ test "billed entries that no page of a fixed size showed are looked up" {
     expect saved.addresses == Peers.register.rows.sorted_by(row => row.id)
     expect saved.changes.removed.map(row => row.id) == ["e3"] and saved.unconfirmed == ["e15"]
     expect saved.unverified == whole_list
+  })
+}
+
+// ## The longest list
+
+test "by default, a first page that states over two million entries ends the run" {
+  with_server(() => {
+    (total, exit_code) = each((trillion, 3), (2_000_001, 3), (2_000_000, 1))
+    set_peer_behavior("old", Behavior { body: json.encode(Reply { rows: [], total }) })
+    run = rollcall()
+    expect run.exit_code == exit_code
+    expect run.stderr.contains("--max-entries") == (exit_code == 3)
+    expect (read_file("new.json") is none) == (exit_code == 3)
+  })
+}
+
+test "a list of just --max-entries is verified" {
+  with_server(() => {
+    Peers.hold(numbered_rows(300))
+    expect rollcall_by_default("--out new.json --max-entries 300") == CommandResult {
+      stdout: "300 addresses: 300 added, 0 changed, 0 removed. The whole list is verified.\n",
+    }
+  })
+}
+
+test "a longer one takes one request, and nothing is written" {
+  with_server(() => {
+    Peers.hold(numbered_rows(300))
+    run = rollcall_by_default("--out new.json --max-entries 299")
+    expect run.exit_code == 3 and run.stderr.contains("--max-entries")
+    expect Peers.page_queries.size == 1 and read_file("new.json") is none
+  })
+}
+
+test "a server that never stops sending rows is only read as far as --max-entries" {
+  with_server(() => {
+    Peers.never_end(first_total: 1000)
+    Peers.fix_size(100)
+    paging = each("offset", "numbered")
+    run = rollcall_by_default("--out new.json --max-entries 2000 --paging {paging}")
+    expect run.exit_code == 1 and run.stderr.count("--max-entries") == 1
+    saved = saved_report()
+    expect 2001 <= saved.addresses.size <= 2100
+    expect saved.unverified.size == 1 and saved.unverified[0].before is none
+  })
+}
+
+test "billed entries beyond --max-entries are looked up as usual" {
+  after_billing(() => {
+    Peers.close(28, 29)
+    Peers.never_end(first_total: 15)
+    expect rollcall("{again} --max-entries 15").exit_code == 1
+    saved = saved_report()
+    expect saved.addresses.size == 29 and saved.changes.removed.map(row => row.id) == ["e28"]
+    expect saved.unverified.map(gap => (gap.after?.id, gap.before?.id)) == [("e18", none)]
+  })
+}
+
+test "--max-entries takes any whole number of at least 1, and nothing else" {
+  with_server(() => {
+    (arguments, complaint) = each(
+      ("http://127.0.0.1:1/addresses --max-entries 0", "--max-entries"),
+      ("http://127.0.0.1:1/addresses --max-entries -1", "--max-entries"),
+      ("http://127.0.0.1:1/addresses --max-entries 1.5", "--max-entries"),
+      ("http://127.0.0.1:1/addresses --max-entries many", "--max-entries"),
+      ("http://127.0.0.1:1/addresses --max-entries 1 --previous missing.json", "previous"),
+      ("ftp://127.0.0.1/addresses --max-entries 5000000", "https"),
+    )
+    run = run_command("{arguments} --out report.json")
+    expect run.exit_code == 2 and run.stdout == "" and run.stderr.contains(complaint)
   })
 }
 
