@@ -1,4 +1,5 @@
 // rollcall URL --out FILE [--previous FILE] [--paging offset|numbered] [--page-size N]
+//   [--max-entries N]
 //
 // Reads every service address from a listing that changes while it's being read.
 import cli
@@ -19,16 +20,18 @@ import ./walk { Walk }
 // Reads the whole list of service addresses at URL, and writes a report of it as JSON.
 data Options {
   url: cli.Setting,
-  out: cli.File,              // where to write the report
-  previous: cli.File?,        // the report of the last billing run
-  paging: Paging = :offset,   // how the server takes a position
-  page_size: PageSize = 100,  // the most rows to ask for at once
+  out: cli.File,                        // where to write the report
+  previous: cli.File?,                  // the report of the last billing run
+  paging: Paging = :offset,             // how the server takes a position
+  page_size: PageSize = 100,            // the most rows to ask for at once
+  max_entries: MaxEntries = 2_000_000,  // the longest list to read
 }
 
 Options is cli.Cli { url as "URL", paging as "--paging" }
 
 // A page needs room for a known row and a new one.
 type PageSize = Int where 2 <= it <= 100_000
+type MaxEntries = Int where it >= 1
 
 // The ways that a run can end with no report. Each one holds the message for the user.
 type Failure = bad_input(LogLine) | no_listing(LogLine) | not_saved(LogLine)
@@ -72,6 +75,15 @@ spec fn was_fetched(row: Row) -> Bool {
 
 // The replies that were read, in order.
 spec fn replies() -> [Reply] { Server.fetch.calls.filter_map(call => call.result) }
+
+// Whether the pages so far have shown no more than this many different ids.
+spec fn has_shown_at_most(count: Int) -> Bool {
+  any ids: [Text] {
+    ids.size <= count and every row: Row {
+      if was_fetched(row) { ids.has(row.id) }
+    }
+  }
+}
 
 fn read_listing(source: Server, page_size: PageSize) -> Walk {
   // What's verified rests only on replies that were fetched, each with the window that was asked
@@ -287,6 +299,14 @@ fn run(options: Options) -> Report {
   // places.
   claim if succeeds and order.has_a_swap(replies()) {
     result.unverified == [Gap { after: none, before: none }]
+  }
+
+  // No page is asked for after the pages have shown more than --max-entries different ids.
+  claim before Server.fetch(_, _) { has_shown_at_most(options.max_entries) }
+
+  // If the first page states more than that, nothing more is asked for, and nothing is written.
+  claim if replies().first() is some(first) and first.total > options.max_entries {
+    fails and Server.fetch.calls.size == 1 and Server.look_up never called and io.save never called
   }
 
   // No row is older than one that was fetched.
