@@ -17,9 +17,6 @@
   apart.
 - **How long may a run wait for a busy server?** It waits for a Retry-After of up to about three
   minutes. A longer one counts as a failure, so the rest of the list soon ends up unverified.
-- **How long may a list be?** The spec gives no limit, so a run's limit on requests comes from the
-  total on the first page. A server that states an absurd total and never stops sending new rows
-  looks like a huge list, and the run goes on until memory runs out. A largest size would stop that.
 
 ## Rules that must always hold
 1. An entry that nobody touches during the run is on my list, unless it lies in a stretch that the
@@ -34,6 +31,7 @@
 7. I never get half a report, and never lose the previous one.
 8. No part of the list is called verified once two pages in a row have shown unchanged entries
    swapping places.
+9. No page is asked for after the pages have shown more than `--max-entries` different ids.
 
 ## Other rules
 - An entry that's added, renamed or closed during the run may show as it was before the change, or
@@ -72,3 +70,6 @@
   sort later than its `before`. Stretches may also overlap each other.
 - So that a list that grows forever can't hold it up, a run asks for at most 60 pages for each that
   the list had at first, and 300 more. The rest is then unverified.
+- Only the first page's total is held against `--max-entries`. Entries that closed during the run
+  count toward it, but new versions of one id, and rows that only a lookup found, don't. If the page
+  that passes it also ends the list, the run still names the option, and nothing more is unverified.

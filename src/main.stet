@@ -85,7 +85,7 @@ spec fn has_shown_at_most(count: Int) -> Bool {
   }
 }
 
-fn read_listing(source: Server, page_size: PageSize) -> Walk {
+fn read_listing(source: Server, page_size: PageSize, max_entries: MaxEntries) -> Walk {
   // What's verified rests only on replies that were fetched, each with the window that was asked
   // for.
   claim if succeeds {
@@ -112,12 +112,23 @@ fn read_listing(source: Server, page_size: PageSize) -> Walk {
       }
   }
 
+  // So does `max_entries`.
+  claim before Server.fetch(_, _) { has_shown_at_most(max_entries) }
+  claim if replies().first() is some(first) and first.total > max_entries {
+    fails and Server.fetch.calls.size == 1
+  }
+
   start = Window { offset: 0, limit: page_size }
   first = source.fetch(start) catch e { fail Failure.no_listing("can't read the first page: {e}") }
+  if first.total > max_entries {
+    fail Failure.no_listing(
+      "the list has {first.total} entries, and --max-entries is {max_entries}"
+    )
+  }
 
   spec allowed = walk.most_requests(start, first)
   var progress = Walk.new(source.paging, start, first)
-  while progress.next_window() is some(window) {
+  while progress.seen.newest.size <= max_entries and progress.next_window() is some(window) {
     // Each pass uses up a request, so the loop ends.
     decreases progress.requests_left
     invariant Server.fetch.calls.size + progress.requests_left <= allowed
@@ -128,6 +139,11 @@ fn read_listing(source: Server, page_size: PageSize) -> Walk {
       }
     }
 
+    spec ids = progress.seen.newest.keys()
+    prove ids.size <= max_entries and every row: Row {
+      if was_fetched(row) { ids.has(row.id) }
+    }
+
     reply = source.fetch(window) catch e {
       Log.line("rollcall: can't read the page at offset {window.offset}: {e}")
       progress.record_failure()
@@ -135,6 +151,10 @@ fn read_listing(source: Server, page_size: PageSize) -> Walk {
     }
 
     progress.record(window, reply)
+  }
+
+  if progress.seen.newest.size > max_entries {
+    Log.line("rollcall: the pages showed over {max_entries} ids, so --max-entries allows no more")
   }
 
   if progress.order.swap is some(swap) {
@@ -352,7 +372,8 @@ fn run(options: Options) -> Report {
     }
   }
 
-  outcome = reconcile(source, previous, read_listing(source, options.page_size))
+  finished = read_listing(source, options.page_size, options.max_entries)
+  outcome = reconcile(source, previous, finished)
   io.save(options.out.path(), json.pretty(json.encode(outcome)) + "\n") catch e {
     fail Failure.not_saved("can't save the report: {e}")
   }

@@ -107,7 +107,12 @@ fn OldServer.hold_from_second_page(edit self, rows: [Row]) {
 }
 
 fn OldServer.fix_size(edit self, size: Size) { @fixed_size = size }
-fn OldServer.never_end(edit self, first_total: Size) { @endless_total = first_total }
+
+fn OldServer.never_end(edit self, first_total: Size) {
+  @endless_total = first_total
+  @page_queries.clear()
+}
+
 fn OldServer.refuse_slashes(edit self) { @refuses_slashes = true }
 fn OldServer.set_closed_status(edit self, status: u16) { @closed_status = status }
 fn OldServer.set_churn(edit self, changes: Int) { @churn = changes }
