@@ -1,22 +1,7 @@
 # Notes
 
 ## Open questions about the spec
-- **What does the old server speak?** The spec doesn't say. The command assumes JSON pages that are
-  asked for by position and give the list's total, rows with an `id`, a `version` and an `address`,
-  and a lookup by id that answers 404 or 410 for a closed entry. The spec speaks of both positions
-  and numbered pages, so `--paging` offers both.
-- **May a new entry be missed if it's renamed during the run?** If it moves into the part that's
-  been read, and the previous report doesn't have it, it's on no page and isn't looked up. The list
-  is still called verified, as the spec allows. A second pass would catch most, at twice the
-  requests.
-- **Is the server's total exact?** If it's always off, as a cached count is, the end is never
-  verified, and rows more than a page past it aren't read. Trusting a short page alone would mend
-  that, but would miss rows with no warning if the server ever sent too few.
-- **Is a short first page the server's limit?** It's taken to be. If it was a fluke, the run is
-  slow, and with one row, or few on numbered pages, it can't verify. Asking again would tell them
-  apart.
-- **How long may a run wait for a busy server?** It waits for a Retry-After of up to about three
-  minutes. A longer one counts as a failure, so the rest of the list soon ends up unverified.
+None.
 
 ## Rules that must always hold
 1. An entry that nobody touches during the run is on my list, unless it lies in a stretch that the
@@ -34,8 +19,11 @@
 9. No page is asked for after the pages have shown more than `--max-entries` different ids.
 
 ## Other rules
+- The server speaks as README.md describes: JSON pages with a total, by offset or by number, rows
+  with an `id`, a `version` and an `address`, and a lookup by id.
 - An entry that's added, renamed or closed during the run may show as it was before the change, or
-  not at all if it wasn't billed last time. The next run catches up.
+  not at all if it wasn't billed last time, as when it moves into the part that's been read. The list
+  is still called verified, and the next run catches up.
 - The entries that are looked up are those of the previous list that no page showed, and those that
   dropped out of an overlap.
 - A 404 or 410 only counts if a listed entry can be looked up right after it. Three serve as that
@@ -52,16 +40,21 @@
   as after a restore from backup. Of two rows with one version, the later is kept.
 - With no `--previous`, every entry counts as added. `--out` can't be the `--previous` file.
 - The overlap is between a twentieth and a half of a page. `--page-size` is 100 by default, and may
-  be 2 to 100,000. If the server sends a shorter first page, that becomes the size.
+  be 2 to 100,000. If the server sends a shorter first page, that becomes the size. If that was a
+  fluke, the run is slow, and with one row, or few on numbered pages, it can't verify.
 - Numbered pages need a size of 20 or more, or some positions can't be straddled and are unverified.
 - Numbered pages have a fixed size if a request for fewer rows than the first page had gets just as
   many, or if the first page has one row of several. If the second request doesn't show whether they
   do, one more asks for the first page again, a row shorter.
 - Pages of a fixed size are then read in turn, from the first, until one that reaches the total is
-  short, fails or has no new entry. One that fails isn't asked for again, and the skips below apply,
-  so a few bad pages in a row may cost as many good ones after them.
-- Any other list ends at a page that's short and ends exactly at the server's total.
-- A request is tried up to five times, for 30 seconds each, and its answer may be up to 16 MB.
+  short, fails or has no new entry. One that fails all its tries is passed over, and the skips below
+  apply, so several bad pages in a row may cost nearly as many good ones after them.
+- Any other list ends at a page that's short and ends exactly at the server's total. If the total is
+  always off, as a cached count is, the end is never verified, and rows more than a page past it
+  aren't read.
+- A request is tried up to five times, for 30 seconds each, and its answer may be up to 16 MB. A
+  Retry-After of up to about three minutes is waited for. A longer one counts as a failure, so the
+  rest of the list soon ends up unverified.
 - After 30 pages that get it no further, or two that can't be read, the run skips ahead and reports
   the stretch. That count starts again with each tenth of a page of new entries. After a skip it
   reads on without backing up, and the stretch lasts until pages overlap again. After six skips that
@@ -71,5 +64,7 @@
 - So that a list that grows forever can't hold it up, a run asks for at most 60 pages for each that
   the list had at first, and 300 more. The rest is then unverified.
 - Only the first page's total is held against `--max-entries`. Entries that closed during the run
-  count toward it, but new versions of one id, and rows that only a lookup found, don't. If the page
-  that passes it also ends the list, the run still names the option, and nothing more is unverified.
+  count toward it, and rows that only a lookup found don't. If the page that passes it also ends the
+  list, the run still names the option, and nothing more is unverified.
+- New versions of one id don't count toward it either, so only the limit on requests holds back a
+  server that sends the same ids in ever newer versions.
