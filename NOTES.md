@@ -4,8 +4,8 @@
 None.
 
 ## Rules that must always hold
-1. An entry that nobody touches during the run is on my list, unless it lies in a stretch that the
-   report calls unverified.
+1. An open entry that nobody touches during the run is on my list, unless it lies in a stretch that
+   the report calls unverified.
 2. No identifier is on my list twice.
 3. Each entry is the newest version that the run saw.
 4. Nothing is reported as removed until a direct lookup has confirmed it. An entry is never removed
@@ -17,27 +17,42 @@ None.
 8. No part of the list is called verified once two pages in a row have shown unchanged entries
    swapping places.
 9. No page is asked for after the pages have shown more than `--max-entries` different ids.
+10. An entry whose newest row is closed is never on my list, unless it was billed last time and the
+    report calls it unconfirmed.
+11. The token goes only to URL's server, and rollcall never puts it in a report or a message.
 
 ## Other rules
 - The server speaks as README.md describes: JSON pages with a total, by offset or by number, rows
-  with an `id`, a `version` and an `address`, and a lookup by id.
+  with an id, a version and an address, and a lookup by id. `--server` gives its names for them.
+- In a description, null is a wrong kind of value, and a name such as `a//b` counts as empty. The two
+  parameters' names have to differ even if one of them is a default.
+- A whole number, as an id, a part of an address or a closed value, is digits with an optional minus
+  sign. So a row with the id 17.0 can't be read, and one marked 9.0 isn't closed by the value 9.
+- A closed row needs an id, a version and an address, like any other.
+- A row that closes or reopens has changed, even with the same version, so it can't join two pages.
 - An entry that's added, renamed or closed during the run may show as it was before the change, or
   not at all if it wasn't billed last time, as when it moves into the part that's been read. The list
   is still called verified, and the next run catches up.
-- The entries that are looked up are those of the previous list that no page showed, and those that
-  dropped out of an overlap.
-- A 404 or 410 only counts if a listed entry can be looked up right after it. Three serve as that
+- The entries that are looked up are those of the previous list that no page showed or whose newest
+  row is closed, and the open ones that dropped out of an overlap. One that a lookup doesn't settle
+  is unconfirmed, whether or not it was billed.
+- A 404 or 410 only counts if a listed entry is found open right after it. Three serve as that
   check, and once none of them can be found, the rest are left unconfirmed. So if the whole list is
-  really closed, its entries are reported as unconfirmed, and not as removed.
+  really deleted, its entries are reported as unconfirmed, and not as removed.
+- If the description has `closed`, and there's no open entry to check with, the lookups go on, since
+  a closed row needs no check. They then stop after three in a row that give no row, 404 or 410.
+- A check entry whose lookup gives a closed row doesn't pass the check. If that's its newest row, it
+  goes like any other closed entry, and isn't tried again.
 - A 404 for an id with a slash is checked against up to three listed ids with a slash instead, and
   the lookups go on if that fails. A 404 that's wrong for some other kind of id still counts.
 - Two pages are in a row even if requests failed between them. Only the first swap is named.
-- If a lookup finds a missing entry unchanged, and no stretch is unverified, the pages can't be
-  trusted. The whole list is then reported as one unverified stretch.
+- If a lookup finds a missing entry open and unchanged, and no stretch is unverified, the pages
+  can't be trusted. The whole list is then reported as one unverified stretch.
 - No redirect is followed. An id that a path can't name, such as `..` or an empty one, can't be
   looked up, so once it disappears it stays unconfirmed.
 - "Newest" is among this run's rows. They replace the previous report's even with a lower version,
   as after a restore from backup. Of two rows with one version, the later is kept.
+- An unconfirmed entry that differs from the billed row only by being closed isn't a change.
 - With no `--previous`, every entry counts as added. `--out` can't be the `--previous` file.
 - The overlap is between a twentieth and a half of a page. `--page-size` is 100 by default, and may
   be 2 to 100,000. If the server sends a shorter first page, that becomes the size. If that was a
