@@ -1,5 +1,5 @@
 // rollcall URL --out FILE [--previous FILE] [--paging offset|numbered] [--page-size N]
-//   [--max-entries N]
+//   [--max-entries N] [--server FILE]
 //
 // Reads every service address from a listing that changes while it's being read.
 import cli
@@ -8,6 +8,7 @@ import io
 import json
 import settings
 import ./coverage { Gap, Unchanged }
+import ./description { Description }
 import ./listing { Page, Reply, Row, Window }
 import ./lookups
 import ./order
@@ -25,6 +26,7 @@ data Options {
   paging: Paging = :offset,             // how the server takes a position
   page_size: PageSize = 100,            // the most rows to ask for at once
   max_entries: MaxEntries = 2_000_000,  // the longest list to read
+  server: cli.File?,                    // a description of the server, as JSON
 }
 
 Options is cli.Cli { url as "URL", paging as "--paging" }
@@ -36,10 +38,15 @@ type MaxEntries = Int where it >= 1
 // The ways that a run can end with no report. Each one holds the message for the user.
 type Failure = bad_input(LogLine) | no_listing(LogLine) | not_saved(LogLine)
 
-fn connect(address: cli.Setting, paging: Paging) -> Server {
+fn read_description(file: Path, out: Path, paging: Paging) -> Description {
+  if io.is_same_file(file, out) { fail error.other("--out would overwrite it") }
+  description.parse(io.read(file), paging)
+}
+
+fn connect(address: cli.Setting, paging: Paging, described: Description?) -> Server {
   url = settings.parse_url(address.setting())
     else fail Failure.bad_input("URL has to be an http or https address")
-  server.at(url, paging) catch e { fail Failure.bad_input("can't use that URL: {e}") }
+  server.at(url, paging, described) catch e { fail Failure.bad_input("can't use that URL: {e}") }
 }
 
 fn read_previous(file: Path, out: Path) -> Sightings {
@@ -364,7 +371,13 @@ fn run(options: Options) -> Report {
     any io.save(_, contents, _) returned _ { json.means(contents, result) }
   }
 
-  source = connect(options.url, options.paging)
+  described = options.server.map(file => {
+    read_description(file.path(), options.out.path(), options.paging) catch e {
+      fail Failure.bad_input("can't use the --server file: {e}")
+    }
+  })
+
+  source = connect(options.url, options.paging, described)
   previous = match options.previous {
     none => Sightings.new()
     some(file) => read_previous(file.path(), options.out.path()) catch e {

@@ -553,6 +553,30 @@ test "--max-entries takes any whole number of at least 1, and nothing else" {
   })
 }
 
+// ## A described server
+
+test "a description that's missing, wrong or about to be overwritten is refused" {
+  with_server(() => {
+    write_file("good.json", `{}`)
+    write_file("bad.json", `{"position": "start", "first": 2}`)
+    (name, complaint) =
+      each(("absent.json", "absent.json"), ("bad.json", "first"), ("./good.json", "--out"))
+    run = rollcall("--server {name} --out good.json")
+    expect run.exit_code == 2 and run.stdout == ""
+    expect run.stderr.contains("--server") and run.stderr.contains(complaint)
+    expect Peers.page_queries.is_empty() and read_file("good.json") == `{}`
+  })
+}
+
+test "an empty description reads the usual server" {
+  with_server(() => {
+    write_file("ours.json", `{}`)
+    paging = each("offset", "numbered")
+    expect rollcall("--out new.json --server ours.json --paging {paging}").exit_code == 0
+    expect saved_report().addresses == Peers.register.rows.sorted_by(row => row.id)
+  })
+}
+
 // ## Failures
 
 test "a previous report that's missing, damaged or about to be overwritten is refused" {

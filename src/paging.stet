@@ -4,6 +4,15 @@ import ./listing { Window }
 // With numbered pages, a window has to start at a multiple of its own size.
 pub type Paging = offset | numbered
 
+// The names of the two parameters that ask for a window. `first` is the position of the first row,
+// or of the first numbered page.
+pub data Query { position: Text, size: Text, first: Int }
+
+pub table Paging.default_query(self) -> Query {
+  :offset   => Query { position: "offset", size: "limit", first: 0 }
+  :numbered => Query { position: "page", size: "size", first: 1 }
+}
+
 // The best window to straddle `position`, with `overlap` rows before it.
 pub fn Paging.window(self, position: Int, overlap: Int, page_size: Size) -> Window {
   require overlap >= 0, page_size >= 1

@@ -1,18 +1,19 @@
 // The calls to the old server.
 import json
 import web
+import ./description { Description }
 import ./listing { Reply, Row, Window }
-import ./paging { Paging }
+import ./paging { Paging, Query }
 
-pub type Server { api: web.Client, pub readonly paging: Paging }
+pub type Server { api: web.Client, pub readonly paging: Paging, query: Query }
 
-pub fn at(url: Url, paging: Paging) -> Server {
+pub fn at(url: Url, paging: Paging, description: Description? = none) -> Server {
   api = web.Client {
     site: web.site(url),
     headers: [("cache-control", "no-cache")],  // A cached page could be older than the run.
   }
 
-  Server { api, paging }
+  Server { api, paging, query: description?.query else paging.default_query() }
 }
 
 // Every call only reads, so one that fails can simply be made again.
@@ -60,6 +61,12 @@ fn is_cut_off(response: web.Response) -> Bool {
   false
 }
 
+// The query for the page that comes after this many rows, or numbered pages. Only the claims use
+// this, to check the request that's made.
+fn page_query(query: Query, passed: Int, limit: Size) -> Text {
+  "?{query.position.percent_encode()}={query.first + passed}&{query.size.percent_encode()}={limit}"
+}
+
 pub fn Server.fetch(self, window: Window) -> Reply {
   // The reply is the server's answer to a request for this very window.
   claim if succeeds {
@@ -69,17 +76,20 @@ pub fn Server.fetch(self, window: Window) -> Reply {
       }
         and 200 <= sent.status < 300
         and match @paging {
-          :offset => asked == "?offset={window.offset}&limit={window.limit}"
-          :numbered => asked == "?page={window.offset / window.limit + 1}&size={window.limit}"
+          :offset => asked == page_query(@query, window.offset, window.limit)
+          :numbered => asked == page_query(@query, window.offset / window.limit, window.limit)
         }
     }
   }
 
-  path: Url = match @paging {
-    :offset => "?offset={window.offset}&limit={window.limit}"
-    :numbered => "?page={window.offset / window.limit + 1}&size={window.limit}"
+  passed = match @paging {
+    :offset => window.offset
+    :numbered => window.offset / window.limit
   }
 
+  (position, size) = (@query.position.percent_encode(), @query.size.percent_encode())
+  path = Url.of_query("?{position}={@query.first + passed}&{size}={window.limit}")
+    else panic("the names are percent-encoded")
   @get(path).require_success(get_request).parse_json<Reply>()
 }
 

@@ -1,5 +1,6 @@
 import json
 import web { FakeHttp, Http, SendResult, reply }
+import ./description
 import ./samples { row }
 
 const listing_url = "http://old.example/addresses"
@@ -22,6 +23,21 @@ test "a window is asked for by its offset, or by its number from 1" {
   }
 
   expect http.sent.map(request => request.url) == [listing_url + query]
+}
+
+test "a description gives the parameters' names, and the first position" {
+  (paging, first, position) = each(
+    (Paging.offset, 0, 60),
+    (Paging.offset, 1, 61),
+    (Paging.numbered, 0, 3),
+    (Paging.numbered, 1, 4),
+  )
+  keys = `{"position": "a&b=c", "size": "page[size]", "first": FIRST}`.replace("FIRST", "{first}")
+  source = at("http://old.example/addresses", paging, description.parse(keys, paging))
+  var http = FakeHttp { replies: [reply(200, empty_page)] }
+  with Http = edit http { _ = source.fetch(Window { offset: 60, limit: 20 }) }
+  expect http.sent.map(request => request.url)
+    == ["{listing_url}?a%26b%3Dc={position}&page%5Bsize%5D=20"]
 }
 
 test "an id can't be mistaken for another path or a query" {
@@ -133,4 +149,12 @@ test "whatever goes wrong on the way, a request gets its five tries and no more"
   }
 
   expect http.sent.size == min(mishaps.size + 1, 5)
+}
+
+test "any name can be a parameter's" (position: Text, size: Text) {
+  described = Description { query: Query { position, size, first: 0 } }
+  with Http = FakeHttp { replies: [reply(200, empty_page)] } {
+    source = at("http://old.example/addresses", :offset, described)
+    expect source.fetch(Window { offset: 0, limit: 20 }).total == 0
+  }
 }
