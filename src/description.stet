@@ -1,8 +1,9 @@
 // The --server file, which describes a server that has its own names for things.
 import json { Node }
+import ./layout { Field, Layout }
 import ./paging { Paging, Query }
 
-pub data Description { query: Query }
+pub data Description { query: Query, layout: Layout }
 
 // What's wrong with a description. `key` is empty if no one key is at fault.
 pub data Invalid { key: Text, reason: LogLine }
@@ -21,8 +22,10 @@ pub fn parse(source: [u8], paging: Paging) -> Description {
 fn parse_keys(source: [u8], paging: Paging) -> Description {
   document = json.parse_with(source, json.Options { allow_duplicates: true })
   keys = document.root()
-  check_keys(keys, ["position", "size", "first"])
-  Description { query: parse_query(keys, paging.default_query()) }
+  check_keys(keys, [
+    "position", "size", "first", "rows", "total", "entry", "id", "version", "address",
+  ])
+  Description { query: parse_query(keys, paging.default_query()), layout: parse_layout(keys) }
 }
 
 // The parser could refuse a repeated key too, but wouldn't say which.
@@ -44,6 +47,31 @@ fn parse_query(keys: Node, default: Query) -> Query {
   }
 
   Query { position, size, first }
+}
+
+fn parse_layout(keys: Node) -> Layout {
+  Layout {
+    rows: keys.get("rows").map(parse_field) else Field("rows"),
+    total: keys.get("total").map(parse_field) else Field("total"),
+    entry: keys.get("entry").map(parse_field) else Field { path: [] },
+    id: keys.get("id").map(parse_field) else Field("id"),
+    version: keys.get("version").map(parse_field) else Field("version"),
+    address: keys.get("address").map(parse_address) else [Field("address")],
+  }
+}
+
+fn parse_address(node: Node) -> List<Field> {
+  if node.value() is :list(_) {
+    node.list(min_items: 1, f: parse_field)
+  } else {
+    [parse_field(node)]
+  }
+}
+
+fn parse_field(node: Node) -> Field {
+  field = Field(parse_name(node))
+  if field.path.has("") { fail node.error("needs a name on each side of a slash") }
+  field
 }
 
 fn parse_name(node: Node) -> Text {

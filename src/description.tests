@@ -25,6 +25,17 @@ test "a bad key is refused by its name" {
     (`{"first": -1}`, "first"),
     (`{"first": "1"}`, "first"),
     (`{"first": true}`, "first"),
+    (`{"rows": ["data", "items"]}`, "rows"),
+    (`{"total": "meta//count"}`, "total"),
+    (`{"entry": ""}`, "entry"),
+    (`{"entry": null}`, "entry"),
+    (`{"id": "/ACCT"}`, "id"),
+    (`{"id": "ACCT", "version": ""}`, "version"),
+    (`{"id": "ACCT", "adress": "STREET"}`, "adress"),
+    (`{"address": []}`, "address"),
+    (`{"address": ["FLAT", ""]}`, "address"),
+    (`{"address": ["FLAT", 2]}`, "address"),
+    (`{"address": {}}`, "address"),
   )
   expect complaint(source).contains(key)
 }

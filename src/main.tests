@@ -602,6 +602,8 @@ test "nothing is written if the first page can't be read" {
         Behavior { body: `{"rows": []}` },
         Behavior { body: `{"rows": [], "total": -1}` },
         Behavior { body: `{"rows": [{"id": "a"}], "total": 1}` },
+        Behavior { body: `{"rows": [{"id": 1, "version": 1, "address": ""}], "total": 1}` },
+        Behavior { body: `{"rows": [], "total": "0"}` },
       ),
     )
     run = rollcall()

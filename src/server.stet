@@ -2,10 +2,16 @@
 import json
 import web
 import ./description { Description }
+import ./layout { Layout }
 import ./listing { Reply, Row, Window }
 import ./paging { Paging, Query }
 
-pub type Server { api: web.Client, pub readonly paging: Paging, query: Query }
+pub type Server {
+  api: web.Client,
+  pub readonly paging: Paging,
+  query: Query,
+  layout: Layout?,  // With none, its answers are just the JSON of a Reply or a Row.
+}
 
 pub fn at(url: Url, paging: Paging, description: Description? = none) -> Server {
   api = web.Client {
@@ -13,7 +19,8 @@ pub fn at(url: Url, paging: Paging, description: Description? = none) -> Server 
     headers: [("cache-control", "no-cache")],  // A cached page could be older than the run.
   }
 
-  Server { api, paging, query: description?.query else paging.default_query() }
+  query = description?.query else paging.default_query()
+  Server { api, paging, query, layout: description?.layout }
 }
 
 // Every call only reads, so one that fails can simply be made again.
@@ -71,8 +78,13 @@ pub fn Server.fetch(self, window: Window) -> Reply {
   // The reply is the server's answer to a request for this very window.
   claim if succeeds {
     any Server.get(_, asked) returned :response(sent) {
-      any web.Response.parse_json<Reply>(parsed) returned reply {
-        reply == result and parsed.body == sent.body
+      match @layout {
+        none => any web.Response.parse_json<Reply>(parsed) returned reply {
+          reply == result and parsed.body == sent.body
+        }
+        some(layout) => any Layout.read_page(used, body) returned reply {
+          reply == result and body == sent.body and used == layout
+        }
       }
         and 200 <= sent.status < 300
         and match @paging {
@@ -90,7 +102,11 @@ pub fn Server.fetch(self, window: Window) -> Reply {
   (position, size) = (@query.position.percent_encode(), @query.size.percent_encode())
   path = Url.of_query("?{position}={@query.first + passed}&{size}={window.limit}")
     else panic("the names are percent-encoded")
-  @get(path).require_success(get_request).parse_json<Reply>()
+  response = @get(path).require_success(get_request)
+  match @layout {
+    none => response.parse_json<Reply>()
+    some(layout) => layout.read_page(response.full_body())
+  }
 }
 
 pub type Answer = found(Row) | gone(status: u16) | unknown(LogLine)
@@ -111,7 +127,9 @@ pub fn Server.look_up(self, id: Str) -> Answer {
   }
 
   // A row is only found if the server sent it, and it's this entry's.
-  claim if result is :found(row) { row.id == id and web.Response.parse_json<Row> returned row }
+  claim if result is :found(row) {
+    row.id == id and (web.Response.parse_json<Row> returned row or Layout.read_entry returned row)
+  }
 
   sent = @get("/{id}")
   :response(response) = sent else return :unknown("{sent}")
@@ -120,6 +138,13 @@ pub fn Server.look_up(self, id: Str) -> Answer {
     return :unknown("the server responded with {response.status}")
   }
 
-  row = response.parse_json<Row>() catch e { return :unknown("{e}") }
+  row = @read_entry(response) catch e { return :unknown("{e}") }
   if row.id == id { :found(row) } else { :unknown("the server sent another entry") }
+}
+
+fn Server.read_entry(self, response: web.Response) -> Row {
+  match @layout {
+    none => response.parse_json<Row>()
+    some(layout) => layout.read_entry(response.full_body())
+  }
 }

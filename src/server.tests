@@ -87,6 +87,15 @@ test "only a 200 with the entry's own row finds it" {
   expect answer_to(wrong) is :unknown(_)
 }
 
+test "a described lookup finds its own row, whether the id is a number or a text" {
+  source = at("http://old.example", :offset, description.parse(`{"entry": "data"}`, :offset))
+  (id, is_own) = each((`17`, true), (`"17"`, true), (`18`, false), (`"017"`, false))
+  body = `{"data": {"id": ID, "version": 1, "address": "Ayr"}}`.replace("ID", id)
+  with Http = FakeHttp { replies: [reply(200, body)] } {
+    expect (source.look_up("17") is :found(_)) == is_own
+  }
+}
+
 test "a request that may work later is tried five times, and any other once" {
   (status, tries) = each((429, 5), (500, 5), (502, 5), (503, 5), (504, 5), (403, 1), (404, 1))
   var http = FakeHttp { replies: List.filled(tries, reply(u16(status))) }
@@ -152,7 +161,11 @@ test "whatever goes wrong on the way, a request gets its five tries and no more"
 }
 
 test "any name can be a parameter's" (position: Text, size: Text) {
-  described = Description { query: Query { position, size, first: 0 } }
+  described = Description {
+    ..description.parse(`{}`, :offset),
+    query: Query { position, size, first: 0 },
+  }
+
   with Http = FakeHttp { replies: [reply(200, empty_page)] } {
     source = at("http://old.example/addresses", :offset, described)
     expect source.fetch(Window { offset: 0, limit: 20 }).total == 0
