@@ -1,6 +1,6 @@
 // The --server file, which describes a server that has its own names for things.
 import json { Node }
-import ./layout { Field, Layout }
+import ./layout { ClosedMark, Field, Layout, Scalar }
 import ./paging { Paging, Query }
 
 pub data Description { query: Query, layout: Layout }
@@ -23,7 +23,7 @@ fn parse_keys(source: [u8], paging: Paging) -> Description {
   document = json.parse_with(source, json.Options { allow_duplicates: true })
   keys = document.root()
   check_keys(keys, [
-    "position", "size", "first", "rows", "total", "entry", "id", "version", "address",
+    "position", "size", "first", "rows", "total", "entry", "id", "version", "address", "closed",
   ])
   Description { query: parse_query(keys, paging.default_query()), layout: parse_layout(keys) }
 }
@@ -57,7 +57,18 @@ fn parse_layout(keys: Node) -> Layout {
     id: keys.get("id").map(parse_field) else Field("id"),
     version: keys.get("version").map(parse_field) else Field("version"),
     address: keys.get("address").map(parse_address) else [Field("address")],
+    closed: keys.get("closed").map(parse_closed),
   }
+}
+
+fn parse_closed(keys: Node) -> ClosedMark {
+  check_keys(keys, ["field", "values"])
+  field = parse_field(keys.at("field"))
+  values = keys.at("values").list(min_items: 1, f: node => {
+    Scalar.of(node) else fail node.error("must be a text, a whole number, true or false")
+  })
+
+  ClosedMark { field, values }
 }
 
 fn parse_address(node: Node) -> List<Field> {

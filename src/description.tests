@@ -36,6 +36,16 @@ test "a bad key is refused by its name" {
     (`{"address": ["FLAT", ""]}`, "address"),
     (`{"address": ["FLAT", 2]}`, "address"),
     (`{"address": {}}`, "address"),
+    (`{"closed": "STATUS"}`, "closed"),
+    (`{"closed": null}`, "closed"),
+    (`{"closed": {"values": [9]}}`, "closed.field"),
+    (`{"closed": {"field": "", "values": [9]}}`, "closed.field"),
+    (`{"closed": {"field": "S"}}`, "closed.values"),
+    (`{"closed": {"field": "S", "values": []}}`, "closed.values"),
+    (`{"closed": {"field": "S", "values": 9}}`, "closed.values"),
+    (`{"closed": {"field": "S", "values": [9, null]}}`, "closed.values"),
+    (`{"closed": {"field": "S", "values": [9.5]}}`, "closed.values"),
+    (`{"closed": {"field": "S", "values": [9], "valeus": [8]}}`, "closed.valeus"),
   )
   expect complaint(source).contains(key)
 }

@@ -14,6 +14,22 @@ pub data Layout {
   id: Field,
   version: Field,
   address: List<Field>,
+  closed: ClosedMark?,
+}
+
+// A row is closed if this field has one of these values.
+pub data ClosedMark { field: Field, values: List<Scalar> }
+
+pub type Scalar = text(Text) | whole_number(Text) | bool(Bool)
+
+// Returns none for any other kind of value.
+pub fn Scalar.of(node: Node) -> Scalar? {
+  match node.value() {
+    :text(text) => :text(text)
+    :number(digits) if is_whole_number(digits) => :whole_number(digits)
+    :bool(value) => :bool(value)
+    else => none
+  }
 }
 
 // Why an answer can't be read. It never quotes the answer.
@@ -40,7 +56,10 @@ pub fn Layout.read_entry(self, body: [u8]) -> Row {
 
 fn Layout.read_row(self, row: Node) -> Row {
   id = @id.read_text(row) else fail Unreadable { reason: "{@id.name()} is missing or null" }
-  Row { id, version: @version.read_int(row), address: @read_address(row) }
+  is_closed = @closed is some(mark)
+    and Scalar.of(mark.field.find(row)) is some(value)
+    and mark.values.has(value)
+  Row { id, version: @version.read_int(row), address: @read_address(row), is_closed }
 }
 
 fn Layout.read_address(self, row: Node) -> Text {
@@ -105,7 +124,7 @@ fn Field.read_int(self, root: Node) -> Int {
 }
 
 // Whether a JSON number has no fraction and no exponent.
-pub fn is_whole_number(number: Str) -> Bool { is_digits(number.trim_prefix("-")) }
+fn is_whole_number(number: Str) -> Bool { is_digits(number.trim_prefix("-")) }
 
 fn is_digits(text: Str) -> Bool {
   not text.is_empty() and text.bytes.all(byte => byte.is_digit())

@@ -5,7 +5,8 @@ fn layout_of(keys: Str) -> Layout { description.parse(keys, :offset).layout }
 fn ours() -> Layout {
   layout_of(
     `{"rows": "data/items", "total": "meta/count", "entry": "data", "id": "ACCT",`
-      + `"version": "REV", "address": ["FLAT", "site/STREET", "TOWN"]}`
+      + `"version": "REV", "address": ["FLAT", "site/STREET", "TOWN"],`
+      + `"closed": {"field": "state/STATUS", "values": ["C", "", 9, 90071992547409930001, true]}}`
   )
 }
 
@@ -68,6 +69,29 @@ test address_of {
   `"FLAT": false, "TOWN": "Ayr"`                            => none
 }
 
+fn is_closed_by(state: Str) -> Bool {
+  row_with(`"ACCT": 1, "REV": 1, "TOWN": "Ayr", "state": ` + state).is_closed
+}
+
+test is_closed_by {
+  `{"STATUS": "C"}`                  => true
+  `{"STATUS": ""}`                   => true
+  `{"STATUS": 9}`                    => true
+  `{"STATUS": 90071992547409930001}` => true
+  `{"STATUS": true}`                 => true
+  `{"STATUS": "c"}`                  => false
+  `{"STATUS": "9"}`                  => false
+  `{"STATUS": 9.0}`                  => false
+  `{"STATUS": 90071992547409930002}` => false
+  `{"STATUS": "true"}`               => false
+  `{"STATUS": 1}`                    => false
+  `{"STATUS": false}`                => false
+  `{"STATUS": null}`                 => false
+  `{"STATUS": ["C"]}`                => false
+  `{}`                               => false
+  `"C"`                              => false
+}
+
 test "a row that can't be read is blamed on the server's name for the field" {
   (members, name) = each(
     (`"REV": 1, "TOWN": "Ayr"`, "ACCT"),
@@ -98,6 +122,8 @@ test "fields that aren't read can be anything" {
 }
 
 test "an empty description reads any answer in the usual form" (reply: Reply) {
-  expect layout_of(`{}`).read_page(json.encode(reply)) == reply
-  for row in reply.rows { expect layout_of(`{}`).read_entry(json.encode(row)) == row }
+  body = json.encode(reply)
+  usual = json.decode<Reply>(body)
+  expect layout_of(`{}`).read_page(body) == usual
+  for row in usual.rows { expect layout_of(`{}`).read_entry(json.encode(row)) == row }
 }

@@ -3,8 +3,14 @@ import json { Json }
 
 // One version of an entry. The server raises the version whenever a clerk changes the entry, so a
 // row that's seen twice has kept its place among the other unchanged entries.
-pub data Row { id: Text, version: Int, address: Text }
-pub Row is Json
+// Closing an entry may not raise it, but that makes a different row too.
+pub data Row { id: Text, version: Int, address: Text, is_closed: Bool = false }
+
+// Only a described server marks rows as closed, and a report never does.
+pub Row is Json { skip is_closed }
+
+// The row as a report has it.
+pub fn Row.unmarked(self) -> Row { Row { ..self, is_closed: false } }
 
 // Consecutive rows of the list, as it stood at one moment.
 pub data Page {

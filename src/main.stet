@@ -368,7 +368,9 @@ fn run(options: Options) -> Report {
   claim io.save.calls.size <= 1
   claim before io.save(path, _, durable) { path == options.out.path() and durable }
   claim if succeeds {
-    any io.save(_, contents, _) returned _ { json.means(contents, result) }
+    any io.save(_, contents, _) returned _ {
+      contents == (json.pretty(json.encode(result)) + "\n").bytes
+    }
   }
 
   described = options.server.map(file => {

@@ -1,5 +1,5 @@
 import json
-import ./samples { page, row }
+import ./samples { closed_row, page, row }
 
 fn sightings_of(rows: [Row]) -> Sightings {
   var seen = Sightings.new()
@@ -48,4 +48,27 @@ test "the JSON has the fields that README.md describes" {
     == `{"addresses":[],"changes":{"added":[],"changed":[`
       + `{"was":{"id":"a","version":1,"address":"x"},"now":{"id":"a","version":2,"address":"y"}}`
       + `],"removed":[]},"unverified":[{"after":null,"before":null}],"unconfirmed":[]}`
+}
+
+test "a closed mark is neither written nor read" {
+  expect json.encode(Gap { after: closed_row("a"), before: none })
+    == `{"after":{"id":"a","version":1,"address":"a Street"},"before":null}`
+  expect json.decode<Row>(`{"id":"a","version":1,"address":"a Street","is_closed":true}`)
+    == row("a")
+}
+
+test "any report reads back whole, but for its closed marks" (report: Report) {
+  var expected = report
+  for edit each_row in expected.addresses { each_row.is_closed = false }
+  for edit each_row in expected.changes.added { each_row.is_closed = false }
+  for edit each_row in expected.changes.removed { each_row.is_closed = false }
+  for edit change in expected.changes.changed {
+    change = Change { was: change.was.unmarked(), now: change.now.unmarked() }
+  }
+
+  for edit gap in expected.unverified {
+    gap = Gap { after: gap.after?.unmarked(), before: gap.before?.unmarked() }
+  }
+
+  expect json.decode<Report>(json.pretty(json.encode(report))) == expected
 }

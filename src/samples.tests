@@ -3,6 +3,8 @@ import ./listing { Page, Row }
 
 pub fn row(id: Str, version: Int = 1) -> Row { Row { id, version, address: "{id} Street" } }
 
+pub fn closed_row(id: Str, version: Int = 1) -> Row { Row { ..row(id, version), is_closed: true } }
+
 // Each word is a row's id. "[" marks the start of the list, and "]" its end.
 pub fn page(words: Str) -> Page {
   Page {
