@@ -3,6 +3,10 @@ import ./listing { Row }
 import ./server { Server }
 import ./sightings { Sightings }
 
+// With no open entry to check on, the lookups stop after this many in a row have had no answer.
+const max_unanswered = 3
+
+// `found` has the open rows that the lookups gave for the ids in doubt.
 pub data Findings { found: List<Row> = [], gone: Set<Text>, unconfirmed: List<Text> }
 
 pub spec fn was_found(id: Str) -> Bool {
@@ -65,18 +69,26 @@ pub fn confirm(source: Server, ids: [Text], edit seen: Sightings) -> Findings {
   claim Server.look_up.calls.size <= 4 * ids.size
 
   doubted = Set.of(ids)
-  listed = seen.newest.keys().filter(id => not doubted.has(id))
+  listed = seen.newest.keys().filter(id => not doubted.has(id) and not seen.is_closed(id))
   controls = choose_controls(listed)
   slash_controls = choose_controls(listed.filter(id => id.has('/')))
   prove every id in controls { seen.newest.has(id) and not ids.has(id) }
   prove every id in slash_controls { seen.newest.has(id) and not ids.has(id) and id.has('/') }
 
-  var findings = Findings { gone: Set(), unconfirmed: [] }
+  var findings = Findings { gone: Set(), unconfirmed: [] }, unanswered = 0
   for index, id in ids {
     answer = source.look_up(id)
+    unanswered = if answer is :unknown(_) { unanswered + 1 } else { 0 }
     if answer is :found(row) {
+      if seen.overrules(row) {
+        Log.line("rollcall: the lookup of {id} is behind the pages, so it doesn't count")
+        findings.unconfirmed.push(id)
+      } else if row.is_closed {
+        findings.gone.add(id)
+      }
+
+      if not row.is_closed { findings.found.push(row) }
       seen.add(row)
-      findings.found.push(row)
       continue
     }
 
@@ -96,12 +108,26 @@ pub fn confirm(source: Server, ids: [Text], edit seen: Sightings) -> Findings {
 
     // A broken route or a proxy says 404 to everything, which would close every account.
     if not finds_any(source, controls, edit seen) {
+      // Having nothing open to try doesn't show that lookups are broken, and the rest may be closed
+      // rows, which need no check.
+      is_untried = source.marks_closed_rows() and controls.all(control => seen.is_closed(control))
+      if is_untried and unanswered < max_unanswered {
+        Log.line("rollcall: {id} is unconfirmed, and there's no open entry to check with")
+        findings.unconfirmed.push(id)
+        continue
+      }
+
       Log.line("rollcall: no listed entry could be looked up, so the lookups were stopped")
       findings.unconfirmed.extend(ids[index..])
       break
     }
 
     if answer is :gone(_) { findings.gone.add(id) } else { findings.unconfirmed.push(id) }
+  }
+
+  // A control that its own lookup showed to be closed goes too.
+  for id in controls + slash_controls {
+    if seen.is_closed(id) { findings.gone.add(id) }
   }
 
   findings
@@ -117,6 +143,7 @@ fn choose_controls(listed: [Text]) -> List<Text> {
   [listed[listed.size - 1], listed[listed.size / 2], listed[0]]
 }
 
+// Whether a lookup finds one of the controls open.
 fn finds_any(source: Server, controls: [Text], edit seen: Sightings) -> Bool {
   claim result == Server.look_up returned :found(_)
   claim every Server.look_up(_, id) returned answer {
@@ -129,9 +156,9 @@ fn finds_any(source: Server, controls: [Text], edit seen: Sightings) -> Bool {
   claim every row in old seen.history { seen.history.has(row) }
 
   for id in controls {
-    if source.look_up(id) is :found(row) {
+    if not seen.is_closed(id) and source.look_up(id) is :found(row) {
       seen.add(row)
-      return true
+      if not row.is_closed { return true }
     }
   }
 

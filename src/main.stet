@@ -176,14 +176,17 @@ fn read_listing(source: Server, page_size: PageSize, max_entries: MaxEntries) ->
   progress
 }
 
-// The first of the rows that's just as it was when it dropped out, or else when it was billed.
-fn first_unchanged(rows: [Row], vanished: Map<Text, Row>, previous: Sightings) -> Row? {
+// The first of the rows that's just as it was when it dropped out, or that no page showed and is
+// just as it was billed.
+fn first_unchanged(rows: [Row], finished: Walk, previous: Sightings) -> Row? {
   claim (result is none) == every row in rows {
-    (vanished.get(row.id) else previous.newest.get(row.id)) != row
+    finished.vanished.get(row.id) != row
+      and (finished.seen.newest.has(row.id) or previous.newest.get(row.id) != row)
   }
 
   for row in rows {
-    last_known = vanished.get(row.id) else previous.newest.get(row.id)
+    is_shown = finished.seen.newest.has(row.id)
+    last_known = if is_shown { finished.vanished.get(row.id) } else { previous.newest.get(row.id) }
     if last_known == row { return row }
   }
 
@@ -273,8 +276,10 @@ fn reconcile(source: Server, previous: Sightings, finished: Walk) -> Report {
   claim every id in result.unconfirmed { result.lists(id) }
 
   var seen = finished.seen
-  unseen = previous.newest.keys().filter(id => not seen.newest.has(id))
-  in_doubt = finished.vanished.keys() + unseen
+  dropped_out = finished.vanished.keys().filter(id => not seen.is_closed(id))
+  unseen_or_closed =
+    previous.newest.keys().filter(id => not seen.newest.has(id) or seen.is_closed(id))
+  in_doubt = dropped_out + unseen_or_closed
   prove lookups.has_no_repeats(in_doubt)
   findings = lookups.confirm(source, in_doubt, edit seen)
   addresses = report.current_list(previous, seen, findings.gone)
@@ -300,8 +305,7 @@ fn reconcile(source: Server, previous: Sightings, finished: Walk) -> Report {
   // If the pages left out an unchanged entry, and no gap explains that, their overlaps show
   // nothing.
   var unverified = finished.unverified()
-  if unverified.is_empty()
-      and first_unchanged(findings.found, finished.vanished, previous) is some(row) {
+  if unverified.is_empty() and first_unchanged(findings.found, finished, previous) is some(row) {
     Log.line("rollcall: the pages left out {row.id}, which hasn't changed, so nothing is verified")
     unverified.push(Gap { after: none, before: none })
   }

@@ -32,12 +32,19 @@ shared type OldServer {
   closing_ids: List<Text> = [],
   // The listing has these rows in turn, in place of the register's. Lookups aren't affected.
   listings: List<List<Row>> = [],
+  // If this is set, it's the body of every page.
+  page_body: Text? = none,
   // If this is set, it's the response to every lookup.
   lookup_response: FakeResponse? = none,
   // Whether a proxy answers 404 to any path with an escaped slash.
   refuses_slashes: Bool = false,
   // The status for an entry that's closed.
   closed_status: u16 = 404,
+  // The responses to the lookups of these ids, in place of the register's rows.
+  responses_by_id: Map<Text, FakeResponse> = Map(),
+  // If this is set, it speaks as `our_description` says, and this is its first position.
+  our_first: Int? = none,
+  is_numbered: Bool = false,
   looked_up: List<Text> = [],
   page_queries: List<Map<Text, Text>> = [],
 }
@@ -47,6 +54,10 @@ OldServer is Peers {
     @register.churn(@churn)
     if request.route == ["GET", "addresses"] { @page_queries.push(request.query) }
     match request.route {
+      ["GET", "addresses"] if @our_first is some(first) => {
+        (passed, limit) = (number(request, "start") - first, number(request, "page[size]"))
+        @list(Window { offset: if @is_numbered { passed * limit } else { passed }, limit })
+      }
       ["GET", "addresses"] if request.query.has("page") => {
         size = @fixed_size else number(request, "size")
         @list(Window { offset: (number(request, "page") - 1) * size, limit: size })
@@ -64,6 +75,7 @@ fn number(request: PeerRequest, name: Str) -> Int {
 }
 
 fn OldServer.list(edit self, window: Window) -> FakeResponse {
+  if @page_body is some(body) { return FakeResponse { body } }
   if @page_queries.size == 2 and @later_register.take() is some(later) { @register = later }
   if @endless_total is some(first_total) {
     rows = List.filled_by(window.limit, i => samples.row("e{window.offset + i}"))
@@ -86,16 +98,40 @@ fn OldServer.list(edit self, window: Window) -> FakeResponse {
     if @closing_ids.has(row.id) { @close(window.offset + index, window.offset + index + 1) }
   }
 
+  if @our_first is not none { return our_page(reply) }
   FakeResponse { body: json.encode(reply) }
 }
+
+const our_description = `{"position": "start", "size": "page[size]", "first": 1,`
+  + `"rows": "data/items", "total": "meta/count", "entry": "data",`
+  + `"id": "ACCT", "version": "REV", "address": ["FLAT", "STREET", "TOWN"],`
+  + `"closed": {"field": "STATUS", "values": ["C", 9]}}`
+
+// The row's id has to be a number.
+fn our_row(row: Row) -> Text {
+  status = if row.is_closed { "C" } else { "A" }
+  "\{\"ACCT\": {row.id}, \"REV\": {row.version}, \"STREET\": {json.quote(row.address)}, "
+    + "\"STATUS\": {json.quote(status)}\}"
+}
+
+fn our_page(reply: Reply) -> FakeResponse {
+  items = reply.rows.map(our_row).join(", ")
+  FakeResponse {
+    body: `{"meta": {"count": ` + "{reply.total}" + `}, "data": {"items": [` + items + `]}}`,
+  }
+}
+
+fn our_entry(row: Row) -> FakeResponse { FakeResponse { body: `{"data": ` + our_row(row) + `}` } }
 
 fn OldServer.look_up(edit self, id: Str) -> FakeResponse {
   @looked_up.push(id)
   if @lookup_response is some(response) { return response }
+  if @responses_by_id.get(id) is some(response) { return response }
   if @corrupt_ids.has(id) { return FakeResponse { status: @corrupt_status } }
   if @refuses_slashes and id.has('/') { return FakeResponse { status: 404 } }
   row = @register.rows.first_where(row => row.id == id)
     else return FakeResponse { status: @closed_status }
+  if @our_first is not none { return our_entry(row) }
   FakeResponse { body: json.encode(row) }
 }
 
@@ -113,6 +149,15 @@ fn OldServer.never_end(edit self, first_total: Size) {
   @page_queries.clear()
 }
 
+fn OldServer.speak_our_way(edit self, first: Int, is_numbered: Bool) {
+  @our_first = first
+  @is_numbered = is_numbered
+}
+
+fn OldServer.answer(edit self, id: Int, response: FakeResponse) {
+  @responses_by_id["{id}"] = response
+}
+
 fn OldServer.refuse_slashes(edit self) { @refuses_slashes = true }
 fn OldServer.set_closed_status(edit self, status: u16) { @closed_status = status }
 fn OldServer.set_churn(edit self, changes: Int) { @churn = changes }
@@ -124,6 +169,7 @@ fn OldServer.corrupt(edit self, id: Str, status: u16 = 500) {
 
 fn OldServer.close_once_listed(edit self, id: Str) { @closing_ids.push(id) }
 fn OldServer.show_in_turn(edit self, take listings: List<List<Row>>) { @listings = listings }
+fn OldServer.answer_pages(edit self, body: Str) { @page_body = body }
 fn OldServer.answer_lookups(edit self, response: FakeResponse) { @lookup_response = response }
 fn OldServer.add(edit self, address: Int) { @register.add(address) }
 fn OldServer.close(edit self, start: Size, end: Size) { @register.close(start, end) }
@@ -574,6 +620,171 @@ test "an empty description reads the usual server" {
     paging = each("offset", "numbered")
     expect rollcall("--out new.json --server ours.json --paging {paging}").exit_code == 0
     expect saved_report().addresses == Peers.register.rows.sorted_by(row => row.id)
+  })
+}
+
+fn describe_ours(paging: Paging = :offset) {
+  first = if paging is :numbered { 0 } else { 1 }
+  Peers.speak_our_way(first, is_numbered: paging is :numbered)
+  write_file("ours.json", our_description.replace(`"first": 1`, "\"first\": {first}"))
+}
+
+fn rollcall_ours(options: Str = again) -> CommandResult {
+  rollcall_by_default("--server ours.json {options}")
+}
+
+const our_only_page = `{"meta": {"count": "3"}, "data": {"items": [`
+  + `{"ACCT": 17, "REV": "3", "FLAT": 2, "STREET": "Elm Row 12", "TOWN": "Ayr", "STATUS": "9"},`
+  + `{"ACCT": 90071992547409930001, "REV": 1, "FLAT": null, "STREET": "Ash Row 1", "TOWN": ""},`
+  + `{"ACCT": "5", "REV": 2, "STREET": "Oak Row 3", "STATUS": 9}]}}`
+
+test "a described page is read by its own names, and its closed row is left out" {
+  with_server(() => {
+    describe_ours()
+    Peers.answer_pages(our_only_page)
+    expect rollcall_ours("--out new.json") == CommandResult {
+      stdout: "2 addresses: 2 added, 0 changed, 0 removed. The whole list is verified.\n",
+    }
+
+    expect Peers.page_queries == [Map.of_pairs<Text, Text>([("start", "1"), ("page[size]", "100")])]
+    expect Peers.looked_up.is_empty()
+    expect saved_report().addresses == [
+      Row { id: "17", version: 3, address: "2, Elm Row 12, Ayr" },
+      Row { id: "90071992547409930001", version: 1, address: "Ash Row 1" },
+    ]
+  })
+}
+
+test "a row with no id fails the first page, by the server's name for it" {
+  with_server(() => {
+    describe_ours()
+    Peers.answer_pages(our_only_page.replace(`"ACCT": 17,`, ""))
+    run = rollcall_ours("--out new.json")
+    expect run.exit_code == 3 and run.stderr.contains("ACCT")
+  })
+}
+
+test "a good description doesn't excuse a missing previous report" {
+  with_server(() => {
+    write_file("ours.json", our_description.replace("9]", "9, true]"))
+    run = rollcall_ours("--out new.json --previous missing.json")
+    expect run.exit_code == 2 and run.stdout == "" and run.stderr.contains("previous")
+  })
+}
+
+// ## Closed entries
+
+fn account(id: Int, version: Int = 1) -> Row {
+  Row { id: "{id}", version, address: "Elm Row {id}" }
+}
+
+fn closed_account(id: Int, version: Int = 1) -> Row {
+  Row { ..account(id, version), is_closed: true }
+}
+
+fn accounts(count: Size) -> List<Row> { List.filled_by(count, i => account(i + 1)) }
+fn closed_accounts(count: Size) -> List<Row> { List.filled_by(count, i => closed_account(i + 1)) }
+fn removed_ids() -> List<Text> { saved_report().changes.removed.map(row => row.id) }
+
+// Runs a scene on our own server, in which last.json has the accounts from 1 to `count`.
+fn after_billing_accounts(count: Size, paging: Paging = :offset, scene: fn()) {
+  with_server(() => {
+    describe_ours(paging)
+    changes = report.Changes { added: [], changed: [], removed: [] }
+    billed = Report { addresses: accounts(count), changes, unverified: [], unconfirmed: [] }
+    write_file("last.json", json.encode(billed))
+    scene()
+  })
+}
+
+test "billed entries that the pages show as closed are settled by their lookups" {
+  after_billing_accounts(300, scene: () => {
+    var rows = accounts(300) + closed_accounts(700)[300..]
+    for id in [10, 20, 30, 40, 50] { rows[id - 1] = closed_account(id, version: 2) }
+    Peers.hold(rows)
+    Peers.answer(20, our_entry(account(20, version: 3)))
+    Peers.answer(30, FakeResponse { status: 400 })
+    Peers.answer(40, our_entry(account(40)))
+    Peers.answer(50, FakeResponse { status: 404 })
+    run = rollcall_ours()
+    expect run.exit_code == 1
+      and run.stdout
+        == "298 addresses: 0 added, 3 changed, 2 removed. "
+          + "In doubt: 0 unverified stretches, 2 unconfirmed entries.\n"
+
+    saved = saved_report()
+    expect removed_ids() == ["10", "50"] and saved.unconfirmed == ["30", "40"]
+    expect saved.addresses.filter(row => row.version > 1)
+      == [account(20, version: 3), account(30, version: 2), account(40, version: 2)]
+    expect Peers.looked_up == ["10", "20", "30", "300", "40", "50", "300"]
+  })
+}
+
+test "an entry that no page shows is removed by a closed row, with the version that was billed" {
+  paging = each(Paging.all)
+  after_billing_accounts(300, paging, () => {
+    Peers.hold(accounts(300).filter(row => row.id != "60"))
+    Peers.answer(60, our_entry(closed_account(60)))
+    expect rollcall_ours("{again} --paging {paging}") == CommandResult {
+      stdout: "299 addresses: 0 added, 0 changed, 1 removed. The whole list is verified.\n",
+    }
+
+    expect removed_ids() == ["60"] and Peers.looked_up == ["60"]
+  })
+}
+
+test "a list that's all closed is all removed" {
+  paging = each(Paging.all)
+  after_billing_accounts(300, paging, () => {
+    Peers.hold(closed_accounts(300))
+    expect rollcall_ours("{again} --paging {paging}") == CommandResult {
+      stdout: "0 addresses: 0 added, 0 changed, 300 removed. The whole list is verified.\n",
+    }
+  })
+}
+
+test "a closed entry is no check for a 404, which doesn't keep other closed entries billed" {
+  after_billing_accounts(5, scene: () => {
+    Peers.hold(closed_accounts(9))
+    Peers.answer(2, FakeResponse { status: each(404, 410, 400) })
+    expect rollcall_ours().exit_code == 1
+    expect saved_report().unconfirmed == ["2"] and removed_ids() == ["1", "3", "4", "5"]
+    expect saved_report().changes.changed.is_empty()
+    expect Peers.looked_up == ["1", "2", "3", "4", "5"]
+  })
+}
+
+test "lookups that keep failing are stopped, even with no open entry to check with" {
+  after_billing_accounts(9, scene: () => {
+    Peers.hold(closed_accounts(9))
+    for id in [1, 2, 4, 5, 6] { Peers.answer(id, FakeResponse { status: 500 }) }
+    expect rollcall_ours().exit_code == 1
+    expect removed_ids() == ["3"] and saved_report().unconfirmed.size == 8
+    expect not Peers.looked_up.has("7")
+  })
+}
+
+test "a check entry that turns out to be closed goes, and the next one is tried" {
+  after_billing_accounts(4, scene: () => {
+    Peers.hold([account(3), account(9), account(4)])
+    Peers.answer(3, our_entry(closed_account(3)))
+    Peers.answer(9, our_entry(closed_account(9)))
+    expect rollcall_ours() == CommandResult {
+      stdout: "1 address: 0 added, 0 changed, 3 removed. The whole list is verified.\n",
+    }
+
+    expect Peers.looked_up == ["1", "3", "9", "4", "2", "4"]
+  })
+}
+
+test "closed rows count toward --max-entries" {
+  after_billing_accounts(0, scene: () => {
+    Peers.hold(closed_accounts(150))
+    Peers.hold_from_second_page(closed_accounts(900))
+    run = rollcall_ours("{again} --max-entries 150")
+    expect run.exit_code == 1 and run.stderr.contains("--max-entries")
+    expect Peers.page_queries.size == 2
+    expect saved_report().unverified == [Gap { after: account(195), before: none }]
   })
 }
 

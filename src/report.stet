@@ -61,8 +61,8 @@ pub spec fn Changes.have_no_repeats(self) -> Bool {
     and has_no_id_twice(@removed)
 }
 
-// The list to bill, sorted by id. An entry leaves it only by being in `gone`, so one that this run
-// never saw is carried over from the previous list.
+// The list to bill, sorted by id. A billed entry leaves it only by being in `gone`, so one that
+// this run never saw is carried over from the previous list. A closed entry never joins it.
 pub fn current_list(previous: Sightings, seen: Sightings, gone: Set<Text>) -> List<Row> {
   claim has_no_id_twice(result)
 
@@ -99,7 +99,7 @@ fn merge(previous: Map<Text, Row>, seen: Map<Text, Row>, gone: Set<Text>) -> Map
         }
     }
 
-    merged[id] = row
+    if not row.is_closed or previous.has(id) { merged[id] = row.unmarked() }
   }
 
   merged.retain((id, _) => not gone.has(id))

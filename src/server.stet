@@ -23,6 +23,10 @@ pub fn at(url: Url, paging: Paging, description: Description? = none) -> Server 
   Server { api, paging, query, layout: description?.layout }
 }
 
+pub fn Server.marks_closed_rows(self) -> Bool {
+  @layout is some(layout) and layout.closed is not none
+}
+
 // Every call only reads, so one that fails can simply be made again.
 const retry = web.Retry {
   max_attempts: 5,

@@ -3,6 +3,8 @@ import ./listing { Row }
 
 pub type Sightings {
   pub readonly newest: Map<Text, Row> = Map(),
+  // If an entry was seen both open and closed, its newest row in the state that `newest` isn't in.
+  overruled: Map<Text, Row> = Map(),
   pub readonly history: ProofOnly<List<Row>> = proof_only([]),
 }
   // Each row that's kept was seen, and is kept under its own id.
@@ -18,9 +20,29 @@ pub fn Sightings.new() -> Sightings { Sightings {} }
 pub fn Sightings.add(edit self, row: Row) {
   claim @history == old @history + [row]
 
-  is_stale = @newest.get(row.id) is some(kept) and kept.version > row.version
-  if not is_stale { @newest[row.id] = row }
+  match @newest.get(row.id) {
+    some(kept) if kept.version > row.version => {
+      is_beaten = @overruled.get(row.id) is some(other) and other.version > row.version
+      if kept.is_closed != row.is_closed and not is_beaten { @overruled[row.id] = row }
+    }
+    some(kept) if kept.is_closed != row.is_closed => {
+      @overruled[row.id] = kept
+      @newest[row.id] = row
+    }
+    else => @newest[row.id] = row
+  }
+
   @history = proof_only(@history + [row])
+}
+
+// Whether the entry's newest row is closed.
+pub fn Sightings.is_closed(self, id: Str) -> Bool { @newest.get(id) is some(row) and row.is_closed }
+
+// Whether a newer row has shown the entry to be open if this one is closed, or the reverse.
+pub fn Sightings.overrules(self, row: Row) -> Bool {
+  kept = @newest.get(row.id) else return false
+  if kept.is_closed != row.is_closed { return kept.version > row.version }
+  @overruled.get(row.id) is some(other) and other.version > row.version
 }
 
 test "an older version doesn't replace a newer one" {
@@ -36,4 +58,15 @@ test "of two rows with one version, the later is kept" {
   var seen = Sightings.new()
   for address in ["Elm Street", "Oak Street"] { seen.add(Row { id: "a", version: 1, address }) }
   expect seen.newest["a"].address == "Oak Street"
+}
+
+test "a row is overruled by any newer one in the other state, whatever came since" {
+  var seen = Sightings.new(), rows = List<Row>()
+  for _ in 0..4 {
+    row = Row { id: "a", version: each(1..=3), address: "", is_closed: each(false, true) }
+    expect seen.overrules(row)
+      == rows.any(other => other.is_closed != row.is_closed and other.version > row.version)
+    seen.add(row)
+    rows.push(row)
+  }
 }
