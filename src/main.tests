@@ -4,6 +4,7 @@ import server/scenarios {
   read_file, run_command, set_peer, set_peer_behavior, write_file,
 }
 import tasks
+import web
 import ./listing { Reply }
 import ./register { Register }
 import ./samples
@@ -775,6 +776,83 @@ test "a check entry that turns out to be closed goes, and the next one is tried"
 
     expect Peers.looked_up == ["1", "3", "9", "4", "2", "4"]
   })
+}
+
+type Version = Int where 1 <= it <= 3
+data State { version: Version, is_closed: Bool }
+type Lookup = row(State) | not_found | refused
+
+// One entry's part in a run. The pages show these rows of it, and it may then drop out of an
+// overlap.
+data Story { is_billed: Bool, shown: List<State>, drops_out: Bool, lookup: Lookup }
+
+fn State.row(self, id: Int) -> Row { Row { ..account(id, @version), is_closed: @is_closed } }
+
+// `version` is none if the entry isn't on the list.
+data Fate { is_looked_up: Bool, version: Int? = none, is_unconfirmed: Bool = false }
+
+// The rules for closed entries, written out plainly. The check of a 404 is taken to pass.
+fn Story.fate(self) -> Fate {
+  newest = @shown.sorted_by(row => row.version).last()
+  is_closed = newest is some(row) and row.is_closed
+  if not @is_billed and (newest is none or is_closed) { return Fate { is_looked_up: false } }
+  if newest is some(row) and not is_closed and not @drops_out {
+    return Fate { is_looked_up: false, version: row.version }
+  }
+
+  last_seen: Int = newest?.version else 1
+  match @lookup {
+    :not_found => Fate { is_looked_up: true }
+    :row(given)
+      if not @shown.any(
+        row => row.is_closed != given.is_closed and row.version > given.version
+      ) => if given.is_closed {
+        Fate { is_looked_up: true }
+      } else {
+        Fate { is_looked_up: true, version: max(last_seen, given.version) }
+      }
+    else => Fate { is_looked_up: true, version: last_seen, is_unconfirmed: true }
+  }
+}
+
+test "whatever the pages and lookups show of an entry, it meets the fate that the rules give" (
+  story: Story,
+) {
+  control = account(0)
+  var http = web.FakeHttp {}
+  http.by_url["http://old.example/0"] = web.reply(200, our_entry(control).body)
+  http.by_url["http://old.example/1"] = match story.lookup {
+    :row(given) => web.reply(200, our_entry(given.row(1)).body)
+    :not_found => web.reply(404)
+    :refused => web.reply(400)
+  }
+
+  var previous = Sightings.new()
+  if story.is_billed { previous.add(account(1)) }
+
+  rows = story.shown.map(state => state.row(1)) + [control]
+  window = Window { offset: 0, limit: rows.size + 1 }
+  var finished = Walk.new(:offset, window, Reply { rows, total: rows.size })
+  if story.drops_out { finished.record(window, Reply { rows: [control], total: 1 }) }
+
+  source = server.at("http://old.example", :offset, description.parse(our_description, :offset))
+  outcome = with web.Http = edit http { reconcile(source, previous, finished) }
+  listed = outcome.addresses.first_where(row => row.id == "1")
+  expect story.fate() == Fate {
+    is_looked_up: http.sent.any(request => request.url.ends_with("/1")),
+    version: listed?.version,
+    is_unconfirmed: outcome.unconfirmed.has("1"),
+  }
+
+  expect outcome.changes.removed.is_empty() != (story.is_billed and listed is none)
+  expect outcome.changes.changed.is_empty()
+    != (story.is_billed and listed is some(row) and row.version > 1)
+
+  // Only an open row can contradict the pages, and only if they left the entry out.
+  if story.lookup is :row(State { is_closed: true, .. })
+      or not (story.drops_out or story.shown.is_empty()) {
+    expect outcome.unverified == finished.unverified()
+  }
 }
 
 test "closed rows count toward --max-entries" {
