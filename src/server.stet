@@ -13,9 +13,15 @@ pub type Server {
   layout: Layout?,  // With none, its answers are just the JSON of a Reply or a Row.
 }
 
-pub fn at(url: Url, paging: Paging, description: Description? = none) -> Server {
+pub fn at(
+  url: Url,
+  paging: Paging,
+  description: Description? = none,
+  auth: web.Auth? = none,
+) -> Server {
   api = web.Client {
     site: web.site(url),
+    auth,
     headers: [("cache-control", "no-cache")],  // A cached page could be older than the run.
   }
 
