@@ -9,8 +9,24 @@ const max_unanswered = 3
 // `found` has the open rows that the lookups gave for the ids in doubt.
 pub data Findings { found: List<Row> = [], gone: Set<Text>, unconfirmed: List<Text> }
 
-pub spec fn was_found(id: Str) -> Bool {
-  any Server.look_up(_, _) returned :found(row) { row.id == id }
+pub spec fn was_found_open(id: Str) -> Bool {
+  any Server.look_up(_, _) returned :found(row) { row.id == id and not row.is_closed }
+}
+
+// Whether a lookup gave the entry as closed, and none of the rows in `shown` is a newer open one.
+pub spec fn was_found_closed(id: Str, shown: [Row]) -> Bool {
+  any Server.look_up(_, _) returned :found(row) {
+    row.id == id and row.is_closed and every other in shown {
+      if other.id == id and not other.is_closed { other.version <= row.version }
+    }
+  }
+}
+
+// Whether the entry's newest row is closed, or has a higher version than this closed one.
+spec fn is_heeded(closed: Row, seen: Sightings) -> Bool {
+  seen.newest.get(closed.id) is some(kept)
+    and kept.version >= closed.version
+    and (kept.is_closed or kept.version > closed.version)
 }
 
 pub spec fn has_no_repeats(ids: [Text]) -> Bool {
@@ -21,38 +37,74 @@ pub spec fn has_no_repeats(ids: [Text]) -> Bool {
 
 // Looks up each of the ids. The rows that turn up are added to `seen`.
 pub fn confirm(source: Server, ids: [Text], edit seen: Sightings) -> Findings {
-  claim every id in result.gone { ids.has(id) and Server.look_up(id: id) returned :gone(_) }
+  claim every id in result.gone {
+    (ids.has(id) and Server.look_up(id: id) returned :gone(_))
+      or was_found_closed(id, old seen.history)
+  }
 
-  // A "gone" only counts if a later lookup finds an entry, which shows that lookups work.
+  // A "gone" only counts if a later lookup finds an open entry, which shows that lookups work.
   claim after Server.look_up(_, id) returned :gone(_) {
-    not ids.has(id) or result.unconfirmed.has(id) or Server.look_up returned :found(_)
+    not ids.has(id)
+      or result.unconfirmed.has(id)
+      or any Server.look_up(_, _) returned :found(row) { not row.is_closed }
   }
 
   // If it's a 404 for an id with a slash, that entry's id has to have a slash too.
   claim after Server.look_up(_, id) returned :gone(404) {
     not (ids.has(id) and id.has('/'))
       or result.unconfirmed.has(id)
-      or any Server.look_up(_, other) returned :found(_) {
-        other.has('/') and (old seen.newest).has(other)
+      or any Server.look_up(_, other) returned :found(row) {
+        other.has('/') and (old seen.newest).has(other) and not row.is_closed
       }
   }
 
-  claim every Server.look_up(_, id) returned _ { ids.has(id) or old seen.newest.has(id) }
+  claim every Server.look_up(_, id) returned _ {
+    ids.has(id) or ((old seen.newest).has(id) and not (old seen).ends_closed(id))
+  }
 
   // No id is passed over.
   claim every id in ids {
-    was_found(id) or result.gone.has(id) or result.unconfirmed.has(id)
+    was_found_open(id) or result.gone.has(id) or result.unconfirmed.has(id)
   }
 
   claim every Server.look_up(_, id) returned answer {
     if answer is :found(row) {
-      row.id == id and if ids.has(id) { result.found.has(row) }
+      row.id == id and if ids.has(id) and not row.is_closed { result.found.has(row) }
     }
+  }
+
+  // No entry that's in doubt, or that a lookup closes, is simply left as closed.
+  claim every id: Text {
+    if seen.ends_closed(id) and (ids.has(id) or not (old seen).ends_closed(id)) {
+      result.gone.has(id) or result.unconfirmed.has(id)
+    }
+  }
+
+  // A lookup's closed row is only set aside for a higher version.
+  claim every Server.look_up(_, id) returned answer {
+    if answer is :found(row) and row.is_closed {
+      result.gone.has(id)
+        or result.unconfirmed.has(id)
+        or (seen.newest.get(id) is some(kept) and kept.version > row.version)
+    }
+  }
+
+  // The other closed entries stay closed.
+  claim every id: Text {
+    if (old seen).ends_closed(id) and not ids.has(id) { seen.ends_closed(id) }
   }
 
   claim every id in result.unconfirmed { ids.has(id) }
   claim if has_no_repeats(ids) {
-    every id in result.unconfirmed { not result.gone.has(id) }
+    every id in result.unconfirmed {
+      not result.gone.has(id) and if seen.ends_closed(id) { (old seen).ends_closed(id) }
+    }
+  }
+
+  claim if has_no_repeats(ids) {
+    every id in result.gone {
+      seen.ends_closed(id) or Server.look_up(id: id) returned :gone(_)
+    }
   }
 
   // `seen` gains just the rows that lookups returned, including the controls'.
@@ -72,11 +124,69 @@ pub fn confirm(source: Server, ids: [Text], edit seen: Sightings) -> Findings {
   listed = seen.newest.keys().filter(id => not doubted.has(id) and not seen.is_closed(id))
   controls = choose_controls(listed)
   slash_controls = choose_controls(listed.filter(id => id.has('/')))
-  prove every id in controls { seen.newest.has(id) and not ids.has(id) }
-  prove every id in slash_controls { seen.newest.has(id) and not ids.has(id) and id.has('/') }
+  prove every id in controls {
+    seen.newest.has(id) and not seen.ends_closed(id) and not ids.has(id)
+  }
+
+  prove every id in slash_controls {
+    seen.newest.has(id) and not seen.ends_closed(id) and not ids.has(id) and id.has('/')
+  }
+
+  all_controls = controls + slash_controls
+  prove every id in all_controls {
+    seen.newest.has(id) and not seen.ends_closed(id) and not ids.has(id)
+  }
 
   var findings = Findings { gone: Set(), unconfirmed: [] }, unanswered = 0
   for index, id in ids {
+    invariant every done in ids[..index] {
+      findings.gone.has(done) or findings.unconfirmed.has(done) or was_found_open(done)
+    }
+
+    invariant every done in ids[..index] {
+      findings.gone.has(done) or findings.unconfirmed.has(done) or not seen.ends_closed(done)
+    }
+
+    invariant every done in findings.unconfirmed { ids[..index].has(done) }
+    invariant every done in findings.gone { ids[..index].has(done) }
+    invariant every done in findings.gone {
+      Server.look_up(id: done) returned :gone(_) or was_found_closed(done, old seen.history)
+    }
+
+    invariant every Server.look_up(_, asked) returned given {
+      if given is :found(row) and row.is_closed {
+        findings.gone.has(asked)
+          or findings.unconfirmed.has(asked)
+          or (row.id == asked and all_controls.has(asked) and is_heeded(row, seen))
+      }
+    }
+
+    // Apart from those ids, only a control gets a new newest row.
+    invariant every other: Text {
+      seen.newest.get(other) == (old seen.newest).get(other)
+        or ids[..index].has(other)
+        or all_controls.has(other)
+    }
+
+    invariant every control in all_controls {
+      if seen.newest.get(control) is some(row) and row.is_closed {
+        Server.look_up returned :found(row)
+      }
+    }
+
+    invariant if has_no_repeats(ids) {
+      every done in findings.unconfirmed {
+        not findings.gone.has(done) and if seen.ends_closed(done) { (old seen).ends_closed(done) }
+      }
+    }
+
+    invariant if has_no_repeats(ids) {
+      every done in findings.gone {
+        seen.ends_closed(done) or Server.look_up(id: done) returned :gone(_)
+      }
+    }
+
+    prove if has_no_repeats(ids) { not ids[..index].has(id) }
     answer = source.look_up(id)
     unanswered = if answer is :unknown(_) { unanswered + 1 } else { 0 }
     if answer is :found(row) {
@@ -126,10 +236,17 @@ pub fn confirm(source: Server, ids: [Text], edit seen: Sightings) -> Findings {
   }
 
   // A control that its own lookup showed to be closed goes too.
-  for id in controls + slash_controls {
-    if seen.is_closed(id) { findings.gone.add(id) }
+  closed_controls = all_controls.filter(id => seen.is_closed(id))
+  prove every id in closed_controls { not ids.has(id) }
+  prove every id in closed_controls { was_found_closed(id, old seen.history) } by {
+    spec row = seen.newest[id]
+    prove row.id == id and row.is_closed and Server.look_up returned :found(row)
+    prove every other in old seen.history {
+      if other.id == id { other.version <= row.version }
+    }
   }
 
+  findings.gone.extend(closed_controls)
   findings
 }
 
@@ -145,15 +262,34 @@ fn choose_controls(listed: [Text]) -> List<Text> {
 
 // Whether a lookup finds one of the controls open.
 fn finds_any(source: Server, controls: [Text], edit seen: Sightings) -> Bool {
-  claim result == Server.look_up returned :found(_)
+  claim result == any Server.look_up(_, _) returned :found(row) { not row.is_closed }
   claim every Server.look_up(_, id) returned answer {
-    controls.has(id)
-      and if answer is :found(row) { row.id == id and seen.history == old seen.history + [row] }
+    controls.has(id) and if answer is :found(row) { row.id == id and seen.history.has(row) }
+  }
+
+  claim every Server.look_up(_, _) returned answer {
+    if answer is :found(row) and row.is_closed { is_heeded(row, seen) }
+  }
+
+  claim every row: Row {
+    if is_heeded(row, old seen) { is_heeded(row, seen) }
   }
 
   claim Server.look_up.calls.size <= controls.size
-  claim if not result { seen.history == old seen.history }
   claim every row in old seen.history { seen.history.has(row) }
+  claim every row in seen.history {
+    (old seen.history).has(row) or Server.look_up returned :found(row)
+  }
+
+  // Only a control that was open can have a new newest row, which is one that a lookup gave.
+  claim every id: Text {
+    seen.newest.get(id) == (old seen.newest).get(id)
+      or (controls.has(id) and not (old seen).ends_closed(id))
+  }
+
+  claim every id, row in seen.newest {
+    (old seen.newest).get(id) == row or Server.look_up returned :found(row)
+  }
 
   for id in controls {
     if not seen.is_closed(id) and source.look_up(id) is :found(row) {

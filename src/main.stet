@@ -40,6 +40,8 @@ type MaxEntries = Int where it >= 1
 type Failure = bad_input(LogLine) | no_listing(LogLine) | not_saved(LogLine)
 
 fn read_description(file: Path, out: Path, paging: Paging) -> Description {
+  claim if succeeds { io.is_same_file(file, out) returned false }
+
   if io.is_same_file(file, out) { fail error.other("--out would overwrite it") }
   description.parse(io.read(file), paging)
 }
@@ -48,6 +50,9 @@ fn read_description(file: Path, out: Path, paging: Paging) -> Description {
 // to the URL's own server. `web.bearer_from_env` can't be used, as it doesn't always tell an empty
 // variable from a missing one.
 fn read_token(url: Url) -> web.Auth? {
+  claim before web.bearer_from_secret(_, base) { base == url }
+  claim never uses Log
+
   token = try Env.get("ROLLCALL_TOKEN")
   if not web.is_valid_token(token) {
     fail Failure.bad_input("ROLLCALL_TOKEN has to be 1 to 16,384 visible ASCII characters")
@@ -86,7 +91,11 @@ fn read_previous(file: Path, out: Path) -> Sightings {
 
   earlier = json.decode<Report>(io.read(file))
   var billed = Sightings.new()
-  for row in earlier.addresses {
+  for at, row in earlier.addresses {
+    invariant every other: Row {
+      (billed.newest.get(other.id) == other) == earlier.addresses[..at].has(other)
+    }
+
     if billed.newest.has(row.id) { fail error.other("it lists {row.id} twice") }
     billed.add(row)
   }
@@ -97,6 +106,8 @@ fn read_previous(file: Path, out: Path) -> Sightings {
 spec fn was_fetched(row: Row) -> Bool {
   any Server.fetch(_, _) returned reply { reply.rows.has(row) }
 }
+
+spec fn was_sent(row: Row) -> Bool { was_fetched(row) or Server.look_up returned :found(row) }
 
 // The replies that were read, in order.
 spec fn replies() -> [Reply] { Server.fetch.calls.filter_map(call => call.result) }
@@ -211,6 +222,24 @@ fn first_unchanged(rows: [Row], finished: Walk, previous: Sightings) -> Row? {
   none
 }
 
+// Whether one of the rows in `shown`, or a lookup, gave the entry as closed at this version or
+// later.
+spec fn was_closed_since(id: Str, version: Int, shown: [Row]) -> Bool {
+  any row: Row {
+    row.id == id
+      and row.is_closed
+      and row.version >= version
+      and (shown.has(row) or Server.look_up returned :found(row))
+  }
+}
+
+// Whether the pages showed the entry as open, and it didn't drop out of an overlap.
+spec fn is_beyond_doubt(id: Str, finished: Walk) -> Bool {
+  finished.seen.newest.has(id)
+    and not finished.seen.ends_closed(id)
+    and not finished.vanished.has(id)
+}
+
 // Settles the apparent disappearances, and compares what's left with the previous list.
 fn reconcile(source: Server, previous: Sightings, finished: Walk) -> Report {
   // No identifier appears twice, and the changes are just those between the two lists.
@@ -218,11 +247,23 @@ fn reconcile(source: Server, previous: Sightings, finished: Walk) -> Report {
   claim result.changes.match_rows(previous.newest, result.addresses)
 
   // Nothing is reported as removed until a direct lookup confirms it.
-  claim every row in result.changes.removed { Server.look_up(id: row.id) returned :gone(_) }
+  claim every row in result.changes.removed {
+    Server.look_up(id: row.id) returned :gone(_)
+      or lookups.was_found_closed(row.id, finished.seen.history)
+  }
 
-  // A 404 takes nothing off the list until a later lookup has found an entry.
+  // Only a lookup's closed row takes off an entry that the pages left in no doubt.
+  claim every id: Text {
+    if is_beyond_doubt(id, finished) {
+      result.lists(id) or lookups.was_found_closed(id, finished.seen.history)
+    }
+  }
+
+  // A 404 takes no other entry off the list until a later lookup has found an open one.
   claim after Server.look_up(_, id) returned :gone(_) {
-    result.lists(id) or Server.look_up returned :found(_)
+    result.lists(id)
+      or is_beyond_doubt(id, finished)
+      or any Server.look_up(_, _) returned :found(row) { not row.is_closed }
   }
 
   // Nor does one that only the id's slash may have caused, until a later lookup has got a slash
@@ -230,25 +271,28 @@ fn reconcile(source: Server, previous: Sightings, finished: Walk) -> Report {
   claim after Server.look_up(_, id) returned :gone(404) {
     not id.has('/')
       or result.lists(id)
-      or any Server.look_up(_, other) returned :found(_) {
-        other.has('/') and finished.seen.newest.has(other)
+      or is_beyond_doubt(id, finished)
+      or any Server.look_up(_, other) returned :found(row) {
+        other.has('/') and finished.seen.newest.has(other) and not row.is_closed
       }
   }
 
-  // An entry that stays unchanged is on the list, unless it lies in an unverified stretch or a
-  // lookup denies that it exists.
+  // An entry that stays unchanged is on the list, unless it lies in an unverified stretch, a
+  // lookup denies that it exists, or the server shows it as closed.
   claim every entry: Unchanged {
     if finished.coverage.pages.all(page => entry.fits(page)) {
       result.addresses.any(row => row.id == entry.row.id)
         or result.unverified.any(gap => entry.lies_in(gap))
         or Server.look_up(id: entry.row.id) returned :gone(_)
+        or finished.seen.history.any(row => row.id == entry.row.id and row.is_closed)
+        or lookups.was_found_closed(entry.row.id, finished.seen.history)
     }
   }
 
-  // Whatever the server does, the list is never called verified once a lookup has found an entry
-  // that the pages left out, just as it was last known.
+  // Whatever the server does, the list is never called verified once a lookup has found an open
+  // entry that the pages left out, just as it was last known.
   claim every Server.look_up(_, _) returned answer {
-    if answer is :found(row) and result.unverified.is_empty() {
+    if answer is :found(row) and not row.is_closed and result.unverified.is_empty() {
       finished.vanished.get(row.id) != row
         and (finished.seen.newest.has(row.id) or previous.newest.get(row.id) != row)
     }
@@ -261,14 +305,18 @@ fn reconcile(source: Server, previous: Sightings, finished: Walk) -> Report {
   // Each entry has the newest version that any page showed, or a newer one.
   claim every listed in finished.seen.history {
     result.addresses.any(row => row.id == listed.id and row.version >= listed.version)
-      or (not result.lists(listed.id) and Server.look_up(id: listed.id) returned :gone(_))
+      or (not result.lists(listed.id)
+        and (Server.look_up(id: listed.id) returned :gone(_)
+          or was_closed_since(listed.id, listed.version, finished.seen.history)))
   }
 
   // The same goes for what any lookup showed.
   claim every Server.look_up(_, _) returned answer {
     if answer is :found(found) {
       result.addresses.any(row => row.id == found.id and row.version >= found.version)
-        or (not result.lists(found.id) and Server.look_up(id: found.id) returned :gone(_))
+        or (not result.lists(found.id)
+          and (Server.look_up(id: found.id) returned :gone(_)
+            or was_closed_since(found.id, found.version, finished.seen.history)))
     }
   }
 
@@ -279,16 +327,45 @@ fn reconcile(source: Server, previous: Sightings, finished: Walk) -> Report {
       == (previous.newest.get(row.id) == row and not result.lists(row.id))
   }
 
-  // Each row is one that the server showed in this run, or is carried over as unconfirmed.
+  // Each row is one that the server showed as open in this run. Or else it was billed and is
+  // unconfirmed, and is carried over or is the server's closed row without its mark.
   claim every row in result.addresses {
-    finished.seen.history.has(row)
-      or Server.look_up returned :found(row)
+    (not row.is_closed and (finished.seen.history.has(row) or Server.look_up returned :found(row)))
       or (previous.newest.get(row.id) == row and result.unconfirmed.has(row.id))
+      or (previous.newest.has(row.id)
+        and result.unconfirmed.has(row.id)
+        and not row.is_closed
+        and any closed: Row {
+          closed.unmarked() == row
+            and (finished.seen.history.has(closed) or Server.look_up returned :found(closed))
+        })
+  }
+
+  // An entry that the pages left closed is only listed if it was billed, and a lookup either didn't
+  // settle it or found it open. If it wasn't billed, it isn't even looked up.
+  claim every row in result.addresses {
+    if finished.seen.ends_closed(row.id) {
+      previous.newest.has(row.id)
+        and (result.unconfirmed.has(row.id) or lookups.was_found_open(row.id))
+    }
+  }
+
+  claim every Server.look_up(_, id) returned _ {
+    previous.newest.has(id) or not finished.seen.ends_closed(id)
+  }
+
+  // One that a lookup gave as closed is only listed as unconfirmed, or with a higher version.
+  claim every Server.look_up(_, id) returned answer {
+    if answer is :found(found) and found.is_closed and not result.unconfirmed.has(id) {
+      every row in result.addresses {
+        if row.id == id { row.version > found.version }
+      }
+    }
   }
 
   // An entry that dropped out of an overlap only stays if a lookup finds it, or as unconfirmed.
   claim every id, _ in finished.vanished {
-    not result.lists(id) or lookups.was_found(id) or result.unconfirmed.has(id)
+    not result.lists(id) or lookups.was_found_open(id) or result.unconfirmed.has(id)
   }
 
   claim every id in result.unconfirmed { result.lists(id) }
@@ -305,19 +382,34 @@ fn reconcile(source: Server, previous: Sightings, finished: Walk) -> Report {
   // Each billed entry was on a page or in doubt, and each one in doubt is listed unless it's gone.
   prove every id, _ in previous.newest { finished.seen.newest.has(id) or in_doubt.has(id) }
   prove every id in in_doubt {
-    if lookups.was_found(id) { seen.newest.has(id) }
+    if lookups.was_found_open(id) { seen.newest.has(id) }
   }
 
   prove every id, _ in finished.seen.newest { seen.newest.has(id) }
   prove every id in in_doubt { seen.newest.has(id) or previous.newest.has(id) }
-  prove every id in findings.unconfirmed { addresses.any(row => row.id == id) }
-  prove every Server.look_up(_, id) returned _ {
-    in_doubt.has(id) or addresses.any(row => row.id == id)
+  prove every id in in_doubt { previous.newest.has(id) or not finished.seen.ends_closed(id) }
+  prove every id, _ in finished.vanished {
+    in_doubt.has(id) or (seen.ends_closed(id) and not previous.newest.has(id))
   }
 
-  prove every id, _ in finished.vanished { in_doubt.has(id) }
+  prove every id in findings.unconfirmed { addresses.any(row => row.id == id) }
+  prove every Server.look_up(_, id) returned _ { in_doubt.has(id) or is_beyond_doubt(id, finished) }
+
+  // What was seen and isn't listed was denied by a lookup, or ends closed.
+  prove every row in seen.history {
+    addresses.any(kept => kept.id == row.id and kept.version >= row.version)
+      or (not addresses.any(kept => kept.id == row.id)
+        and (Server.look_up(id: row.id) returned :gone(_) or seen.ends_closed(row.id)))
+  }
+
+  prove every row in seen.history {
+    if seen.ends_closed(row.id) { was_closed_since(row.id, row.version, finished.seen.history) }
+  }
+
   prove every Server.look_up(_, _) returned answer {
-    if answer is :found(row) and in_doubt.has(row.id) { findings.found.has(row) }
+    if answer is :found(row) and not row.is_closed and in_doubt.has(row.id) {
+      findings.found.has(row)
+    }
   }
 
   // If the pages left out an unchanged entry, and no gap explains that, their overlaps show
@@ -334,13 +426,14 @@ fn reconcile(source: Server, previous: Sightings, finished: Walk) -> Report {
 
 fn run(options: Options) -> Report {
   // An entry that had its place in the server's list at every request is on ours, unless it lies in
-  // an unverified stretch or a lookup denies that it exists.
+  // an unverified stretch, a lookup denies that it exists, or the server shows it as closed.
   claim every entry: Unchanged {
     if succeeds
         and every Server.fetch(_, window) returned reply { entry.was_in_place(window, reply) } {
       result.lists(entry.row.id)
         or result.unverified.any(gap => entry.lies_in(gap))
         or Server.look_up(id: entry.row.id) returned :gone(_)
+        or any row: Row { row.id == entry.row.id and row.is_closed and was_sent(row) }
     }
   }
 
@@ -363,7 +456,20 @@ fn run(options: Options) -> Report {
     every listed: Row {
       not was_fetched(listed)
         or result.addresses.any(row => row.id == listed.id and row.version >= listed.version)
-        or (not result.lists(listed.id) and Server.look_up(id: listed.id) returned :gone(_))
+        or (not result.lists(listed.id)
+          and (Server.look_up(id: listed.id) returned :gone(_) or any row: Row {
+            row.id == listed.id
+              and row.is_closed
+              and row.version >= listed.version
+              and was_sent(row)
+          }))
+    }
+  }
+
+  // Nobody is billed for an entry that the server only sent as closed, unless that's in doubt.
+  claim if succeeds {
+    every row in result.addresses {
+      (was_sent(row) and not row.is_closed) or result.unconfirmed.has(row.id)
     }
   }
 
@@ -384,6 +490,17 @@ fn run(options: Options) -> Report {
       }
     }
   }
+
+  claim before io.save(_, _, _) {
+    if options.server is some(file) {
+      any read_description(from, out, _) returned _ {
+        from == file.path() and out == options.out.path()
+      }
+    }
+  }
+
+  // Nothing else reads the token, or any other variable.
+  claim never uses Env except [read_token]
 
   // The only change to any file is one atomic save, of the whole result as JSON.
   claim never uses files except [files.read, io.save]

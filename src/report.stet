@@ -66,9 +66,12 @@ pub spec fn Changes.have_no_repeats(self) -> Bool {
 pub fn current_list(previous: Sightings, seen: Sightings, gone: Set<Text>) -> List<Row> {
   claim has_no_id_twice(result)
 
-  // Whatever was seen is on the list, in that version or a newer one, unless it's gone.
+  // Whatever was seen is on the list, in that version or a newer one, unless it's gone, or is
+  // closed and wasn't billed.
   claim every row in seen.history {
-    gone.has(row.id) or result.any(kept => kept.id == row.id and kept.version >= row.version)
+    gone.has(row.id)
+      or result.any(kept => kept.id == row.id and kept.version >= row.version)
+      or (seen.ends_closed(row.id) and not previous.newest.has(row.id))
   }
 
   // So is whatever was billed last time.
@@ -77,15 +80,27 @@ pub fn current_list(previous: Sightings, seen: Sightings, gone: Set<Text>) -> Li
   // Nothing that's gone is billed, and a row is only carried over if its entry wasn't seen.
   claim every row in result { not gone.has(row.id) }
   claim every row in result {
-    if seen.newest.has(row.id) { seen.history.has(row) } else { previous.newest.get(row.id) == row }
+    match seen.newest.get(row.id) {
+      some(newest) =>
+        row == newest.unmarked() and (not newest.is_closed or previous.newest.has(row.id))
+      none => previous.newest.get(row.id) == row
+    }
   }
 
   in_id_order(merge(previous.newest, seen.newest, gone))
 }
 
+spec fn merged_row(billed: Row?, seen: Row?) -> Row? {
+  if seen is some(row) and (not row.is_closed or billed is not none) {
+    row.unmarked()
+  } else {
+    billed
+  }
+}
+
 fn merge(previous: Map<Text, Row>, seen: Map<Text, Row>, gone: Set<Text>) -> Map<Text, Row> {
   claim every id: Text {
-    result.get(id) == if gone.has(id) { none } else { seen.get(id) else previous.get(id) }
+    result.get(id) == if gone.has(id) { none } else { merged_row(previous.get(id), seen.get(id)) }
   }
 
   var merged = copy previous
@@ -95,7 +110,7 @@ fn merge(previous: Map<Text, Row>, seen: Map<Text, Row>, gone: Set<Text>) -> Map
         == if _rest.has(other) {
           previous.get(other)
         } else {
-          seen.get(other) else previous.get(other)
+          merged_row(previous.get(other), seen.get(other))
         }
     }
 

@@ -19,6 +19,17 @@ pub fn at(
   description: Description? = none,
   auth: web.Auth? = none,
 ) -> Server {
+  claim if succeeds {
+    result.paging == paging and result.layout == description?.layout
+  }
+
+  claim fails
+    or result.query == match (description, paging) {
+      (some(described), _) => described.query
+      (none, :offset) => Query { position: "offset", size: "limit", first: 0 }
+      (none, :numbered) => Query { position: "page", size: "size", first: 1 }
+    }
+
   api = web.Client {
     site: web.site(url),
     auth,
@@ -80,8 +91,9 @@ fn is_cut_off(response: web.Response) -> Bool {
 
 // The query for the page that comes after this many rows, or numbered pages. Only the claims use
 // this, to check the request that's made.
-fn page_query(query: Query, passed: Int, limit: Size) -> Text {
-  "?{query.position.percent_encode()}={query.first + passed}&{query.size.percent_encode()}={limit}"
+fn page_path(query: Query, passed: Int, limit: Size) -> Url? {
+  (position, size) = (query.position.percent_encode(), query.size.percent_encode())
+  Url.of_query("?{position}={query.first + passed}&{size}={limit}")
 }
 
 pub fn Server.fetch(self, window: Window) -> Reply {
@@ -93,13 +105,13 @@ pub fn Server.fetch(self, window: Window) -> Reply {
           reply == result and parsed.body == sent.body
         }
         some(layout) => any Layout.read_page(used, body) returned reply {
-          reply == result and body == sent.body and used == layout
+          reply == result and body == sent.body and identical(used, layout)
         }
       }
         and 200 <= sent.status < 300
         and match @paging {
-          :offset => asked == page_query(@query, window.offset, window.limit)
-          :numbered => asked == page_query(@query, window.offset / window.limit, window.limit)
+          :offset => page_path(@query, window.offset, window.limit) == asked
+          :numbered => page_path(@query, window.offset / window.limit, window.limit) == asked
         }
     }
   }
@@ -115,7 +127,7 @@ pub fn Server.fetch(self, window: Window) -> Reply {
   response = @get(path).require_success(get_request)
   match @layout {
     none => response.parse_json<Reply>()
-    some(layout) => layout.read_page(response.full_body())
+    some(layout) => layout.read_page(response.text())
   }
 }
 
@@ -137,8 +149,9 @@ pub fn Server.look_up(self, id: Str) -> Answer {
   }
 
   // A row is only found if the server sent it, and it's this entry's.
+  claim if result is :found(row) { row.id == id }
   claim if result is :found(row) {
-    row.id == id and (web.Response.parse_json<Row> returned row or Layout.read_entry returned row)
+    web.Response.parse_json<Row> returned row or Layout.read_entry returned row
   }
 
   sent = @get("/{id}")
@@ -155,6 +168,6 @@ pub fn Server.look_up(self, id: Str) -> Answer {
 fn Server.read_entry(self, response: web.Response) -> Row {
   match @layout {
     none => response.parse_json<Row>()
-    some(layout) => layout.read_entry(response.full_body())
+    some(layout) => layout.read_entry(response.text())
   }
 }

@@ -15,10 +15,34 @@ pub type Sightings {
     @newest.get(row.id) is some(kept) and kept.version >= row.version
   }
 
+  // The same goes for the rows in the other state.
+  claim every id, row in @overruled {
+    row.id == id
+      and @history.has(row)
+      and @newest.get(id) is some(kept)
+      and kept.is_closed != row.is_closed
+  }
+
+  claim every row in @history {
+    (@newest.get(row.id) is some(kept) and kept.is_closed == row.is_closed)
+      or (@overruled.get(row.id) is some(other) and other.version >= row.version)
+  }
+
 pub fn Sightings.new() -> Sightings { Sightings {} }
 
 pub fn Sightings.add(edit self, row: Row) {
   claim @history == old @history + [row]
+
+  // Of two rows with one version, the later is kept.
+  claim every id: Text {
+    @newest.get(id)
+      == if id == row.id
+          and not ((old @newest).get(id) is some(kept) and kept.version > row.version) {
+            row
+          } else {
+            (old @newest).get(id)
+          }
+  }
 
   match @newest.get(row.id) {
     some(kept) if kept.version > row.version => {
@@ -36,10 +60,22 @@ pub fn Sightings.add(edit self, row: Row) {
 }
 
 // Whether the entry's newest row is closed.
-pub fn Sightings.is_closed(self, id: Str) -> Bool { @newest.get(id) is some(row) and row.is_closed }
+pub spec fn Sightings.ends_closed(self, id: Str) -> Bool {
+  @newest.has(id) and @newest[id].is_closed
+}
+
+pub fn Sightings.is_closed(self, id: Str) -> Bool {
+  claim result == @ends_closed(id)
+
+  @newest.get(id) is some(row) and row.is_closed
+}
 
 // Whether a newer row has shown the entry to be open if this one is closed, or the reverse.
 pub fn Sightings.overrules(self, row: Row) -> Bool {
+  claim result == any other in @history {
+    other.id == row.id and other.is_closed != row.is_closed and other.version > row.version
+  }
+
   kept = @newest.get(row.id) else return false
   if kept.is_closed != row.is_closed { return kept.version > row.version }
   @overruled.get(row.id) is some(other) and other.version > row.version
