@@ -1,7 +1,9 @@
 # Notes
 
 ## Open questions about the spec
-None.
+- The CSV replaces whatever is at `--csv`, but rule 7 forbids losing a report. So `--csv` can't be
+  the `--out` or the `--previous` file. Like `--out`, it can't be the `--server` file either, though
+  no rule demands that. Is that refusal wanted?
 
 ## Rules that must always hold
 1. An open entry that nobody touches during the run is on my list, unless it lies in a stretch that
@@ -13,13 +15,16 @@ None.
 5. An address that I billed last time never just vanishes: it's still on my list, or it's reported
    as removed.
 6. The run ends, however the server behaves, and tells me if anything is in doubt.
-7. I never get half a report, and never lose the previous one.
+7. I never get half a report, and never lose the previous one. A saved report reads back as the very
+   report that the run made.
 8. No part of the list is called verified once two pages in a row have shown unchanged entries
    swapping places.
 9. No page is asked for after the pages have shown more than `--max-entries` different ids.
 10. An entry whose newest row is closed is never on my list, unless it was billed last time and the
     report calls it unconfirmed.
 11. The token goes only to URL's server, and rollcall never puts it in a report or a message.
+12. The CSV has just the rows of that run's report, each once, with their exact ids and addresses.
+13. Our billing system never finds half a CSV.
 
 ## Other rules
 - The server speaks as README.md describes: JSON pages with a total, by offset or by number, rows
@@ -83,3 +88,7 @@ None.
   list, the run still names the option, and nothing more is unverified.
 - New versions of one id don't count toward it either, so only the limit on requests holds back a
   server that sends the same ids in ever newer versions.
+- A `--csv` that's another of the run's files is refused with exit 2, before any request. If that only
+  shows once the report is saved, the exit is 4. Any other trouble with it waits until then too.
+- The report and the CSV are saved one after the other. So a crash in between leaves the new report
+  with the old CSV, and two runs at once may leave one's report with the other's CSV.
