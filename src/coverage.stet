@@ -3,13 +3,11 @@
 //
 // A row is placed once every unchanged entry before it is accounted for. A page that shares a row
 // with the placed ones continues them with nothing in between, so all of its rows are placed too.
-import json { Json }
 import ./listing { Page, Reply, Row, Window }
 
 // An unverified stretch, which lies between two rows that were read. With no `after` it begins at
 // the start of the list, and with no `before` it runs to the end.
 pub data Gap { after: Row?, before: Row? }
-pub Gap is Json { writes_null = true }
 
 // An entry that stays unchanged throughout the run, and the rows that the server sorts before it.
 // Every other row sorts after it.
@@ -72,6 +70,10 @@ pub spec fn Unchanged.lies_in(self, gap: Gap) -> Bool {
     and (if gap.before is some(row) { not @earlier.has(row) })
 }
 
+pub spec fn Gap.has_ends_in(self, rows: [Row]) -> Bool {
+  (if @after is some(row) { rows.has(row) }) and (if @before is some(row) { rows.has(row) })
+}
+
 pub type Coverage {
   pub readonly placed: Set<Row> = Set(),
   pub readonly has_reached_end: Bool = false,
@@ -80,6 +82,7 @@ pub type Coverage {
   pub readonly pages: ProofOnly<List<Page>> = proof_only([]),
 }
   claim if @latest is some(row) { @placed.has(row) }
+  claim every gap in @gaps { gap.has_ends_in(@placed.keys()) }
 
   // An unchanged entry has been placed, or lies in a gap, or is still to come.
   claim every entry: Unchanged {
@@ -125,6 +128,7 @@ pub fn Coverage.unverified(self) -> List<Gap> {
     }
   }
 
+  claim every gap in result { gap.has_ends_in(@placed.keys()) }
   claim if @has_reached_end { result == @gaps }
 
   if @has_reached_end { @gaps } else { @gaps + [Gap { after: @latest, before: none }] }

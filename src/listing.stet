@@ -6,11 +6,20 @@ import json { Json }
 // Closing an entry may not raise it, but that makes a different row too.
 pub data Row { id: Text, version: Int, address: Text, is_closed: Bool = false }
 
-// Only a described server marks rows as closed, and a report never does.
+// Only a described server marks rows as closed.
 pub Row is Json { skip is_closed }
 
-// The row as a report has it.
-pub fn Row.unmarked(self) -> Row { Row { ..self, is_closed: false } }
+// A row as a report has it, with no closed mark.
+pub data ReportRow { id: Text, version: Int, address: Text }
+
+pub fn Row.unmarked(self) -> ReportRow {
+  ReportRow { id: @id, version: @version, address: @address }
+}
+
+// The server's row that this one stands for, if that was open or if it was closed.
+pub spec fn ReportRow.marked(self, is_closed: Bool) -> Row {
+  Row { id: @id, version: @version, address: @address, is_closed }
+}
 
 // Consecutive rows of the list, as it stood at one moment.
 pub data Page {

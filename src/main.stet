@@ -10,13 +10,12 @@ import settings
 import web
 import ./coverage { Gap, Unchanged }
 import ./description { Description }
-import ./listing { Page, Reply, Row, Window }
+import ./listing { Page, Reply, ReportRow, Row, Window }
 import ./lookups
 import ./order
 import ./paging { Paging }
-import ./report { Report }
+import ./report { Billed, Report, Stretch }
 import ./server { Server }
-import ./sightings { Sightings }
 import ./walk { Walk }
 
 // Reads the whole list of service addresses at URL, and writes a report of it as JSON.
@@ -72,15 +71,15 @@ fn connect(address: cli.Setting, paging: Paging, described: Description?) -> Ser
   }
 }
 
-fn read_previous(file: Path, out: Path) -> Sightings {
+fn read_previous(file: Path, out: Path) -> Billed {
   claim if succeeds { io.is_same_file(file, out) returned false }
 
   // The result has just the addresses of the report in that file.
   claim if succeeds {
     any io.read(path, _) returned contents {
       path == file and any json.decode<Report>(source, _) returned earlier {
-        source == contents and every row: Row {
-          (result.newest.get(row.id) == row) == earlier.addresses.has(row)
+        source == contents and every row: ReportRow {
+          (result.by_id.get(row.id) == row) == earlier.addresses.has(row)
         }
       }
     }
@@ -90,13 +89,13 @@ fn read_previous(file: Path, out: Path) -> Sightings {
   if io.is_same_file(file, out) { fail error.other("--out would overwrite it") }
 
   earlier = json.decode<Report>(io.read(file))
-  var billed = Sightings.new()
+  var billed = Billed.new()
   for at, row in earlier.addresses {
-    invariant every other: Row {
-      (billed.newest.get(other.id) == other) == earlier.addresses[..at].has(other)
+    invariant every other: ReportRow {
+      (billed.by_id.get(other.id) == other) == earlier.addresses[..at].has(other)
     }
 
-    if billed.newest.has(row.id) { fail error.other("it lists {row.id} twice") }
+    if billed.by_id.has(row.id) { fail error.other("it lists {row.id} twice") }
     billed.add(row)
   }
 
@@ -108,6 +107,12 @@ spec fn was_fetched(row: Row) -> Bool {
 }
 
 spec fn was_sent(row: Row) -> Bool { was_fetched(row) or Server.look_up returned :found(row) }
+
+// A report drops the closed marks of a gap's ends, so the claims say which rows those ends were.
+spec fn lies_between_fetched_rows(gap: Gap) -> Bool {
+  (if gap.after is some(row) { was_fetched(row) })
+    and (if gap.before is some(row) { was_fetched(row) })
+}
 
 // The replies that were read, in order.
 spec fn replies() -> [Reply] { Server.fetch.calls.filter_map(call => call.result) }
@@ -207,16 +212,20 @@ fn read_listing(source: Server, page_size: PageSize, max_entries: MaxEntries) ->
 
 // The first of the rows that's just as it was when it dropped out, or that no page showed and is
 // just as it was billed.
-fn first_unchanged(rows: [Row], finished: Walk, previous: Sightings) -> Row? {
+fn first_unchanged(rows: [Row], finished: Walk, previous: Billed) -> Row? {
   claim (result is none) == every row in rows {
     finished.vanished.get(row.id) != row
-      and (finished.seen.newest.has(row.id) or previous.newest.get(row.id) != row)
+      and (finished.seen.newest.has(row.id) or previous.by_id.get(row.id) != row.unmarked())
   }
 
   for row in rows {
-    is_shown = finished.seen.newest.has(row.id)
-    last_known = if is_shown { finished.vanished.get(row.id) } else { previous.newest.get(row.id) }
-    if last_known == row { return row }
+    is_unchanged = if finished.seen.newest.has(row.id) {
+      finished.vanished.get(row.id) == row
+    } else {
+      previous.by_id.get(row.id) == row.unmarked()
+    }
+
+    if is_unchanged { return row }
   }
 
   none
@@ -233,6 +242,11 @@ spec fn was_closed_since(id: Str, version: Int, shown: [Row]) -> Bool {
   }
 }
 
+// Whether a page or a lookup showed this very row.
+spec fn was_shown(row: Row, finished: Walk) -> Bool {
+  finished.seen.history.has(row) or Server.look_up returned :found(row)
+}
+
 // Whether the pages showed the entry as open, and it didn't drop out of an overlap.
 spec fn is_beyond_doubt(id: Str, finished: Walk) -> Bool {
   finished.seen.newest.has(id)
@@ -241,10 +255,10 @@ spec fn is_beyond_doubt(id: Str, finished: Walk) -> Bool {
 }
 
 // Settles the apparent disappearances, and compares what's left with the previous list.
-fn reconcile(source: Server, previous: Sightings, finished: Walk) -> Report {
+fn reconcile(source: Server, previous: Billed, finished: Walk) -> Report {
   // No identifier appears twice, and the changes are just those between the two lists.
   claim report.has_no_id_twice(result.addresses) and result.changes.have_no_repeats()
-  claim result.changes.match_rows(previous.newest, result.addresses)
+  claim result.changes.match_rows(previous.by_id, result.addresses)
 
   // Nothing is reported as removed until a direct lookup confirms it.
   claim every row in result.changes.removed {
@@ -282,7 +296,11 @@ fn reconcile(source: Server, previous: Sightings, finished: Walk) -> Report {
   claim every entry: Unchanged {
     if finished.coverage.pages.all(page => entry.fits(page)) {
       result.addresses.any(row => row.id == entry.row.id)
-        or result.unverified.any(gap => entry.lies_in(gap))
+        or any gap: Gap {
+          entry.lies_in(gap)
+            and gap.has_ends_in(finished.seen.history)
+            and result.unverified.has(Stretch.of(gap))
+        }
         or Server.look_up(id: entry.row.id) returned :gone(_)
         or finished.seen.history.any(row => row.id == entry.row.id and row.is_closed)
         or lookups.was_found_closed(entry.row.id, finished.seen.history)
@@ -294,12 +312,12 @@ fn reconcile(source: Server, previous: Sightings, finished: Walk) -> Report {
   claim every Server.look_up(_, _) returned answer {
     if answer is :found(row) and not row.is_closed and result.unverified.is_empty() {
       finished.vanished.get(row.id) != row
-        and (finished.seen.newest.has(row.id) or previous.newest.get(row.id) != row)
+        and (finished.seen.newest.has(row.id) or previous.by_id.get(row.id) != row.unmarked())
     }
   }
 
   claim if finished.order.swap is not none {
-    result.unverified == [Gap { after: none, before: none }]
+    result.unverified == [Stretch { after: none, before: none }]
   }
 
   // Each entry has the newest version that any page showed, or a newer one.
@@ -322,36 +340,32 @@ fn reconcile(source: Server, previous: Sightings, finished: Walk) -> Report {
 
   // Whatever was billed last time is either still on the list or reported as removed, and nothing
   // else is removed.
-  claim every row: Row {
+  claim every row: ReportRow {
     result.changes.removed.has(row)
-      == (previous.newest.get(row.id) == row and not result.lists(row.id))
+      == (previous.by_id.get(row.id) == row and not result.lists(row.id))
   }
 
   // Each row is one that the server showed as open in this run. Or else it was billed and is
   // unconfirmed, and is carried over or is the server's closed row without its mark.
   claim every row in result.addresses {
-    (not row.is_closed and (finished.seen.history.has(row) or Server.look_up returned :found(row)))
-      or (previous.newest.get(row.id) == row and result.unconfirmed.has(row.id))
-      or (previous.newest.has(row.id)
+    was_shown(row.marked(is_closed: false), finished)
+      or (previous.by_id.get(row.id) == row and result.unconfirmed.has(row.id))
+      or (previous.by_id.has(row.id)
         and result.unconfirmed.has(row.id)
-        and not row.is_closed
-        and any closed: Row {
-          closed.unmarked() == row
-            and (finished.seen.history.has(closed) or Server.look_up returned :found(closed))
-        })
+        and was_shown(row.marked(is_closed: true), finished))
   }
 
   // An entry that the pages left closed is only listed if it was billed, and a lookup either didn't
   // settle it or found it open. If it wasn't billed, it isn't even looked up.
   claim every row in result.addresses {
     if finished.seen.ends_closed(row.id) {
-      previous.newest.has(row.id)
+      previous.by_id.has(row.id)
         and (result.unconfirmed.has(row.id) or lookups.was_found_open(row.id))
     }
   }
 
   claim every Server.look_up(_, id) returned _ {
-    previous.newest.has(id) or not finished.seen.ends_closed(id)
+    previous.by_id.has(id) or not finished.seen.ends_closed(id)
   }
 
   // One that a lookup gave as closed is only listed as unconfirmed, or with a higher version.
@@ -373,27 +387,44 @@ fn reconcile(source: Server, previous: Sightings, finished: Walk) -> Report {
   var seen = finished.seen
   dropped_out = finished.vanished.keys().filter(id => not seen.is_closed(id))
   unseen_or_closed =
-    previous.newest.keys().filter(id => not seen.newest.has(id) or seen.is_closed(id))
+    previous.by_id.keys().filter(id => not seen.newest.has(id) or seen.is_closed(id))
   in_doubt = dropped_out + unseen_or_closed
   prove lookups.has_no_repeats(in_doubt)
   findings = lookups.confirm(source, in_doubt, edit seen)
   addresses = report.current_list(previous, seen, findings.gone)
 
   // Each billed entry was on a page or in doubt, and each one in doubt is listed unless it's gone.
-  prove every id, _ in previous.newest { finished.seen.newest.has(id) or in_doubt.has(id) }
+  prove every id, _ in previous.by_id { finished.seen.newest.has(id) or in_doubt.has(id) }
   prove every id in in_doubt {
     if lookups.was_found_open(id) { seen.newest.has(id) }
   }
 
   prove every id, _ in finished.seen.newest { seen.newest.has(id) }
-  prove every id in in_doubt { seen.newest.has(id) or previous.newest.has(id) }
-  prove every id in in_doubt { previous.newest.has(id) or not finished.seen.ends_closed(id) }
+  prove every id in in_doubt { seen.newest.has(id) or previous.by_id.has(id) }
+  prove every id in in_doubt { previous.by_id.has(id) or not finished.seen.ends_closed(id) }
   prove every id, _ in finished.vanished {
-    in_doubt.has(id) or (seen.ends_closed(id) and not previous.newest.has(id))
+    in_doubt.has(id) or (seen.ends_closed(id) and not previous.by_id.has(id))
+  }
+
+  prove every id in findings.unconfirmed {
+    previous.by_id.has(id) or (seen.newest.has(id) and not seen.ends_closed(id))
   }
 
   prove every id in findings.unconfirmed { addresses.any(row => row.id == id) }
   prove every Server.look_up(_, id) returned _ { in_doubt.has(id) or is_beyond_doubt(id, finished) }
+
+  // A listed row that isn't an entry's newest one, seen open, was billed and is unconfirmed.
+  prove every row in addresses {
+    if not seen.newest.has(row.id) or seen.ends_closed(row.id) {
+      previous.by_id.has(row.id) and findings.unconfirmed.has(row.id)
+    }
+  }
+
+  prove every row in addresses {
+    if seen.newest.get(row.id) is some(sent) {
+      sent == row.marked(sent.is_closed) and was_shown(sent, finished)
+    }
+  }
 
   // What was seen and isn't listed was denied by a lookup, or ends closed.
   prove every row in seen.history {
@@ -414,10 +445,10 @@ fn reconcile(source: Server, previous: Sightings, finished: Walk) -> Report {
 
   // If the pages left out an unchanged entry, and no gap explains that, their overlaps show
   // nothing.
-  var unverified = finished.unverified()
+  var unverified = finished.unverified().map(gap => Stretch.of(gap))
   if unverified.is_empty() and first_unchanged(findings.found, finished, previous) is some(row) {
     Log.line("rollcall: the pages left out {row.id}, which hasn't changed, so nothing is verified")
-    unverified.push(Gap { after: none, before: none })
+    unverified.push(Stretch { after: none, before: none })
   }
 
   changes = report.changes_since(previous, addresses, findings.gone)
@@ -431,7 +462,11 @@ fn run(options: Options) -> Report {
     if succeeds
         and every Server.fetch(_, window) returned reply { entry.was_in_place(window, reply) } {
       result.lists(entry.row.id)
-        or result.unverified.any(gap => entry.lies_in(gap))
+        or any gap: Gap {
+          entry.lies_in(gap)
+            and lies_between_fetched_rows(gap)
+            and result.unverified.has(Stretch.of(gap))
+        }
         or Server.look_up(id: entry.row.id) returned :gone(_)
         or any row: Row { row.id == entry.row.id and row.is_closed and was_sent(row) }
     }
@@ -440,7 +475,7 @@ fn run(options: Options) -> Report {
   // Nothing is called verified once two pages in a row have shown unchanged entries swapping
   // places.
   claim if succeeds and order.has_a_swap(replies()) {
-    result.unverified == [Gap { after: none, before: none }]
+    result.unverified == [Stretch { after: none, before: none }]
   }
 
   // No page is asked for after the pages have shown more than --max-entries different ids.
@@ -469,7 +504,7 @@ fn run(options: Options) -> Report {
   // Nobody is billed for an entry that the server only sent as closed, unless that's in doubt.
   claim if succeeds {
     every row in result.addresses {
-      (was_sent(row) and not row.is_closed) or result.unconfirmed.has(row.id)
+      was_sent(row.marked(is_closed: false)) or result.unconfirmed.has(row.id)
     }
   }
 
@@ -484,7 +519,7 @@ fn run(options: Options) -> Report {
 
   claim before reconcile(_, billed, _) {
     match options.previous {
-      none => billed.newest.is_empty()
+      none => billed.by_id.is_empty()
       some(file) => any read_previous(from, out) returned loaded {
         from == file.path() and out == options.out.path() and identical(loaded, billed)
       }
@@ -520,7 +555,7 @@ fn run(options: Options) -> Report {
 
   source = connect(options.url, options.paging, described)
   previous = match options.previous {
-    none => Sightings.new()
+    none => Billed.new()
     some(file) => read_previous(file.path(), options.out.path()) catch e {
       fail Failure.bad_input("can't use the previous report: {e}")
     }

@@ -7,7 +7,7 @@ import tasks
 import web
 import ./listing { Reply }
 import ./register { Register }
-import ./samples
+import ./samples { unmarked }
 
 with scenarios
 
@@ -219,8 +219,15 @@ fn saved_report() -> Report {
   json.decode<Report>(read_file("new.json") else panic("there should be a report"))
 }
 
+fn ReportRow.as_open(self) -> Row { Row { id: @id, version: @version, address: @address } }
+
 fn expect_nothing_missed(saved: Report) {
-  expect Peers.register.missed(saved.addresses.map(row => row.id), saved.unverified).is_empty()
+  gaps = saved.unverified.map(stretch => Gap {
+    after: stretch.after?.as_open(),
+    before: stretch.before?.as_open(),
+  })
+
+  expect Peers.register.missed(saved.addresses.map(row => row.id), gaps).is_empty()
 }
 
 // ## The list
@@ -231,7 +238,7 @@ test "a still list is written whole" {
       stdout: "30 addresses: 30 added, 0 changed, 0 removed. The whole list is verified.\n",
     }
 
-    expect saved_report().addresses == Peers.register.rows.sorted_by(row => row.id)
+    expect saved_report().addresses == unmarked(Peers.register.rows).sorted_by(row => row.id)
   })
 }
 
@@ -310,7 +317,7 @@ test "billed entries in an unverified stretch are found by lookup, or kept as un
     Peers.rename(16, 17_001)
     expect rollcall(again).exit_code == 1
     saved = saved_report()
-    expect saved.addresses == Peers.register.rows.sorted_by(row => row.id)
+    expect saved.addresses == unmarked(Peers.register.rows).sorted_by(row => row.id)
     expect saved.unconfirmed == ["e15"] and saved.changes.removed.is_empty()
   })
 }
@@ -393,7 +400,7 @@ test "with busy clerks and a failing network, no open entry is lost" {
     listed = Set.of(saved.addresses.map(row => row.id))
     expect listed.size == saved.addresses.size
     for row in billed {
-      expect listed.has(row.id) != saved.changes.removed.has(row)
+      expect listed.has(row.id) != saved.changes.removed.has(row.unmarked())
       if Peers.register.rows.any(open => open.id == row.id) { expect listed.has(row.id) }
     }
   })
@@ -425,7 +432,7 @@ test "an open entry isn't removed because a proxy refuses the slash in its id" {
     run = rollcall_by_default(again)
     saved = saved_report()
     expect saved.changes.removed.map(row => row.id) == ["S280"]
-    expect saved.unconfirmed == ["S/250"] and saved.addresses.has(billed[249])
+    expect saved.unconfirmed == ["S/250"] and saved.addresses.has(billed[249].unmarked())
     expect saved.unverified.is_empty() and run.exit_code == 1
   })
 }
@@ -456,7 +463,7 @@ test "the only entry with a slash is removed by a 410, and not by a 404" {
 
 // ## An order that isn't fixed
 
-const whole_list: List<Gap> = [Gap { after: none, before: none }]
+const whole_list: List<Stretch> = [Stretch { after: none, before: none }]
 
 // E0001, E0002 and so on.
 fn numbered_rows(count: Size) -> List<Row> {
@@ -475,7 +482,7 @@ test "nothing is verified once two pages show unchanged entries in opposite orde
     swap_99_and_100_from_second_page()
     run = rollcall_by_default("--out new.json --paging {each("offset", "numbered")}")
     saved = saved_report()
-    expect saved.addresses == numbered_rows(1000)
+    expect saved.addresses == unmarked(numbered_rows(1000))
     expect saved.unverified == whole_list and run.exit_code == 1
     expect run.stderr.count("order isn't fixed") == 1
     expect run.stderr.contains("E0099") and run.stderr.contains("E0100")
@@ -535,7 +542,7 @@ test "billed entries that no page of a fixed size showed are looked up" {
     Peers.corrupt("e15")
     expect rollcall("{again} --paging numbered").exit_code == 1
     saved = saved_report()
-    expect saved.addresses == Peers.register.rows.sorted_by(row => row.id)
+    expect saved.addresses == unmarked(Peers.register.rows).sorted_by(row => row.id)
     expect saved.changes.removed.map(row => row.id) == ["e3"] and saved.unconfirmed == ["e15"]
     expect saved.unverified == whole_list
   })
@@ -631,7 +638,7 @@ test "an empty description reads the usual server" {
     write_file("ours.json", `{}`)
     paging = each("offset", "numbered")
     expect rollcall("--out new.json --server ours.json --paging {paging}").exit_code == 0
-    expect saved_report().addresses == Peers.register.rows.sorted_by(row => row.id)
+    expect saved_report().addresses == unmarked(Peers.register.rows).sorted_by(row => row.id)
   })
 }
 
@@ -661,8 +668,8 @@ test "a described page is read by its own names, and its closed row is left out"
     expect Peers.page_queries == [Map.of_pairs<Text, Text>([("start", "1"), ("page[size]", "100")])]
     expect Peers.looked_up.is_empty()
     expect saved_report().addresses == [
-      Row { id: "17", version: 3, address: "2, Elm Row 12, Ayr" },
-      Row { id: "90071992547409930001", version: 1, address: "Ash Row 1" },
+      ReportRow { id: "17", version: 3, address: "2, Elm Row 12, Ayr" },
+      ReportRow { id: "90071992547409930001", version: 1, address: "Ash Row 1" },
     ]
   })
 }
@@ -703,7 +710,13 @@ fn after_billing_accounts(count: Size, paging: Paging = :offset, scene: fn()) {
   with_server(() => {
     describe_ours(paging)
     changes = report.Changes { added: [], changed: [], removed: [] }
-    billed = Report { addresses: accounts(count), changes, unverified: [], unconfirmed: [] }
+    billed = Report {
+      addresses: unmarked(accounts(count)),
+      changes,
+      unverified: [],
+      unconfirmed: [],
+    }
+
     write_file("last.json", json.encode(billed))
     scene()
   })
@@ -727,7 +740,7 @@ test "billed entries that the pages show as closed are settled by their lookups"
     saved = saved_report()
     expect removed_ids() == ["10", "50"] and saved.unconfirmed == ["30", "40"]
     expect saved.addresses.filter(row => row.version > 1)
-      == [account(20, version: 3), account(30, version: 2), account(40, version: 2)]
+      == unmarked([account(20, version: 3), account(30, version: 2), account(40, version: 2)])
     expect Peers.looked_up == ["10", "20", "30", "300", "40", "50", "300"]
   })
 }
@@ -838,8 +851,8 @@ test "whatever the pages and lookups show of an entry, it meets the fate that th
     :refused => web.reply(400)
   }
 
-  var previous = Sightings.new()
-  if story.is_billed { previous.add(account(1)) }
+  var previous = Billed.new()
+  if story.is_billed { previous.add(account(1).unmarked()) }
 
   rows = story.shown.map(state => state.row(1)) + [control]
   window = Window { offset: 0, limit: rows.size + 1 }
@@ -862,7 +875,7 @@ test "whatever the pages and lookups show of an entry, it meets the fate that th
   // Only an open row can contradict the pages, and only if they left the entry out.
   if story.lookup is :row(State { is_closed: true, .. })
       or not (story.drops_out or story.shown.is_empty()) {
-    expect outcome.unverified == finished.unverified()
+    expect outcome.unverified == finished.unverified().map(gap => Stretch.of(gap))
   }
 }
 
@@ -873,7 +886,7 @@ test "closed rows count toward --max-entries" {
     run = rollcall_ours("{again} --max-entries 150")
     expect run.exit_code == 1 and run.stderr.contains("--max-entries")
     expect Peers.page_queries.size == 2
-    expect saved_report().unverified == [Gap { after: account(195), before: none }]
+    expect saved_report().unverified == [Stretch { after: account(195).unmarked(), before: none }]
   })
 }
 

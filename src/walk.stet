@@ -35,11 +35,11 @@ pub type Walk {
   pub readonly landing: Page? = none,
   pub readonly requests_left: Int,
 }
-  claim every row in @coverage.placed { @seen.newest.has(row.id) }
+  claim every row in @coverage.placed { @seen.history.has(row) }
   claim every row in @trail.rows { @seen.newest.has(row.id) }
   claim every id, _ in @vanished { @seen.newest.has(id) }
   claim if @landing is some(page) {
-    every row in page.rows { @seen.newest.has(row.id) }
+    every row in page.rows { @seen.history.has(row) }
   }
 
 // Whether the page has been placed, or may be later.
@@ -130,7 +130,7 @@ pub fn Walk.record(edit self, window: Window, take reply: Reply) {
 
 // Lays the page over the trail, places it if it gets the walk further, and takes a bearing from it.
 fn Walk.follow(edit self, window: Window, take page: Page) {
-  proved require every row in page.rows { @seen.newest.has(row.id) }
+  proved require every row in page.rows { @seen.history.has(row) }
   claim identical(@seen, old @seen) and identical(@order, old @order)
   claim every other: Page {
     if @rests_on(other) { (old self).rests_on(other) or other == old page }
@@ -210,6 +210,8 @@ pub fn Walk.unverified(self) -> List<Gap> {
       @seen.newest.has(entry.row.id) or result.any(gap => entry.lies_in(gap))
     }
   }
+
+  claim every gap in result { gap.has_ends_in(@seen.history) }
 
   // Only overlaps verify anything, and they show nothing unless the order is fixed.
   if @sweep is not none or @order.swap is not none { return [Gap { after: none, before: none }] }
