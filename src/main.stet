@@ -543,7 +543,7 @@ fn run(options: Options) -> Report {
   claim before io.save(path, _, durable) { path == options.out.path() and durable }
   claim if succeeds {
     any io.save(_, contents, _) returned _ {
-      contents == (json.pretty(json.encode(result)) + "\n").bytes
+      contents == result.to_json().bytes and json.means(contents, result)
     }
   }
 
@@ -563,7 +563,7 @@ fn run(options: Options) -> Report {
 
   finished = read_listing(source, options.page_size, options.max_entries)
   outcome = reconcile(source, previous, finished)
-  io.save(options.out.path(), json.pretty(json.encode(outcome)) + "\n") catch e {
+  io.save(options.out.path(), outcome.to_json()) catch e {
     fail Failure.not_saved("can't save the report: {e}")
   }
 

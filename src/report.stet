@@ -35,6 +35,16 @@ pub fn Billed.new() -> Billed { Billed {} }
 
 pub fn Billed.add(edit self, row: ReportRow) { @by_id[row.id] = row }
 
+// What's saved in the report's file.
+pub fn Report.to_json(self) -> Text {
+  claim json.means(result, self)
+
+  // The reader of --previous accepts it, and gets this very report.
+  claim json.decode<Report>(result) == self
+
+  json.pretty(json.encode(self)) + "\n"
+}
+
 // Whether there's nothing in doubt.
 pub fn Report.is_complete(self) -> Bool { @unverified.is_empty() and @unconfirmed.is_empty() }
 

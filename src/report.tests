@@ -68,5 +68,5 @@ test "a closed mark is neither written nor read" {
 }
 
 test "any report reads back whole" (report: Report) {
-  expect json.decode<Report>(json.pretty(json.encode(report))) == report
+  expect json.decode<Report>(report.to_json()) == report
 }
