@@ -1,5 +1,5 @@
 // rollcall URL --out FILE [--previous FILE] [--paging offset|numbered] [--page-size N]
-//   [--max-entries N] [--server FILE]
+//   [--max-entries N] [--server FILE] [--csv FILE]
 //
 // Reads every service address from a listing that changes while it's being read.
 import cli
@@ -10,6 +10,7 @@ import settings
 import web
 import ./coverage { Gap, Unchanged }
 import ./description { Description }
+import ./list_csv
 import ./listing { Page, Reply, ReportRow, Row, Window }
 import ./lookups
 import ./order
@@ -27,6 +28,7 @@ data Options {
   page_size: PageSize = 100,            // the most rows to ask for at once
   max_entries: MaxEntries = 2_000_000,  // the longest list to read
   server: cli.File?,                    // a description of the server, as JSON
+  csv: cli.File?,                       // where to write the list as CSV too
 }
 
 Options is cli.Cli { url as "URL", paging as "--paging" }
@@ -35,7 +37,7 @@ Options is cli.Cli { url as "URL", paging as "--paging" }
 type PageSize = Int where 2 <= it <= 100_000
 type MaxEntries = Int where it >= 1
 
-// The ways that a run can end with no report. Each one holds the message for the user.
+// The ways that a run can fail. Each one holds the message for the user.
 type Failure = bad_input(LogLine) | no_listing(LogLine) | not_saved(LogLine)
 
 fn read_description(file: Path, out: Path, paging: Paging) -> Description {
@@ -455,7 +457,7 @@ fn reconcile(source: Server, previous: Billed, finished: Walk) -> Report {
   Report { addresses, changes, unverified, unconfirmed: findings.unconfirmed }
 }
 
-fn run(options: Options) -> Report {
+fn write_report(options: Options) -> Report {
   // An entry that had its place in the server's list at every request is on ours, unless it lies in
   // an unverified stretch, a lookup denies that it exists, or the server shows it as closed.
   claim every entry: Unchanged {
@@ -547,11 +549,12 @@ fn run(options: Options) -> Report {
     }
   }
 
-  described = options.server.map(file => {
-    read_description(file.path(), options.out.path(), options.paging) catch e {
+  described: Description? = match options.server {
+    none => none
+    some(file) => read_description(file.path(), options.out.path(), options.paging) catch e {
       fail Failure.bad_input("can't use the --server file: {e}")
     }
-  })
+  }
 
   source = connect(options.url, options.paging, described)
   previous = match options.previous {
@@ -565,6 +568,43 @@ fn run(options: Options) -> Report {
   outcome = reconcile(source, previous, finished)
   io.save(options.out.path(), outcome.to_json()) catch e {
     fail Failure.not_saved("can't save the report: {e}")
+  }
+
+  outcome
+}
+
+// The other option that names the --csv file, if there is one.
+fn clashing_option(csv: Path, options: Options) -> LogLine? {
+  if options.previous is some(file) and io.is_same_file(csv, file.path()) { return "--previous" }
+  if options.server is some(file) and io.is_same_file(csv, file.path()) { return "--server" }
+
+  // `is_same_file` only knows of files that exist, and the report may not yet.
+  out = options.out.path()
+  if io.is_same_file(csv, out) or (io.is_within(csv, out) and io.is_within(out, csv)) {
+    return "--out"
+  }
+
+  none
+}
+
+fn save_csv(file: Path, outcome: Report, options: Options) {
+  // Some clashes only show once the report exists, as on a disk that ignores a name's case.
+  if clashing_option(file, options) is some(option) { fail error.other("it's the {option} file") }
+  io.save(file, list_csv.encode(outcome))
+}
+
+fn run(options: Options) -> Report {
+  // A --csv that can't be looked at doesn't cost the report. It fails when it's to be written.
+  if options.csv is some(file)
+      and (clashing_option(file.path(), options) catch _ { none }) is some(option) {
+    fail Failure.bad_input("--csv would overwrite the {option} file")
+  }
+
+  outcome = write_report(options)
+  if options.csv is some(file) {
+    save_csv(file.path(), outcome, options) catch e {
+      fail Failure.not_saved("the report was saved, but the --csv file can't be written: {e}")
+    }
   }
 
   outcome

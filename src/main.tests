@@ -974,6 +974,175 @@ test "a lookup's answer can't send the token elsewhere, or get it printed" {
   })
 }
 
+// ## The list as CSV
+
+const with_csv = "--out new.json --csv list.csv"
+const csv_header = "id,version,address,status\r\n"
+const last_months_csv: Text = csv_header + "A,1,Elm Row 1,same\r\n".repeat(299)
+
+const awkward_page = `{"total": 4, "rows": [`
+  + `{"id": "S/2", "version": 3, "address": "Flat 2, \"Ash\" Row"},`
+  + `{"id": "007", "version": 1, "address": " Château Way"},`
+  + `{"id": "S/10", "version": 1, "address": "Elm Row 12\nAyr"},`
+  + `{"id": "9,1", "version": 2, "address": ""}]}`
+
+test "the CSV has the report's rows exactly, and changes nothing else" {
+  with_server(() => {
+    Peers.answer_pages(awkward_page)
+    expect rollcall(with_csv) == CommandResult {
+      stdout: "4 addresses: 4 added, 0 changed, 0 removed. The whole list is verified.\n",
+    }
+
+    expect read_file("list.csv")
+      == csv_header
+        + "007,1, Château Way,added\r\n\"9,1\",2,,added\r\nS/10,1,\"Elm Row 12\nAyr\",added\r\n"
+        + "S/2,3,\"Flat 2, \"\"Ash\"\" Row\",added\r\n"
+
+    expect rollcall("--out alone.json").exit_code == 0
+    expect read_file("new.json") == read_file("alone.json")
+  })
+}
+
+fn lettered_row(id: Str, number: Int) -> Row { Row { id, version: 1, address: "Elm Row {number}" } }
+
+test "the CSV gives each row's status, and has no line for a removed or a new closed entry" {
+  with_server(() => {
+    Peers.hold([
+      lettered_row("A", 1),
+      lettered_row("B", 2),
+      lettered_row("C", 3),
+      lettered_row("D", 4),
+    ])
+    expect rollcall("--out last.json").exit_code == 0
+
+    rows = [
+      lettered_row("A", 1),
+      Row { id: "B", version: 2, address: "Oak Row 2" },
+      lettered_row("E", 5),
+    ]
+    Peers.hold(rows)
+    Peers.corrupt("D", status: 400)
+    var options: Text = "--previous last.json {with_csv}"
+    shows_closed = each(false, true)
+    if shows_closed {
+      write_file("ours.json", `{"closed": {"field": "shut", "values": [true]}}`)
+      options += " --server ours.json"
+      Peers.answer_pages(
+        `{"total": 5, "rows": [`
+          + rows.map(row => json.encode(row)).join(",")
+          + `, {"id": "D", "version": 2, "address": "Elm Row 4", "shut": true}`
+          + `, {"id": "F", "version": 1, "address": "Elm Row 6", "shut": true}]}`
+      )
+    }
+
+    (changed, version_of_d) = if shows_closed { (2, 2) } else { (1, 1) }
+    run = rollcall(options)
+    expect run.exit_code == 1
+    expect run.stdout
+      == "4 addresses: 1 added, {changed} changed, 1 removed. "
+        + "In doubt: 0 unverified stretches, 1 unconfirmed entry.\n"
+    expect read_file("list.csv")
+      == csv_header
+        + "A,1,Elm Row 1,same\r\nB,2,Oak Row 2,changed\r\n"
+        + "D,{version_of_d},Elm Row 4,unconfirmed\r\nE,1,Elm Row 5,added\r\n"
+  })
+}
+
+test "an empty list leaves just the first line of a longer CSV" {
+  with_server(() => {
+    write_file("list.csv", last_months_csv)
+    Peers.answer_pages(`{"total": 0, "rows": []}`)
+    expect rollcall(with_csv).exit_code == 0 and read_file("list.csv") == csv_header
+  })
+}
+
+test "a run that can't read the first page leaves the CSV alone" {
+  with_server(() => {
+    write_file("list.csv", last_months_csv)
+    Peers.corrupt("e0", status: 400)
+    expect rollcall(with_csv).exit_code == 3 and read_file("list.csv") == last_months_csv
+  })
+}
+
+test "so does one that can't save its report" {
+  with_server(() => {
+    write_file("list.csv", last_months_csv)
+    Peers.answer_pages(awkward_page)
+    run = rollcall("--out missing/new.json --csv list.csv")
+    expect run.exit_code == 4 and run.stdout == "" and not run.stderr.contains("report was saved")
+    expect read_file("list.csv") == last_months_csv
+  })
+}
+
+test "so does one whose command line or previous report can't be used" {
+  with_server(() => {
+    write_file("list.csv", last_months_csv)
+    write_file("list-of-january.csv", last_months_csv)
+    (options, complaint) = each(
+      ("--out new.json --csv", "--csv"),
+      ("--out new.json --csv ''", "--csv"),
+      ("--csv list.csv", "--out"),
+      ("{with_csv} --previous list-of-january.csv", "previous report"),
+    )
+    run = run_command("http://127.0.0.1:1/addresses {options}")
+    expect run.exit_code == 2 and run.stdout == "" and run.stderr.contains(complaint)
+    expect read_file("list.csv") == last_months_csv
+  })
+}
+
+test "a CSV that can't be written fails the run, but the report is saved" {
+  with_server(() => {
+    Peers.answer_pages(awkward_page)
+    expect rollcall("--out alone.json").exit_code == 0
+    file = each("missing/list.csv", "alone.json/list.csv", "new.json/list.csv", ".")
+    run = rollcall("--out new.json --csv {file}")
+    expect run.exit_code == 4 and run.stdout == ""
+    expect run.stderr.contains("--csv") and run.stderr.contains("report was saved")
+    expect read_file("new.json") == read_file("alone.json")
+  })
+}
+
+test "the CSV can't take the place of a report or the description" {
+  after_billing(() => {
+    write_file("ours.json", `{}`)
+    if each(false, true) { write_file("new.json", "an earlier report") }
+    (name, option) =
+      each(("last.json", "--previous"), ("new.json", "--out"), ("ours.json", "--server"))
+    (contents, requests) = (read_file(name), Peers.authorizations.size)
+    run = rollcall("{again} --server ours.json --csv {each("", "./")}{name}")
+    expect run.exit_code == 2 and run.stdout == ""
+    expect run.stderr.contains("--csv") and run.stderr.contains(option)
+    expect read_file(name) == contents and Peers.authorizations.size == requests
+  })
+}
+
+test "two runs at once leave one whole CSV" {
+  with_server(() => {
+    Peers.set_churn(1)
+    runs =
+      simulate(only: [], () => tasks.map_index(2, i => rollcall("--out {i}.json --csv list.csv")))
+    expect runs.all(run => run.exit_code == 0)
+    expect ["0.json", "1.json"].any(name => {
+      read_file("list.csv") == list_csv.encode(json.decode<Report>(read_file(name) else ""))
+    })
+  })
+}
+
+test "whatever fails, the CSV is the old one, or the new one with its report" {
+  with_server(() => {
+    Peers.answer_pages(awkward_page)
+    expect rollcall("--out whole.json --csv whole.csv").exit_code == 0
+    (whole_report, whole_csv) = (read_file("whole.json"), read_file("whole.csv"))
+    write_file("list.csv", last_months_csv)
+    run = simulate(() => rollcall(with_csv))
+    if read_file("list.csv") == whole_csv {
+      expect read_file("new.json") == whole_report
+    } else {
+      expect read_file("list.csv") == last_months_csv and run.exit_code != 0
+    }
+  })
+}
+
 // ## Failures
 
 test "a previous report that's missing, damaged or about to be overwritten is refused" {

@@ -33,6 +33,7 @@ threading.Thread(target=server.serve_forever, daemon=True).start()
 
 url = f"http://127.0.0.1:{server.server_port}/addresses"
 command = [os.environ["PROGRAM"], url, "--out", "report.json", "--page-size", "10000"]
+command += ["--csv", "list.csv"]
 run = subprocess.run(command, capture_output=True, text=True)
 assert run.returncode == 1 and "--max-entries" in run.stderr, run
 
@@ -40,3 +41,7 @@ with open("report.json", encoding="utf-8") as file:
     report = json.load(file)
 assert 2_000_000 < len(report["addresses"]) <= 2_010_000
 assert [gap["before"] for gap in report["unverified"]] == [None]
+
+lines = (f"{row['id']},1,{row['address']},added\r\n" for row in report["addresses"])
+with open("list.csv", encoding="utf-8", newline="") as file:
+    assert file.read() == "id,version,address,status\r\n" + "".join(lines)

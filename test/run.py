@@ -1,6 +1,7 @@
 #!/usr/bin/env python3
 # Runs the built command twice against a large, busy list over a real socket, and checks each report
 # against the server's own records. PROGRAM is the command, and PORT is a free port.
+import csv
 import json
 import os
 import subprocess
@@ -15,12 +16,12 @@ cut_off_answers = [
 ]
 server = make_server(int(os.environ["PORT"]), register, cut_off_answers)
 threading.Thread(target=server.serve_forever, daemon=True).start()
+url = f"http://127.0.0.1:{server.server_port}/addresses"
 
 
 def run(out, *options):
     """Returns the report, and its list as a dictionary."""
     at_start = set(register.rows)
-    url = f"http://127.0.0.1:{server.server_port}/addresses"
     subprocess.run([os.environ["PROGRAM"], url, "--out", out, *options], check=True)
     with open(out, encoding="utf-8") as file:
         report = json.load(file)
@@ -35,7 +36,8 @@ def run(out, *options):
 
 _, billed = run("january.json")
 closed_between_runs = billed.keys() - register.by_id.keys()
-report, listed = run("february.json", "--previous", "january.json", "--paging", "numbered")
+options = ["--previous", "january.json", "--paging", "numbered", "--csv", "list.csv"]
+report, listed = run("february.json", *options)
 
 changes = report["changes"]
 removed = {row["id"] for row in changes["removed"]}
@@ -46,3 +48,21 @@ assert {row["id"] for row in changes["added"]} == listed.keys() - billed.keys()
 assert {change["now"]["id"] for change in changes["changed"]} == {
     id for id in billed.keys() & listed.keys() if billed[id] != listed[id]
 }
+
+
+def status(id):
+    return "added" if id not in billed else "changed" if billed[id] != listed[id] else "same"
+
+
+with open("list.csv", encoding="utf-8", newline="") as file:
+    assert list(csv.reader(file, strict=True)) == [["id", "version", "address", "status"]] + [
+        [id, str(version), address, status(id)] for address, id, version in listed.values()
+    ]
+
+# A link to a report that doesn't exist yet only shows as the same file once that's saved.
+os.symlink("march.json", "march.csv")
+command = [os.environ["PROGRAM"], url, "--out", "march.json", "--csv", "march.csv"]
+done = subprocess.run(command, capture_output=True, text=True)
+assert done.returncode == 4 and done.stdout == "" and "--csv" in done.stderr, done
+with open("march.json", encoding="utf-8") as file:
+    assert json.load(file)["addresses"]
