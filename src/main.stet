@@ -415,6 +415,17 @@ fn reconcile(source: Server, previous: Billed, finished: Walk) -> Report {
   prove every id in findings.unconfirmed { addresses.any(row => row.id == id) }
   prove every Server.look_up(_, id) returned _ { in_doubt.has(id) or is_beyond_doubt(id, finished) }
 
+  // An entry that the pages left in no doubt is only off the list if it's gone, by a closed row.
+  prove every id: Text {
+    if is_beyond_doubt(id, finished) {
+      not in_doubt.has(id) and (findings.gone.has(id) or addresses.any(row => row.id == id))
+    }
+  }
+
+  prove every id in findings.gone {
+    in_doubt.has(id) or lookups.was_found_closed(id, finished.seen.history)
+  }
+
   // A listed row that isn't an entry's newest one, seen open, was billed and is unconfirmed.
   prove every row in addresses {
     if not seen.newest.has(row.id) or seen.ends_closed(row.id) {
@@ -573,8 +584,17 @@ fn write_report(options: Options) -> Report {
   outcome
 }
 
+// Whether the CSV's file was found to be neither of the reports, nor the description.
+spec fn was_found_apart(csv: Path, options: Options) -> Bool {
+  io.is_same_file(csv, options.out.path()) returned false
+    and (if options.previous is some(file) { io.is_same_file(csv, file.path()) returned false })
+    and (if options.server is some(file) { io.is_same_file(csv, file.path()) returned false })
+}
+
 // The other option that names the --csv file, if there is one.
 fn clashing_option(csv: Path, options: Options) -> LogLine? {
+  claim if succeeds and result is none { was_found_apart(csv, options) }
+
   if options.previous is some(file) and io.is_same_file(csv, file.path()) { return "--previous" }
   if options.server is some(file) and io.is_same_file(csv, file.path()) { return "--server" }
 
@@ -588,12 +608,46 @@ fn clashing_option(csv: Path, options: Options) -> LogLine? {
 }
 
 fn save_csv(file: Path, outcome: Report, options: Options) {
+  // The only change to any file is one atomic save, of the report's list, and it replaces no other
+  // file of the run's.
+  claim never uses files except [files.read, io.save]
+  claim io.save.calls.size <= 1
+  claim before io.save(path, contents, durable) {
+    path == file
+      and durable
+      and list_csv.reads_as_list_of(contents, outcome)
+      and was_found_apart(file, options)
+  }
+
+  claim if succeeds { io.save returned _ }
+
   // Some clashes only show once the report exists, as on a disk that ignores a name's case.
   if clashing_option(file, options) is some(option) { fail error.other("it's the {option} file") }
   io.save(file, list_csv.encode(outcome))
 }
 
 fn run(options: Options) -> Report {
+  claim never uses files except [files.read, write_report, save_csv]
+  claim never uses Env except [read_token]
+  claim write_report.calls.size <= 1 and save_csv.calls.size <= 1
+  claim before write_report(given) { identical(given, options) }
+  claim if succeeds {
+    last write_report returned saved and identical(saved, result)
+  }
+
+  // The CSV is only written to --csv, once the report is saved, and is of that very report.
+  claim before save_csv(path, listed, given) {
+    identical(given, options)
+      and options.csv is some(file)
+      and path == file.path()
+      and last write_report returned saved
+      and identical(saved, listed)
+  }
+
+  // With --csv, a run that has saved its report tries to write it, and only succeeds if it does.
+  claim after write_report(_) returned _ { options.csv is none or save_csv called }
+  claim succeeds == (write_report returned _ and (options.csv is none or save_csv returned _))
+
   // A --csv that can't be looked at doesn't cost the report. It fails when it's to be written.
   if options.csv is some(file)
       and (clashing_option(file.path(), options) catch _ { none }) is some(option) {
@@ -611,7 +665,7 @@ fn run(options: Options) -> Report {
 }
 
 fn main() -> u8 {
-  // Exit code 0 means that the report was saved and nothing in it is in doubt.
+  // Exit code 0 means that the report and any CSV were saved, and nothing is in doubt.
   claim every run(_) returned outcome {
     result == if outcome.unverified.is_empty() and outcome.unconfirmed.is_empty() { 0 } else { 1 }
   }
