@@ -78,9 +78,7 @@ pub proof fn reads_doubled_quotes(reader: Reader, text: [u8]) {
       feeds_in_turn(reader, text[..at], "\"\"")
       feeds_in_turn(reader, text[..at] + "\"\"", text[at + 1..].replace("\"", "\"\""))
       prove reader.feed(text[..at]).feed("\"\"")
-          == Reader { ..reader, value: reader.value + text[..at + 1] } by {
-        unfold reader.feed(text[..at]).feed("\"\"") 3
-      }
+        == Reader { ..reader, value: reader.value + text[..at + 1] }
 
       reads_doubled_quotes(
         Reader { ..reader, value: reader.value + text[..at + 1] },

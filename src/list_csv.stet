@@ -87,6 +87,8 @@ fn add_field(edit text: Text, value: Str) {
     text.push('"')
   } else {
     proof csv_reader.reads_unquoted(scan(text), value)
+
+    // The reader goes on from where the earlier text left it.
     proof csv_reader.feeds_in_turn(Reader {}, text, value)
     text.add(value)
   }
