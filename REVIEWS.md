@@ -75,3 +75,71 @@ The exit isn't 0, but the office is left with work:
 Two small things. With ids of 36 characters and addresses of 61, each million entries took up to
 1.9 GB, where README.md says about 1. And half a surrogate pair is read as U+FFFD, so two ids that
 differ only in that become one entry, with no warning.
+
+## 2027-01-09, a second review, at 07cea80
+
+I ran the built command where the first review didn't: batches of over 1,000 changes, outages, rate
+limits, one failing lookup, https, signals and other encodings. I found two more bugs. Each costs
+minutes where seconds would do, and neither loses an untouched entry.
+
+### Bugs
+
+The rows and the command are as in the first review, and the server pages by offset.
+
+**1. One large import during the run makes it look up thousands of entries that never disappeared.**
+- Input: S0 to S99999 in order. Just before the 500th page request is answered, 20,000 new entries
+  are inserted together before S30000. Nothing else changes, no request fails, and each takes 5 ms.
+- Right: no lookups, as SPEC.md has them for disappearances, and nothing was deleted or renamed.
+  With the same entries inserted before S20000, the run makes none, and is verified in 7 s.
+- Got: 1,136 pages and 19,439 lookups, in 111 s, with nothing on standard error. The exit is 1, for
+  a stretch from S47409 to the 17,361st new entry, which comes earlier in the list.
+- It depends on where the batch lands, and is rare for small ones. With 30,000 entries, and 5,000
+  inserted before S6369 at the 119th request, there were 4,538 lookups.
+
+**2. If the lookup of the list's last entry fails, every removal waits for it again.**
+- Input: `--previous` has S0 to S1019, and the server has S0 to S999, so 20 were deleted. The lookup
+  of S999 always gives 500, as for a damaged record. Every other request is answered at once.
+- Right: the 20 are removed in seconds. S999 isn't in doubt, and any other entry would do as the
+  check. With the 500 on S998 instead, the run takes 0.2 s.
+- Got: the right report after about 220 s, with 100 requests for S999 and nothing on standard error.
+  That's 11 s for each removal, so about an hour for 300. If S999's lookup hangs, it's 160 s for each.
+- It needs the bad record to be that one entry, but then comes back every month while it's last.
+
+### Known gaps, for the owner to decide
+
+README.md or NOTES.md names each of these, or the rule that allows it. The first review lists others.
+
+The list can be wrong with exit 0:
+- **A 404 that comes and goes still counts.** Every other lookup got 404, as when one of two back
+  ends lacks the route. All ten open entries that were renamed into the part already read were
+  reported as removed. The check passed each time, as it went to the working one.
+- **A closed mark that never matches gives no warning.** With the field's name in the wrong case, or
+  rows marked 9.0 for the value 9, closed entries are billed.
+
+The exit is 1, but the office is left with work:
+- **One large deletion can use up the 30 pages of patience,** on a server that never fails. In bug 1's
+  list, S30000 to S49999 were deleted instead. Then 15,482 untouched entries were never read, and lay
+  in a stretch, with no reason given. Of 2,000 runs with one batch of 200 to 20,000 changes, 14 left
+  a stretch, all with 10,000 or more. With `--page-size 20`, a batch of 2,000 was enough.
+- **A skipped stretch isn't read again when the server is back.** Of 20,000 entries, 45 s of 503s lost
+  95, and 70 s lost 1,495. Two minutes lost all the rest, and so did a Retry-After of 300, at once. A
+  limit of 60 requests a minute, with no Retry-After, lost 1,390 of 15,000.
+- **A closed row needs an address.** With every 50th row from the 151st closed and its address null,
+  105 of 1,000 were listed.
+- **A short first page sets the size for the whole run.** After a fluke of two rows, 5,000 entries
+  took 80,006 numbered pages, and weren't verified. By offset, they took 5,000 pages, and were.
+- **Small numbered pages lose rows of a still list.** Of 30,000, size 10 lost 99, and size 5 lost 1,996.
+- **A wrong `first` puts the stretch in the wrong place.** On a server whose pages start at 0, the
+  default missed the first 100 of 500 entries. The only stretch was after the last entry, so the
+  report has the missing ones in the verified part.
+
+### What held
+
+- 12,000 random runs with up to two batches and two unreadable rows. None panicked, missed an
+  untouched entry without reporting a stretch, or falsely blamed the pages' order or size.
+- Answers cut off in the headers, a chunk, gzip or a character. Connections closed between requests.
+  Retry-After as seconds, a fraction or a date. Latin-1 and UTF-16 are refused, and never garbled.
+- Https with the token, and an untrusted certificate. A `--previous` that's some other JSON.
+- SIGTERM, SIGINT and SIGHUP during the pages, which write nothing. A full or closed standard error.
+- Files, folders and links that were moved or replaced during the run. Hard links, names of 255 bytes
+  or not in UTF-8, and the CSV's mode and group, which are kept.
