@@ -15,12 +15,27 @@ with scenarios
 
 const trillion = 1_000_000_000_000
 
+// What the server makes of the size that a numbered page is asked for in.
+type Sizing = honors | rounds_down | defaults_to_25 | caps_at_50 | cuts_second_answer
+
+const usual_sizes = [10, 25, 50, 100]
+
+fn Sizing.size_for(self, asked: Int) -> Int {
+  match self {
+    :honors | :cuts_second_answer => asked
+    :rounds_down => usual_sizes.last_where(size => size <= asked) else 10
+    :defaults_to_25 => if usual_sizes.has(asked) { asked } else { 25 }
+    :caps_at_50 => min(asked, 50)
+  }
+}
+
 shared type OldServer {
   register: Register = Register.new(30),
   // This takes the register's place just before the second page is cut.
   later_register: Register? = none,
   // If this is set, numbered pages have this size, whatever is asked for.
   fixed_size: Size? = none,
+  sizing: Sizing = :honors,
   // If this is set, there's a row at every position. It's the first page's total, and the later
   // ones state a trillion.
   endless_total: Size? = none,
@@ -70,8 +85,10 @@ OldServer is Peers {
         @list(Window { offset: if @is_numbered { passed * limit } else { passed }, limit })
       }
       ["GET", "addresses"] if request.query.has("page") => {
-        size = @fixed_size else number(request, "size")
-        @list(Window { offset: (number(request, "page") - 1) * size, limit: size })
+        size = @fixed_size else @sizing.size_for(number(request, "size"))
+        is_cut = @sizing is :cuts_second_answer and @page_queries.size == 2
+        limit = if is_cut { 50 } else { size }
+        @list(Window { offset: (number(request, "page") - 1) * size, limit })
       }
       ["GET", "addresses"] =>
         @list(Window { offset: number(request, "offset"), limit: number(request, "limit") })
@@ -154,6 +171,7 @@ fn OldServer.hold_from_second_page(edit self, rows: [Row]) {
 }
 
 fn OldServer.fix_size(edit self, size: Size) { @fixed_size = size }
+fn OldServer.set_sizing(edit self, sizing: Sizing) { @sizing = sizing }
 
 fn OldServer.never_end(edit self, first_total: Size) {
   @endless_total = first_total
@@ -545,6 +563,47 @@ test "billed entries that no page of a fixed size showed are looked up" {
     expect saved.addresses == unmarked(Peers.register.rows).sorted_by(row => row.id)
     expect saved.changes.removed.map(row => row.id) == ["e3"] and saved.unconfirmed == ["e15"]
     expect saved.unverified == whole_list
+  })
+}
+
+// ## Numbered pages of a few sizes
+
+// S0, S1 and so on.
+fn elm_rows(count: Size) -> List<Row> {
+  List.filled_by(count, i => Row { id: "S{i}", version: 1, address: "Elm S{i}" })
+}
+
+test "numbered pages that come in a few sizes are all read, and aren't verified" {
+  with_server(() => {
+    (sizing, count, page_size, most_requests) = each(
+      (Sizing.rounds_down, 145, 100, 12),
+      (Sizing.rounds_down, 3000, 100, 40),
+      (Sizing.rounds_down, 3000, 80, 70),
+      (Sizing.defaults_to_25, 120, 100, 12),
+      (Sizing.defaults_to_25, 3000, 100, 40),
+    )
+    Peers.hold(elm_rows(count))
+    Peers.set_sizing(sizing)
+    run = rollcall_by_default("--out new.json --paging numbered --page-size {page_size}")
+    saved = saved_report()
+    expect saved.addresses.size == count and Peers.page_queries.size <= most_requests
+    expect saved.unverified == whole_list and run.exit_code == 1 and Peers.looked_up.is_empty()
+    expect run.stderr.lines().size == 1 and run.stderr.contains("doesn't use the page size")
+  })
+}
+
+test "a list on one short page is verified, and so is one whose pages start where they should" {
+  with_server(() => {
+    (sizing, count) = each(
+      (Sizing.rounds_down, 60),
+      (Sizing.honors, 3000),
+      (Sizing.caps_at_50, 3000),
+      (Sizing.cuts_second_answer, 3000),
+    )
+    Peers.hold(elm_rows(count))
+    Peers.set_sizing(sizing)
+    run = rollcall_by_default("--out new.json --paging numbered")
+    expect run.exit_code == 0 and run.stderr == "" and saved_report().addresses.size == count
   })
 }
 
