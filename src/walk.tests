@@ -337,6 +337,75 @@ test "a server that has been seen to honor the size isn't asked for the first pa
   })
 }
 
+// What a server does with a size that it doesn't offer.
+type Rounding = down | up | to_default(Size)
+
+fn Rounding.size_for(self, asked: Size, offered: [Size]) -> Size {
+  match self {
+    :down => offered.last_where(size => size <= asked) else offered[0]
+    :up => offered.first_where(size => size >= asked) else offered[offered.size - 1]
+    :to_default(size) => if offered.has(asked) { asked } else { size }
+  }
+}
+
+fn check_few_sizes(
+  count: Size,
+  offered: [Size],
+  rounding: Rounding,
+  page_size: Size,
+  failing: Int,
+) {
+  size = rounding.size_for(page_size, offered)
+  outcome = walk_with(:numbered, Register.new(count), page_size, (register, request, window) => {
+    if request == failing { return none }
+    register.reply(fixed_page(window, rounding.size_for(window.limit, offered)))
+  })
+
+  // A page that fails is passed over, once they're being read in turn.
+  expect outcome.seen.size >= count - if failing >= 2 { size } else { 0 }
+  expect outcome.requests <= count.ceil_div(size) + 10 and outcome.vanished.is_empty()
+  is_on_one_page = count <= size and count < page_size
+  expect outcome.gaps == if is_on_one_page { [] } else { [Gap { after: none, before: none }] }
+}
+
+test "a list of any length is read whole from pages of a few sizes, and isn't verified" {
+  rounding = each(Rounding.down, :up, :to_default(10), :to_default(20), :to_default(50))
+  page_size = each(10, 25, 40, 50)
+  for count in 0..=130 {
+    check_few_sizes(count, [10, 25, 50], rounding, page_size, failing: -1)
+  }
+}
+
+test "the same goes for any sizes, and one request that fails costs at most its page" (
+  count: u16,
+  choices: [Bool; 6],
+  rounding_choice: u8,
+  page_size_choice: u8,
+  failing: u8,
+) {
+  var offered: List<Size> = [10]
+  for at, size in [20, 25, 30, 50, 60, 100] {
+    if choices[at] { offered.push(size) }
+  }
+
+  default = offered[rounding_choice / 3 % offered.size]
+  rounding = [Rounding.down, :up, :to_default(default)][rounding_choice % 3]
+  page_size = 10 + 5 * (Int(page_size_choice) % 30)
+  check_few_sizes(count % 500, offered, rounding, page_size, failing: 1 + failing % 20)
+}
+
+test "a server that honors the size is verified, whichever one page is short" {
+  (short, rows_sent) = (each(1..5), each(0, 1, 10, 18))
+  for count in 0..=70 {
+    outcome = walk_with(:numbered, Register.new(count), 20, (register, request, window) => {
+      limit = if request == short { min(rows_sent, window.limit) } else { window.limit }
+      register.reply(Window { ..window, limit })
+    })
+
+    expect outcome.gaps.is_empty() and outcome.seen.size == count
+  }
+}
+
 type Fault = goes_down | ignores_offset | sends_nothing | understates_total | grows_forever
 
 test "a server that never shows the end is given up on" {
