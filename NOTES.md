@@ -25,6 +25,7 @@
 11. The token goes only to URL's server, and rollcall never puts it in a report or a message.
 12. The CSV has just the rows of that run's report, each once, with their exact ids and addresses.
 13. Our billing system never finds half a CSV.
+14. Nothing is called verified once the server is seen to round page sizes.
 
 ## Other rules
 - The server speaks as README.md describes: JSON pages with a total, by offset or by number, rows
@@ -63,10 +64,12 @@
   be 2 to 100,000. If the server sends a shorter first page, that becomes the size. If that was a
   fluke, the run is slow, and with one row, or few on numbered pages, it can't verify.
 - Numbered pages need a size of 20 or more, or some positions can't be straddled and are unverified.
-- Numbered pages have a fixed size if a request for fewer rows than the first page had gets just as
-  many, or if the first page has one row of several. If the second request doesn't show whether they
-  do, one more asks for the first page again, a row shorter.
-- Pages of a fixed size are then read in turn, from the first, until one that reaches the total is
+- Numbered pages come in fixed sizes if a request for fewer rows than the first page had gets just as
+  many, if the first page has one row of several, or if two probes in a row are equally short.
+- A probe asks for the first page again, a row shorter. It's made unless the second page has just
+  the rows that were asked for, and overlaps the first. If it fails or is empty, pages and probes
+  take turns until one settles the matter, and only then can a page end the list.
+- Pages of fixed sizes are then read in turn, from the first, until one that reaches the total is
   short, fails or has no new entry. One that fails all its tries is passed over, and the skips below
   apply, so several bad pages in a row may cost nearly as many good ones after them.
 - Any other list ends at a page that's short and ends exactly at the server's total. If the total is

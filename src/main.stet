@@ -206,7 +206,9 @@ fn read_listing(source: Server, page_size: PageSize, max_entries: MaxEntries) ->
   }
 
   if progress.sweep is not none {
-    Log.line("rollcall: the pages have one fixed size, so they can't overlap. Nothing is verified")
+    Log.line(
+      "rollcall: the server doesn't use the page size that's asked for, so the pages can't overlap. Nothing is verified"
+    )
   }
 
   progress
@@ -318,7 +320,7 @@ fn reconcile(source: Server, previous: Billed, finished: Walk) -> Report {
     }
   }
 
-  claim if finished.order.swap is not none {
+  claim if finished.order.swap is not none or finished.sweep is not none {
     result.unverified == [Stretch { after: none, before: none }]
   }
 

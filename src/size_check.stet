@@ -1,11 +1,11 @@
-// Finds out whether a server of numbered pages ignores the size that's asked for. The second page
-// is asked for in a smaller size, so it usually shows that. But it may fail, or be short because
-// the list ends. Then one more request, the probe, asks for the first page again, a row shorter.
-import ./listing { Reply, Window }
+// Finds out whether a server of numbered pages uses the size that's asked for. If it doesn't, its
+// pages don't start where they should either. The second page is asked for in a smaller size, so it
+// usually shows that all is well. If not, a probe asks for the first page again, a row shorter.
+import ./listing { Reply, Row, Window }
 import ./paging { Paging }
 
-// The request that comes next.
-type Stage = first_page | second_page | probe | any_other
+// The request that comes next. `second_probe` holds how many rows the first one had.
+type Stage = first_page | page_in_doubt | probe | second_probe(Size) | any_other
 
 pub type SizeCheck {
   paging: Paging,
@@ -21,29 +21,62 @@ pub fn SizeCheck.new(paging: Paging, page_size: Size, first_size: Size) -> SizeC
 
 // The probe's window, if that's the request to make next.
 pub fn SizeCheck.probe(self) -> Window? {
-  if @stage is :probe { Window { offset: 0, limit: @page_size - 1 } } else { none }
+  if @stage is :probe | :second_probe(_) {
+    Window { offset: 0, limit: @page_size - 1 }
+  } else {
+    none
+  }
 }
 
 pub fn SizeCheck.shows_size_ignored(self, window: Window, reply: Reply) -> Bool {
   if @paging is :offset { return false }
   if @page_size == 1 { return true }  // No smaller page can be asked for.
 
+  // One short probe may be a fluke, but a size that's rounded down is the same each time.
+  if @stage is :second_probe(size) and reply.rows.size == size and is_short(window, reply) {
+    return true
+  }
+
   // It was asked for less than at first, and sent just as much.
   is_too_long = window.limit < @page_size and reply.rows.size > window.limit
   is_too_long and reply.rows.size >= min(@first_size, reply.total)
 }
 
-// Whether the reply has just the rows that were asked for, where a fixed page would have had more.
-pub fn SizeCheck.shows_size_honored(self, window: Window, reply: Reply) -> Bool {
-  rows_left = reply.total - window.offset / window.limit * @first_size
-  reply.rows.size == window.limit and window.limit < min(@first_size, rows_left)
+fn is_short(window: Window, reply: Reply) -> Bool {
+  reply.rows.size < min(window.limit, reply.total - window.offset)
 }
 
-// Moves on after a request, whether or not it was answered.
-pub fn SizeCheck.advance(edit self, is_size_honored: Bool) {
+// Whether the reply has just the rows that were asked for, and overlaps the `known` ones.
+fn SizeCheck.shows_size_honored(self, window: Window, reply: Reply, known: [Row]) -> Bool {
+  first = reply.rows.first() else return false
+
+  // A page of another size may be just as long as this one should be, if the list ends.
+  if reply.rows.size < window.limit {
+    return window.offset + reply.rows.size == reply.total and known.get(window.offset) == first
+  }
+
+  rows_left = reply.total - window.offset / window.limit * @first_size
+  reply.rows.size == window.limit
+    and window.limit < min(@first_size, rows_left)
+    and known.has(first)
+}
+
+// Moves on after a reply. `known` has the rows that were read before it, in the list's order.
+pub fn SizeCheck.advance(edit self, window: Window, reply: Reply, known: [Row]) {
   @stage = match @stage {
-    :first_page => :second_page
-    :second_page if @paging is :numbered and not is_size_honored => :probe
-    :second_page | :probe | :any_other => :any_other
+    :first_page if @paging is :numbered => :page_in_doubt
+    :page_in_doubt if not @shows_size_honored(window, reply, known) => :probe
+    :probe | :second_probe(_) if reply.rows.is_empty() and reply.total > 0 => :page_in_doubt
+    :probe if is_short(window, reply) => :second_probe(reply.rows.size)
+    else => :any_other
+  }
+}
+
+// Moves on after a request that failed. Pages and probes take turns until one of them settles it.
+pub fn SizeCheck.advance_after_failure(edit self) {
+  @stage = match @stage {
+    :page_in_doubt => :probe
+    :probe | :second_probe(_) => :page_in_doubt
+    :first_page | :any_other => @stage
   }
 }

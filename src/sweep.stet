@@ -1,16 +1,16 @@
-// Reads numbered pages of one fixed size, each in turn. They can't overlap, so this verifies
-// nothing.
+// Reads numbered pages of one size, each in turn, from a server that doesn't offer every size. They
+// can't overlap, so this verifies nothing.
 import ./listing { Window }
 
 pub type Sweep {
-  // The size that's asked for, and the one that the server uses.
+  // The size that's asked for, and the most rows that a page has had in answer.
   page_size: Size,
-  fixed_size: Size,
+  fixed_size: Size = 0,
   pages_passed: Int = 0,
   is_over: Bool = false,
 }
 
-pub fn Sweep.new(page_size: Size, fixed_size: Size) -> Sweep { Sweep { page_size, fixed_size } }
+pub fn Sweep.new(page_size: Size) -> Sweep { Sweep { page_size } }
 
 // Returns none when the sweep is over.
 pub fn Sweep.next_window(self) -> Window? {
@@ -24,6 +24,7 @@ pub fn Sweep.next_window(self) -> Window? {
 // Moves on from a page that had this many rows. `total` is the latest size of the list.
 pub fn Sweep.advance(edit self, rows: Size, has_new_entries: Bool, total: Size) {
   @pages_passed += 1
+  @fixed_size = max(@fixed_size, rows)
 
   // The total may be out of date, so a full page with new entries is never taken to be the last.
   may_have_more = rows >= @fixed_size and has_new_entries

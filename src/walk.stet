@@ -24,7 +24,7 @@ pub type Walk {
   trail: Trail = Trail.new(),
   navigator: Navigator,
   size_check: SizeCheck,
-  // This takes over from the navigator, once the pages turn out to have one fixed size.
+  // This takes over from the navigator, once the pages turn out to come in fixed sizes.
   pub readonly sweep: Sweep? = none,
   total: Size,
   // How many entries the trail has to reach, for the walk to have gained ground.
@@ -103,6 +103,10 @@ pub fn Walk.record(edit self, window: Window, take reply: Reply) {
     }
   }
 
+  claim if old @sweep is not none or (old @size_check).shows_size_ignored(window, old reply) {
+    @sweep is not none
+  }
+
   claim @requests_left == old @requests_left - 1
   claim terminates
 
@@ -119,12 +123,17 @@ pub fn Walk.record(edit self, window: Window, take reply: Reply) {
     sweep.advance(reply.rows.size, has_new_entries: @seen.newest.size > entries_before, @total)
     if reply.rows.is_empty() { @add_setbacks(1) } else { @forget_setbacks() }
   } else if @size_check.shows_size_ignored(window, reply) {
-    @sweep = Sweep.new(@navigator.page_size, fixed_size: reply.rows.size)
+    @sweep = Sweep.new(@navigator.page_size)
     @forget_setbacks()
   } else {
     is_probe = @size_check.probe() is not none
-    @size_check.advance(@size_check.shows_size_honored(window, reply))
-    if not is_probe { @follow(window, reply.into_page(window)) }
+    @size_check.advance(window, reply, @trail.rows)
+    if is_probe { return }
+
+    // A page that may not start where it should can't show where the list ends.
+    var page = reply.into_page(window)
+    if @size_check.probe() is not none { page.is_last = false }
+    @follow(window, page)
   }
 }
 
@@ -176,6 +185,7 @@ fn Walk.follow(edit self, window: Window, take page: Page) {
 pub fn Walk.record_failure(edit self) {
   claim identical(@seen, old @seen) and identical(@coverage, old @coverage)
   claim identical(@order, old @order) and @landing == old @landing
+  claim (@sweep is none) == (old @sweep is none)
   claim @requests_left == old @requests_left - 1
   claim terminates
 
@@ -183,7 +193,7 @@ pub fn Walk.record_failure(edit self) {
   if edit @sweep is some(sweep) {
     sweep.advance(rows: 0, has_new_entries: false, @total)
   } else {
-    @size_check.advance(is_size_honored: false)
+    @size_check.advance_after_failure()
   }
 
   @add_setbacks(patience / 2)
