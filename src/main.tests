@@ -607,6 +607,48 @@ test "a list on one short page is verified, and so is one whose pages start wher
   })
 }
 
+// ## Repeated rows
+
+// The rows, with a copy of one of them just before the row at `place`.
+fn with_copy(rows: [Row], original: Size, place: Size) -> List<Row> {
+  rows[..place] + [rows[original]] + rows[place..]
+}
+
+test "a row that comes again far away is named, and nothing is looked up or verified" {
+  set_time_limit(120s)
+  with_server(() => {
+    (count, place, most_requests) =
+      each((1000, 1000, 11), (20_000, 20_000, 230), (20_000, 15_000, 230))
+    Peers.hold(with_copy(elm_rows(count), 10, place))
+    run = rollcall_by_default()
+    saved = saved_report()
+    expect Peers.looked_up.size == 0 and Peers.page_queries.size <= most_requests
+    expect saved.addresses.size == count and saved.unverified == whole_list and run.exit_code == 1
+    expect run.stderr.lines().size == 1 and run.stderr.contains("S10 came again")
+  })
+}
+
+test "a copy that two pages in a row show as a swap is only reported as that" {
+  with_server(() => {
+    (original, place) = each((10, 150), (99, 150), (99, 194))
+    Peers.hold(with_copy(elm_rows(1000), original, place))
+    run = rollcall_by_default()
+    expect Peers.looked_up.size == 0 and saved_report().unverified == whole_list
+    expect run.stderr.lines().size == 1 and run.stderr.contains(" swapped")
+    expect run.stderr.contains("S{original} ") and Peers.page_queries.size <= 20
+  })
+}
+
+test "a copy that's near its original can leave the list verified" {
+  with_server(() => {
+    (original, place) = each((99, 100), (10, 20), (10, 95), (99, 120))
+    Peers.hold(with_copy(elm_rows(1000), original, place))
+    expect rollcall_by_default() == CommandResult {
+      stdout: "1,000 addresses: 1,000 added, 0 changed, 0 removed. The whole list is verified.\n",
+    }
+  })
+}
+
 // ## The longest list
 
 test "by default, a first page that states over two million entries ends the run" {
