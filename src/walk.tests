@@ -523,6 +523,47 @@ test "whatever goes on in one stretch, the list on both sides is read and verifi
   }
 }
 
+// Copies of `count` rows, from `original` on and `step` apart, that are listed together at `place`.
+data Copies { original: u16, place: u16, count: u8, step: u8 }
+
+fn with_copies(rows: [Row], batches: [Copies]) -> List<Row> {
+  var listed = copy rows
+  for batch in batches {
+    copies = List.filled_by(batch.count, i => rows[(batch.original + i * batch.step) % rows.size])
+    place = batch.place % (listed.size + 1)
+    listed = listed[..place] + copies + listed[place..]
+  }
+
+  listed
+}
+
+fn check_still_list(paging: Paging, rows: [Row], page_size: Size) {
+  outcome =
+    walk_with(paging, Register.of(rows), page_size, (register, _, window) => register.reply(window))
+  expect outcome.vanished.is_empty() and rows.all(entry => outcome.seen.has(entry.id))
+  expect outcome.gaps.is_empty() or outcome.gaps == [Gap { after: none, before: none }]
+  expect outcome.requests <= 2 * rows.size.ceil_div(page_size) + 10
+}
+
+test "wherever a still list repeats a row, it's read whole, and no entry seems to drop out" {
+  (paging, rows) = (each(Paging.all), Register.new(70).rows)
+  for original in 0..70 {
+    for place in 0..=70 {
+      check_still_list(paging, rows[..place] + [rows[original]] + rows[place..], 20)
+    }
+  }
+}
+
+test "the same goes for any number of copies, in any places" (
+  paging: Paging,
+  size: u8,
+  extra_page_size: u8,
+  batches: List<Copies>,
+) {
+  rows = with_copies(Register.new(1 + Int(size)).rows, batches.first_items(4))
+  check_still_list(paging, rows, 20 + Int(extra_page_size) % 81)
+}
+
 // A reply that needn't have anything to do with the request. Its rows may repeat.
 data Nonsense { numbers: List<u8>, total: Size }
 
