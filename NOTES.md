@@ -52,6 +52,8 @@
 - A 404 for an id with a slash is checked against up to three listed ids with a slash instead, and
   the lookups go on if that fails. A 404 that's wrong for some other kind of id still counts.
 - Two pages are in a row even if requests failed between them. Only the first swap is named.
+- A repeated row is only named if it's the first, and no swap is. It isn't noticed if a skipped
+  stretch lies between its copies, since the order across a skip is a guess.
 - If a lookup finds a missing entry open and unchanged, and no stretch is unverified, the pages
   can't be trusted. The whole list is then reported as one unverified stretch.
 - No redirect is followed. An id that a path can't name, such as `..` or an empty one, can't be

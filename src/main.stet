@@ -203,6 +203,10 @@ fn read_listing(source: Server, page_size: PageSize, max_entries: MaxEntries) ->
   if progress.order.swap is some(swap) {
     (one, other) = (swap.first.id, swap.second.id)
     Log.line("rollcall: {one} and {other} swapped, so the order isn't fixed. Nothing is verified")
+  } else if progress.trail.repeated is some(row) {
+    Log.line(
+      "rollcall: {row.id} came again later, so it's listed twice or moved. Nothing is verified"
+    )
   }
 
   if progress.sweep is not none {
@@ -320,7 +324,9 @@ fn reconcile(source: Server, previous: Billed, finished: Walk) -> Report {
     }
   }
 
-  claim if finished.order.swap is not none or finished.sweep is not none {
+  claim if finished.order.swap is not none
+      or finished.trail.repeated is not none
+      or finished.sweep is not none {
     result.unverified == [Stretch { after: none, before: none }]
   }
 

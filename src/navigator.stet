@@ -8,7 +8,7 @@ pub type Navigator {
   paging: Paging,
   pub readonly page_size: Size,
   // Where the first unread row stood, when a page last showed that.
-  place: Int = 0,
+  pub readonly place: Int = 0,
   // Where that page ended.
   foothold: Int = 0,
   // The position that the next page should straddle.
@@ -44,7 +44,7 @@ pub fn Navigator.window(self, total: Size) -> Window {
 pub fn Navigator.found(edit self, page_end: Int, overlay: Overlay) {
   moved = page_end - overlay.rows_gained + overlay.rows_ahead - @place
   slide = moved / (@misses + 1)
-  @turbulence = min(max(slide.abs(), @turbulence * 3 / 4), @page_size)
+  @turbulence = min(max(slide.abs() + overlay.rows_in_doubt, @turbulence * 3 / 4), @page_size)
 
   // Two slides the same way suggest a batch job, which will move the list again before we ask.
   is_steady = slide.sign() == @slide.sign()

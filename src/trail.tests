@@ -39,12 +39,35 @@ test "a row that was renamed within the page hasn't vanished" {
   expect trail.overlay(renamed) == Overlay { rows_ahead: 0, rows_gained: 1, vanished: [] }
 }
 
+test "a copy of an earlier row doesn't hide which rows vanished" {
+  var trail = trail_of("[ a b c d e f")
+  expect trail.overlay(page("d f g a h")).vanished == [row("e")] and trail.repeated == row("a")
+  expect trail.rows == page("a b c d f g a h").rows
+}
+
+test "a page that has either copy of a row finds its own place" {
+  var trail = trail_of("[ a b c d e f b g h")
+  (words, rows_ahead) = each(("[ a b", 7), ("a b", 7), ("b c", 6), ("f b", 2), ("b g", 1))
+  expect trail.overlay(page(words)) == Overlay { rows_ahead, rows_gained: 0, vanished: [] }
+  expect trail.repeated is none
+}
+
+test "a page that lands out of order after a skip doesn't make a row seem repeated" {
+  var trail = trail_of("[ a b c d")
+  _ = trail.overlay(page("x y"))
+  expect trail.overlay(page("y z b")).vanished.is_empty() and trail.repeated is none
+}
+
 test "any pages leave the trail's index pointing at the right rows" (
   pages: List<(List<u8>, Bool)>,
 ) {
   var trail = Trail.new()
   for (numbers, is_last) in pages {
     _ = trail.overlay(Page { rows: numbers.map(n => row("{n % 8}")), is_first: false, is_last })
-    expect trail.index_of.all((known, index) => trail.rows.get(index) == known)
+    for known, places in trail.places_of {
+      expect places.is_sorted() and places.all(index => trail.rows.get(index) == known)
+    }
+
+    expect trail.places_of.values().sum(places => places.size) == trail.rows.size
   }
 }

@@ -21,7 +21,7 @@ pub type Walk {
   pub readonly vanished: Map<Text, Row> = Map(),
   pub readonly coverage: Coverage = Coverage.new(),
   pub readonly order: OrderCheck = OrderCheck.new(),
-  trail: Trail = Trail.new(),
+  pub readonly trail: Trail = Trail.new(),
   navigator: Navigator,
   size_check: SizeCheck,
   // This takes over from the navigator, once the pages turn out to come in fixed sizes.
@@ -157,7 +157,7 @@ fn Walk.follow(edit self, window: Window, take page: Page) {
   }
 
   trail_size = @trail.rows.size
-  overlay = @trail.overlay(page)
+  overlay = @trail.overlay(page, rows_back: @navigator.place - window.offset)
   for row in overlay.vanished { @vanished[row.id] = row }
   if is_met { @navigator.found(page_end, overlay) } else { @navigator.resume(page_end) }
   if overlay.rows_gained == 0 and not page.is_last { return @add_setbacks(1) }
@@ -176,8 +176,9 @@ fn Walk.follow(edit self, window: Window, take page: Page) {
 
   if has_gained_ground or not is_met {
     @forget_setbacks()
-  } else if @trail.rows.size <= trail_size {
-    @add_setbacks(1)  // A longer trail is no setback, as when changed rows have to be read again.
+  } else if @trail.rows.size <= trail_size or page_end > @total {
+    // Within the list, a longer trail is no setback, as when changed rows have to be read again.
+    @add_setbacks(1)
   }
 }
 
@@ -223,7 +224,10 @@ pub fn Walk.unverified(self) -> List<Gap> {
 
   claim every gap in result { gap.has_ends_in(@seen.history) }
 
-  // Only overlaps verify anything, and they show nothing unless the order is fixed.
-  if @sweep is not none or @order.swap is not none { return [Gap { after: none, before: none }] }
+  // Only overlaps verify anything, and they show nothing unless each row has one fixed place.
+  if @sweep is not none or @order.swap is not none or @trail.repeated is not none {
+    return [Gap { after: none, before: none }]
+  }
+
   @coverage.unverified()
 }

@@ -2,7 +2,13 @@ import random
 import ./register { Register, is_in }
 import ./samples { row }
 
-data Outcome { gaps: List<Gap>, requests: Int, seen: Map<Text, Row>, vanished: Map<Text, Row> }
+data Outcome {
+  gaps: List<Gap>,
+  requests: Int,
+  seen: Map<Text, Row>,
+  vanished: Map<Text, Row>,
+  repeated: Row?,
+}
 
 // Walks the register, and checks that nothing unchanged is missed. `serve` is given the number of
 // the request, from 0. It may change the register before it answers, and returns none to fail.
@@ -27,7 +33,13 @@ fn walk_with(
 
   gaps = walk.unverified()
   expect register.missed(walk.seen.newest.keys(), gaps).is_empty()
-  Outcome { gaps, requests, seen: walk.seen.newest, vanished: walk.vanished }
+  Outcome {
+    gaps,
+    requests,
+    seen: walk.seen.newest,
+    vanished: walk.vanished,
+    repeated: walk.trail.repeated,
+  }
 }
 
 // Walks 5,000 entries by pages of 100. The change comes when 2,000 of them have been read.
@@ -449,6 +461,16 @@ test "it gives up after the numbers of requests that the notes state" {
   expect growing == 3 * 60 + 300
 }
 
+test "a server that keeps sending the same rows in a new order is only read as far as its total" {
+  var rng = random.new(1), rows = rows_between(0, 10)
+  requests = requests_until_over(Reply { rows, total: 30 }, _ => {
+    rng.shuffle(edit rows)
+    Reply { rows, total: 30 }
+  })
+
+  expect requests <= 60  // The limit on requests would allow 480.
+}
+
 test "each stretch that can't be read gets the same patience" {
   outcome = walk_with(:offset, Register.new(1000), 10, (register, _, window) => {
     reply = register.reply(window)
@@ -524,7 +546,8 @@ test "whatever goes on in one stretch, the list on both sides is read and verifi
 }
 
 // Copies of `count` rows, from `original` on and `step` apart, that are listed together at `place`.
-data Copies { original: u16, place: u16, count: u8, step: u8 }
+data Copies { original: u16, place: u16, count: Count, step: u8 }
+type Count = Int where 0 <= it <= 250
 
 fn with_copies(rows: [Row], batches: [Copies]) -> List<Row> {
   var listed = copy rows
@@ -543,6 +566,7 @@ fn check_still_list(paging: Paging, rows: [Row], page_size: Size) {
   expect outcome.vanished.is_empty() and rows.all(entry => outcome.seen.has(entry.id))
   expect outcome.gaps.is_empty() or outcome.gaps == [Gap { after: none, before: none }]
   expect outcome.requests <= 2 * rows.size.ceil_div(page_size) + 10
+  if outcome.repeated is some(named) { expect rows.count(entry => entry == named) > 1 }
 }
 
 test "wherever a still list repeats a row, it's read whole, and no entry seems to drop out" {
@@ -554,7 +578,23 @@ test "wherever a still list repeats a row, it's read whole, and no entry seems t
   }
 }
 
-test "the same goes for any number of copies, in any places" (
+test "the same goes for a long run of one row, or of a few in turn" {
+  (size, count, step) = each((93, 99, 0), (9, 60, 1), (300, 250, 0), (300, 250, 150))
+  rows =
+    with_copies(Register.new(size).rows, [Copies { original: 0, place: 0, count, step: u8(step) }])
+  check_still_list(each(Paging.all), rows, 20)
+}
+
+test "copies of the last known row, on two pages in a row, aren't taken for a batch job" {
+  rows = with_copies(Register.new(134).rows, [
+    Copies { original: 0, place: 64, count: 8, step: 0 },
+    Copies { original: 40, place: 82, count: 26, step: 216 },
+    Copies { original: 83, place: 65, count: 30, step: 216 },
+  ])
+  check_still_list(:numbered, rows, 64)
+}
+
+test "no entry seems to drop out for any number of copies, in any places" (
   paging: Paging,
   size: u8,
   extra_page_size: u8,
@@ -596,7 +636,7 @@ test "whatever the clerks do, nothing unchanged is missed" (
   seed: u64,
   turns: List<Turn>,
 ) {
-  _ = walk_with(
+  outcome = walk_with(
     paging,
     Register.new(size, seed),
     2 + Int(page_size) % 20,
@@ -609,4 +649,6 @@ test "whatever the clerks do, nothing unchanged is missed" (
       register.reply(window)
     },
   )
+
+  expect outcome.repeated is none
 }
