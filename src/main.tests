@@ -614,6 +614,19 @@ fn with_copy(rows: [Row], original: Size, place: Size) -> List<Row> {
   rows[..place] + [rows[original]] + rows[place..]
 }
 
+test "a copy of a page's last row doesn't hide the entries that slid past" {
+  with_server(() => {
+    rows = with_copy(elm_rows(300), 99, 150)
+    Peers.hold(rows)
+    Peers.hold_from_second_page(rows[20..])
+    _ = rollcall_by_default()
+    saved = saved_report()
+    for row in elm_rows(300)[20..] {
+      expect saved.addresses.count(listed => listed.id == row.id) == 1
+    }
+  })
+}
+
 test "a row that comes again far away is named, and nothing is looked up or verified" {
   set_time_limit(120s)
   with_server(() => {
