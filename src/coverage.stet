@@ -95,8 +95,26 @@ pub type Coverage {
 
 pub fn Coverage.new() -> Coverage { Coverage {} }
 
+spec fn shares_two_rows(page: Page, placed: Set<Row>) -> Bool {
+  any a in page.rows {
+    any b in page.rows { a != b and placed.has(a) and placed.has(b) }
+  }
+}
+
+// Whether the page has a placed row with no new entry ahead of it.
+spec fn leads_with_shared_row(page: Page, placed: Set<Row>) -> Bool {
+  any at in 0..page.rows.size {
+    placed.has(page.rows[at]) and every i in 0..at {
+      any row in placed { row.id == page.rows[i].id }
+    }
+  }
+}
+
 // Whether the page continues what has been placed, with no room for an entry to slip past.
 pub fn Coverage.is_joined_by(self, page: Page) -> Bool {
+  claim result
+    == (page.is_first or shares_two_rows(page, @placed) or leads_with_shared_row(page, @placed))
+
   page.is_first or page.rows.any(row => @placed.has(row))
 }
 
@@ -107,7 +125,7 @@ pub fn Coverage.place(edit self, page: Page) {
     @placed.has(row) == ((old @placed).has(row) or page.rows.has(row))
   }
 
-  claim if (old self).is_joined_by(page) { @gaps == old @gaps }
+  claim (@gaps == old @gaps) == (old self).is_joined_by(page)
 
   if not @is_joined_by(page) {
     @gaps.push(Gap { after: @latest, before: page.rows.first() })

@@ -44,6 +44,9 @@ pub fn Register.rename(edit self, index: Size, address: Int) {
   @insert(Row { id: row.id, version: row.version + 1, address: address.zero_pad(9) })
 }
 
+// Lists a row a second time, just before the row at `place`.
+pub fn Register.repeat(edit self, index: Size, place: Size) { @rows.insert(place, @rows[index]) }
+
 // Changes an entry in a way that leaves it where it is.
 pub fn Register.touch(edit self, index: Size) { @rows[index].version += 1 }
 

@@ -604,6 +604,31 @@ test "no entry seems to drop out for any number of copies, in any places" (
   check_still_list(paging, rows, 20 + Int(extra_page_size) % 81)
 }
 
+test "however far the list slides, a copy hides nothing, unless a page starts with it" (
+  paging: Paging,
+  original: u8,
+  distance: u8,
+  closed: u8,
+  slide_at: u8,
+  failures: u8,
+) {
+  var start = Register.new(600)
+  repeated = start.rows[original]
+  start.repeat(original, Int(original) + 1 + distance)
+  moment = 1 + slide_at % 12
+  var kept = List<Row>()
+  outcome = walk_with(paging, start, 30, (register, request, window) => {
+    if request == moment { register.close(0, closed) }
+    if moment <= request < moment + failures % 4 { return none }
+    if register.rows.find_last(repeated) == window.offset { register.add(0) }
+    kept = register.rows
+    register.reply(window)
+  })
+
+  // `walk_with` has checked that nothing is missed outside the gaps.
+  expect outcome.vanished.all((_, dropped) => dropped == repeated or not kept.has(dropped))
+}
+
 // A reply that needn't have anything to do with the request. Its rows may repeat.
 data Nonsense { numbers: List<u8>, total: Size }
 
