@@ -35,6 +35,8 @@
 - A whole number, as an id, a part of an address or a closed value, is digits with an optional minus
   sign. So a row with the id 17.0 can't be read, and one marked 9.0 isn't closed by the value 9.
 - A closed row needs an id, a version and an address, like any other.
+- Ahead of a lone shared row, a new version of an entry that was read isn't a new entry. Two copies
+  of one row count as one shared row.
 - A row that closes or reopens has changed, even with the same version, so it can't join two pages.
 - An entry that's added, renamed or closed during the run may show as it was before the change, or
   not at all if it wasn't billed last time, as when it moves into the part that's been read. The list

@@ -3,6 +3,7 @@
 //
 // A row is placed once every unchanged entry before it is accounted for. A page that shares a row
 // with the placed ones continues them with nothing in between, so all of its rows are placed too.
+// That fails if the row is a copy, so `Page.joins` asks for a little more.
 import ./listing { Page, Reply, Row, Window }
 
 // An unverified stretch, which lies between two rows that were read. With no `after` it begins at
@@ -76,11 +77,15 @@ pub spec fn Gap.has_ends_in(self, rows: [Row]) -> Bool {
 
 pub type Coverage {
   pub readonly placed: Set<Row> = Set(),
+  placed_ids: Set<Text> = Set(),
   pub readonly has_reached_end: Bool = false,
   gaps: List<Gap> = [],
   latest: Row? = none,
   pub readonly pages: ProofOnly<List<Page>> = proof_only([]),
 }
+  claim every id: Text {
+    @placed_ids.has(id) == any row in @placed { row.id == id }
+  }
   claim if @latest is some(row) { @placed.has(row) }
   claim every gap in @gaps { gap.has_ends_in(@placed.keys()) }
 
@@ -115,7 +120,7 @@ pub fn Coverage.is_joined_by(self, page: Page) -> Bool {
   claim result
     == (page.is_first or shares_two_rows(page, @placed) or leads_with_shared_row(page, @placed))
 
-  page.is_first or page.rows.any(row => @placed.has(row))
+  page.joins(row => @placed.has(row), id => @placed_ids.has(id))
 }
 
 // Places the page's rows. If it isn't joined to the earlier ones, that leaves a gap before it.
@@ -132,6 +137,7 @@ pub fn Coverage.place(edit self, page: Page) {
   }
 
   @placed.extend(page.rows)
+  for row in page.rows { @placed_ids.add(row.id) }
   if page.rows.last() is some(row) { @latest = row }
   if page.is_last { @has_reached_end = true }
   @pages = proof_only(@pages + [page])

@@ -25,6 +25,17 @@ test "an empty page past the end verifies nothing" {
   expect unverified_after(["[ a b", "]"]) == [Gap { after: row("b"), before: none }]
 }
 
+test "a lone shared row only joins two pages if no new entry comes ahead of it" {
+  var coverage = Coverage.new()
+  coverage.place(page("[ a b c"))
+  for words in ["c x", "c x c", "x b c", "x b y c", "[ x c"] {
+    expect coverage.is_joined_by(page(words))
+  }
+
+  for words in ["x c", "x c y", "x c c"] { expect not coverage.is_joined_by(page(words)) }
+  expect coverage.is_joined_by(Page { ..page(""), rows: [row("b", version: 2), row("c")] })
+}
+
 test "a row that has changed may have moved, so it doesn't join two pages" {
   var coverage = Coverage.new()
   coverage.place(page("[ a b"))

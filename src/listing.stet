@@ -28,6 +28,14 @@ pub data Page {
   is_last: Bool,   // nothing came after them
 }
 
+// Whether the page overlaps a part of the list that's been read, given that part's rows and ids. A
+// lone shared row with new entries ahead of it may just be a copy from further on.
+pub fn Page.joins(self, has_row: fn(Row) -> Bool, has_id: fn(Str) -> Bool) -> Bool {
+  if @is_first { return true }
+  at = @rows.find_where(has_row) else return false
+  @rows[..at].all(row => has_id(row.id)) or @rows.any(row => row != @rows[at] and has_row(row))
+}
+
 // The rows to ask the server for. The first row of the list has the offset 0.
 pub data Window { offset: Size, limit: Size }
 

@@ -13,7 +13,7 @@ pub type Navigator {
   foothold: Int = 0,
   // The position that the next page should straddle.
   aim: Int = 0,
-  // How many pages since then have shared no row with the trail.
+  // How many pages since then have failed to meet the trail.
   misses: Int = 0,
   // How far the last of them made us back up.
   retreat: Int = 0,
@@ -57,7 +57,7 @@ pub fn Navigator.found(edit self, page_end: Int, overlay: Overlay) {
   @retreat = 0
 }
 
-// Backs up after a page that shared no row with the trail.
+// Backs up after a page that didn't meet the trail.
 pub fn Navigator.lost(edit self, total: Size) {
   @misses += 1
   @drift = 0
@@ -79,7 +79,7 @@ pub fn Navigator.skip(edit self, pages: Int) {
   @drift = 0
 }
 
-// Starts afresh from a page that shared no row with the trail, and ended at this position.
+// Starts afresh from a page that didn't meet the trail, and ended at this position.
 pub fn Navigator.resume(edit self, page_end: Int) {
   self = Navigator {
     paging: @paging,

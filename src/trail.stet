@@ -7,7 +7,8 @@ pub type Trail {
   // Each row's indexes, in order. There's just one unless the server repeats the row.
   places_of: Map<Row, List<Size>> = Map(),
   reached: Set<Text> = Set(),
-  // Where each page that shared no row was added. The order of the rows across these is a guess.
+  // Where each page that didn't meet the trail was added. The order of the rows across these is a
+  // guess.
   breaks: List<Size> = [],
   // The first row that came again, far from where it was first read.
   pub readonly repeated: Row? = none,
@@ -34,11 +35,11 @@ pub fn Trail.entries_reached(self) -> Size { @reached.size }
 // whole list.
 pub fn Trail.is_met_by(self, page: Page) -> Bool {
   if page.rows.is_empty() { return page.is_first and page.is_last }
-  page.is_first or page.rows.any(row => @places_of.has(row))
+  page.joins(row => @places_of.has(row), id => @reached.has(id))
 }
 
 // Lays a page over the trail. A page that goes past the rows it matches becomes the trail's new
-// end, and so does one that shares none. `rows_back` is how far before the trail's end the page
+// end, and so does one that doesn't meet it. `rows_back` is how far before the trail's end the page
 // would start if nothing had changed, which only serves to choose among a row's copies.
 pub fn Trail.overlay(edit self, page: Page, rows_back: Int = 0) -> Overlay {
   claim every row in @rows { (old @rows).has(row) or page.rows.has(row) }
@@ -58,7 +59,7 @@ pub fn Trail.overlay(edit self, page: Page, rows_back: Int = 0) -> Overlay {
   end = if not is_new_end and last is some(found) { found.on_trail + 1 } else { @rows.size }
   on_page = Set.of(page.rows.map(row => row.id))
   vanished = @rows[start..end].filter(row => not on_page.has(row.id))
-  if @repeated is none { @repeated = @find_repeat(page, start, on_page) }
+  if @repeated is none and last is not none { @repeated = @find_repeat(page, start, on_page) }
 
   rows_ahead = @rows.size - end
   if is_new_end {
@@ -75,6 +76,8 @@ data Match { on_page: Size, on_trail: Size }
 // The page's rows that follow each other on the trail too. A shared row that would lead backward
 // is a copy, which says nothing about where the page lies.
 fn Trail.matches(self, page: Page, expected_start: Int) -> List<Match> {
+  if not @is_met_by(page) { return [] }
+
   var matches = List<Match>()
   for on_page, row in page.rows {
     places = @places_of.get(row) else continue

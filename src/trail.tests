@@ -52,6 +52,13 @@ test "a page that has either copy of a row finds its own place" {
   expect trail.repeated is none
 }
 
+test "a page whose lone shared row follows a new entry doesn't meet the trail" {
+  var trail = trail_of("[ a b c")
+  expect not trail.is_met_by(page("x a y"))
+  expect trail.overlay(page("x a y")).vanished.is_empty() and trail.rows == page("a b c x a y").rows
+  expect trail.repeated is none  // It may be the original, if the list has slid.
+}
+
 test "a page that lands out of order after a skip doesn't make a row seem repeated" {
   var trail = trail_of("[ a b c d")
   _ = trail.overlay(page("x y"))
