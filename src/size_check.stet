@@ -11,7 +11,7 @@ pub type SizeCheck {
   paging: Paging,
   // The most rows that the walk asks for, and how many the first page had.
   page_size: Size,
-  first_size: Size,
+  pub readonly first_size: Size,
   stage: Stage = :first_page,
 }
 

@@ -123,7 +123,7 @@ pub fn Walk.record(edit self, window: Window, take reply: Reply) {
     sweep.advance(reply.rows.size, has_new_entries: @seen.newest.size > entries_before, @total)
     if reply.rows.is_empty() { @add_setbacks(1) } else { @forget_setbacks() }
   } else if @size_check.shows_size_ignored(window, reply) {
-    @sweep = Sweep.new(@navigator.page_size)
+    @sweep = Sweep.new(@navigator.page_size, fixed_size: @size_check.first_size)
     @forget_setbacks()
   } else {
     is_probe = @size_check.probe() is not none

@@ -406,6 +406,19 @@ test "the same goes for any sizes, and one request that fails costs at most its 
   check_few_sizes(count % 500, offered, rounding, page_size, failing: 1 + failing % 20)
 }
 
+test "a short list doesn't take many requests because the first page of its sweep fails" {
+  check_few_sizes(each(25, 26), [10, 25], :down, 25, failing: each(1..=5))
+}
+
+test "pages of a few sizes are all read after a first page that's short" {
+  outcome = walk_with(:numbered, Register.new(300), 100, (register, request, window) => {
+    cut = fixed_page(window, Rounding.down.size_for(window.limit, [10, 25, 50, 100]))
+    register.reply(if request == 0 { Window { ..cut, limit: 37 } } else { cut })
+  })
+
+  expect outcome.seen.size == 300 and outcome.gaps == [Gap { after: none, before: none }]
+}
+
 test "a server that honors the size is verified, whichever one page is short" {
   (short, rows_sent) = (each(1..5), each(0, 1, 10, 18))
   for count in 0..=70 {
