@@ -72,7 +72,7 @@
   many, if the first page has one row of several, or if two probes in a row are equally short.
 - A probe asks for the first page again, a row shorter. It's made unless the second page has just
   the rows that were asked for, and overlaps the first. If it fails or is empty, pages and probes
-  take turns until one settles the matter, and only then can a page end the list.
+  take turns until a probe is answered, and only then can a page end the list.
 - Pages of fixed sizes are then read in turn, from the first, until one that reaches the total is
   short, fails or has no new entry. One that fails all its tries is passed over, and the skips below
   apply, so several bad pages in a row may cost nearly as many good ones after them.

@@ -4,8 +4,14 @@
 import ./listing { Reply, Row, Window }
 import ./paging { Paging }
 
-// The request that comes next. `second_probe` holds how many rows the first one had.
-type Stage = first_page | page_in_doubt | probe | second_probe(Size) | any_other
+// The request that comes next.
+type Stage =
+  | first_page
+  | second_page
+  | probe
+  | second_probe(Size)  // with how many rows the first one had
+  | between_probes      // a page after a probe that showed nothing, so that the walk goes on
+  | any_other
 
 pub type SizeCheck {
   paging: Paging,
@@ -64,19 +70,20 @@ fn SizeCheck.shows_size_honored(self, window: Window, reply: Reply, known: [Row]
 // Moves on after a reply. `known` has the rows that were read before it, in the list's order.
 pub fn SizeCheck.advance(edit self, window: Window, reply: Reply, known: [Row]) {
   @stage = match @stage {
-    :first_page if @paging is :numbered => :page_in_doubt
-    :page_in_doubt if not @shows_size_honored(window, reply, known) => :probe
-    :probe | :second_probe(_) if reply.rows.is_empty() and reply.total > 0 => :page_in_doubt
+    :first_page if @paging is :numbered => :second_page
+    :second_page if not @shows_size_honored(window, reply, known) => :probe
+    :between_probes => :probe
+    :probe | :second_probe(_) if reply.rows.is_empty() and reply.total > 0 => :between_probes
     :probe if is_short(window, reply) => :second_probe(reply.rows.size)
     else => :any_other
   }
 }
 
-// Moves on after a request that failed. Pages and probes take turns until one of them settles it.
+// Moves on after a request that failed.
 pub fn SizeCheck.advance_after_failure(edit self) {
   @stage = match @stage {
-    :page_in_doubt => :probe
-    :probe | :second_probe(_) => :page_in_doubt
+    :second_page | :between_probes => :probe
+    :probe | :second_probe(_) => :between_probes
     :first_page | :any_other => @stage
   }
 }

@@ -368,10 +368,15 @@ fn check_few_sizes(
   failing: Int,
 ) {
   size = rounding.size_for(page_size, offered)
+  var is_noticeable = true
   outcome = walk_with(:numbered, Register.new(count), page_size, (register, request, window) => {
     if request == failing { return none }
+    if request == 1 { is_noticeable = not offered.has(window.limit) }
     register.reply(fixed_page(window, rounding.size_for(window.limit, offered)))
   })
+
+  // README.md gives this limit: a server passes if it offers the second page's size.
+  if not is_noticeable and outcome.gaps.is_empty() { return }
 
   // A page that fails is passed over, once they're being read in turn.
   expect outcome.seen.size >= count - if failing >= 2 { size } else { 0 }
@@ -408,6 +413,10 @@ test "the same goes for any sizes, and one request that fails costs at most its 
 
 test "a short list doesn't take many requests because the first page of its sweep fails" {
   check_few_sizes(each(25, 26), [10, 25], :down, 25, failing: each(1..=5))
+}
+
+test "after a probe that fails, a page in one of the server's sizes doesn't settle the matter" {
+  check_few_sizes(133, [10, 60, 100], :down, 100, failing: 2)
 }
 
 test "pages of a few sizes are all read after a first page that's short" {
