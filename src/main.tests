@@ -31,8 +31,9 @@ fn Sizing.size_for(self, asked: Int) -> Int {
 
 shared type OldServer {
   register: Register = Register.new(30),
-  // This takes the register's place just before the second page is cut.
+  // This takes the register's place just before the page with the number `later_page` is cut.
   later_register: Register? = none,
+  later_page: Int = 2,
   // If this is set, numbered pages have this size, whatever is asked for.
   fixed_size: Size? = none,
   sizing: Sizing = :honors,
@@ -104,7 +105,10 @@ fn number(request: PeerRequest, name: Str) -> Int {
 
 fn OldServer.list(edit self, window: Window) -> FakeResponse {
   if @page_body is some(body) { return FakeResponse { body } }
-  if @page_queries.size == 2 and @later_register.take() is some(later) { @register = later }
+  if @page_queries.size == @later_page and @later_register.take() is some(later) {
+    @register = later
+  }
+
   if @endless_total is some(first_total) {
     rows = List.filled_by(window.limit, i => samples.row("e{window.offset + i}"))
     total = if @page_queries.size == 1 { first_total } else { trillion }
@@ -168,6 +172,11 @@ fn OldServer.hold(edit self, rows: [Row]) { @register = Register.of(rows) }
 fn OldServer.hold_from_second_page(edit self, rows: [Row]) {
   @later_register = Register.of(rows)
   @page_queries.clear()
+}
+
+fn OldServer.hold_from_page(edit self, number: Int, rows: [Row]) {
+  @hold_from_second_page(rows)
+  @later_page = number
 }
 
 fn OldServer.fix_size(edit self, size: Size) { @fixed_size = size }
@@ -659,6 +668,23 @@ test "a copy that's near its original can leave the list verified" {
     expect rollcall_by_default() == CommandResult {
       stdout: "1,000 addresses: 1,000 added, 0 changed, 0 removed. The whole list is verified.\n",
     }
+  })
+}
+
+// ## A large import
+
+// test/large_import.py has a larger one.
+test "an import into the part that's been read costs no lookups, and the list is verified" {
+  set_time_limit(120s)
+  with_server(() => {
+    rows = elm_rows(30_000)
+    imported = List.filled_by(5000, i => Row { id: "N{i}", version: 1, address: "Elm N{i}" })
+    Peers.hold(rows)
+    Peers.hold_from_page(119, rows[..6369] + imported + rows[6369..])
+    run = rollcall_by_default()
+    expect Peers.looked_up.size == 0 and Peers.page_queries.size <= 500
+    expect run.exit_code == 0 and run.stderr == ""
+    expect saved_report().addresses.count(row => row.id.starts_with("S")) == 30_000
   })
 }
 
