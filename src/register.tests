@@ -37,6 +37,14 @@ pub fn Register.add(edit self, address: Int) {
   @next_id += 1
 }
 
+// Adds this many entries at one address, which no other entry has.
+pub fn Register.add_together(edit self, count: Size, address: Int) {
+  batch = List.filled_by(count, i => Row { id: "e{@next_id + i}", version: 1, address: address.zero_pad(9) })
+  at = @rows.partition_point(row => row.address < address.zero_pad(9))
+  @rows = @rows[..at] + batch.sorted_by(row => row.id) + @rows[at..]
+  @next_id += count
+}
+
 pub fn Register.close(edit self, start: Size, end: Size) { @rows.remove_range(start, end) }
 
 pub fn Register.rename(edit self, index: Size, address: Int) {

@@ -99,6 +99,45 @@ test "it reads through a block that's added right behind it" {
   expect outcome.gaps.is_empty() and outcome.seen.size == 5700
 }
 
+// Adds `count` entries just before the one at `place`, when `moment` requests have been made.
+fn check_import(
+  paging: Paging,
+  page_size: Size,
+  size: Size,
+  count: Size,
+  place: Size,
+  moment: Int,
+) {
+  outcome = walk_with(paging, Register.new(size), page_size, (register, request, window) => {
+    if request == moment { register.add_together(count, place * 1000 + 500) }
+    register.reply(window)
+  })
+
+  expect outcome.gaps.is_empty() and outcome.vanished.is_empty()
+}
+
+test "an import as large as the list leaves it verified, wherever it lands" {
+  set_time_limit(120s)
+  check_import(each(Paging.all), 20, 3000, 3000, place: 300 * each(0..=10), moment: 150)
+}
+
+test "so does any smaller one, whenever it lands" (
+  paging: Paging,
+  is_default_size: Bool,
+  extra_size: u16,
+  percent: u8,
+  distance: u16,
+  moment_choice: u16,
+) {
+  page_size = if is_default_size { 100 } else { 20 }
+  size = 200 + Int(extra_size) % 2000
+  moment = 1 + moment_choice % (size / page_size)
+
+  // The place is counted back from about where the walk has got to, and wraps around.
+  place = (moment * page_size - distance).floor_mod(size + 1)
+  check_import(paging, page_size, size, size * (100 - percent % 100) / 100, place, moment)
+}
+
 test "an overlapping row that's renamed to a place far ahead doesn't pass for the overlap" {
   outcome = walk_with_one_change(register => {
     register.rename(1999, 2_320_500)
