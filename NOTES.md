@@ -82,6 +82,9 @@
 - A request is tried up to five times, for 30 seconds each, and its answer may be up to 16 MB. A
   Retry-After of up to about three minutes is waited for. A longer one counts as a failure, so the
   rest of the list soon ends up unverified.
+- If one step back doesn't find the run's place, and the total has grown by over a page, it looks
+  that far ahead, once. So an import into the part already read is mostly left for the next run. If
+  the total doesn't show the import yet, the run can only back up, and may have to skip.
 - After 30 pages that get it no further, or two that can't be read, the run skips ahead and reports
   the stretch. That count starts again with each tenth of a page of new entries. After a skip it
   reads on without backing up, and the stretch lasts until pages overlap again. After six skips that

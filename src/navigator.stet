@@ -57,13 +57,18 @@ pub fn Navigator.found(edit self, page_end: Int, overlay: Overlay) {
   @retreat = 0
 }
 
-// Backs up after a page that didn't meet the trail.
-pub fn Navigator.lost(edit self, total: Size) {
+// Backs up after a page that didn't meet the trail. `growth` is how much longer the list has become
+// since a page last did.
+pub fn Navigator.lost(edit self, total: Size, growth: Int = 0) {
   @misses += 1
   @drift = 0
   @turbulence = @page_size
   tried = min(@aim, total)
-  if tried > @foothold {
+  if @misses == 2 and growth > @page_size {
+    // One step back didn't help, so we may be inside an import, which could take too long to back
+    // out of. Look once at where it would have pushed our place, and otherwise go on backing up.
+    @drift = @place + growth - tried
+  } else if tried > @foothold {
     // We jumped here from known rows, so the trail now ends somewhere between the two.
     @aim = if tried - @foothold > @page_size { (@foothold + tried) / 2 } else { @foothold }
   } else {

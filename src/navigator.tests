@@ -37,6 +37,14 @@ test "it backs up by longer and longer steps, as far as the start" {
   }
 }
 
+test "if the list has grown by over a page, it looks that far ahead once, and then backs up again" {
+  var navigator = under_way()
+  for offset in [950, 4000, 850, 650] {
+    navigator.lost(total, growth: 3000)
+    expect navigator.window(total).offset == offset
+  }
+}
+
 test "from known rows it jumps to the first unread one, and halves a jump that fails" {
   var navigator = under_way()
   navigator.found(1145, Overlay { rows_ahead: 800, rows_gained: 0, vanished: [] })

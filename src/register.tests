@@ -39,7 +39,12 @@ pub fn Register.add(edit self, address: Int) {
 
 // Adds this many entries at one address, which no other entry has.
 pub fn Register.add_together(edit self, count: Size, address: Int) {
-  batch = List.filled_by(count, i => Row { id: "e{@next_id + i}", version: 1, address: address.zero_pad(9) })
+  batch = List.filled_by(count, i => Row {
+    id: "e{@next_id + i}",
+    version: 1,
+    address: address.zero_pad(9),
+  })
+
   at = @rows.partition_point(row => row.address < address.zero_pad(9))
   @rows = @rows[..at] + batch.sorted_by(row => row.id) + @rows[at..]
   @next_id += count

@@ -27,6 +27,8 @@ pub type Walk {
   // This takes over from the navigator, once the pages turn out to come in fixed sizes.
   pub readonly sweep: Sweep? = none,
   total: Size,
+  // The total when a page was last laid over the trail.
+  total_at_overlay: Size = 0,
   // How many entries the trail has to reach, for the walk to have gained ground.
   milestone: Int = 0,
   setbacks: Int = 0,
@@ -152,10 +154,11 @@ fn Walk.follow(edit self, window: Window, take page: Page) {
   is_met = @trail.is_met_by(page)
   is_skipping = @skips > 0 or @landing is not none
   if not is_met and (page.rows.is_empty() or not is_skipping) {
-    @navigator.lost(@total)
+    @navigator.lost(@total, growth: @total - @total_at_overlay)
     return @add_setbacks(1)
   }
 
+  @total_at_overlay = @total
   trail_size = @trail.rows.size
   overlay = @trail.overlay(page, rows_back: @navigator.place - window.offset)
   for row in overlay.vanished { @vanished[row.id] = row }
