@@ -45,6 +45,8 @@ shared type OldServer {
   // Any answer that would have one of these entries is an error.
   corrupt_ids: List<Text> = [],
   corrupt_status: u16 = 500,
+  // The lookups of these give 500, though their pages can be read.
+  damaged_ids: List<Text> = [],
   // Entries to close, each just after it's first listed.
   closing_ids: List<Text> = [],
   // The listing has these rows in turn, in place of the register's. Lookups aren't affected.
@@ -159,6 +161,7 @@ fn OldServer.look_up(edit self, id: Str) -> FakeResponse {
   @looked_up.push(id)
   if @lookup_response is some(response) { return response }
   if @responses_by_id.get(id) is some(response) { return response }
+  if @damaged_ids.has(id) { return FakeResponse { status: 500 } }
   if @corrupt_ids.has(id) { return FakeResponse { status: @corrupt_status } }
   if @refuses_slashes and id.has('/') { return FakeResponse { status: 404 } }
   row = @register.rows.first_where(row => row.id == id)
@@ -206,6 +209,7 @@ fn OldServer.corrupt(edit self, id: Str, status: u16 = 500) {
   @corrupt_status = status
 }
 
+fn OldServer.damage(edit self, id: Str) { @damaged_ids.push(id) }
 fn OldServer.close_once_listed(edit self, id: Str) { @closing_ids.push(id) }
 fn OldServer.show_in_turn(edit self, take listings: List<List<Row>>) { @listings = listings }
 fn OldServer.answer_pages(edit self, body: Str) { @page_body = body }
@@ -685,6 +689,23 @@ test "an import into the part that's been read costs no lookups, and the list is
     expect Peers.looked_up.size == 0 and Peers.page_queries.size <= 500
     expect run.exit_code == 0 and run.stderr == ""
     expect saved_report().addresses.count(row => row.id.starts_with("S")) == 30_000
+  })
+}
+
+// ## A check entry that's damaged
+
+test "a check entry whose lookup always fails is only asked for in one lookup's tries" {
+  with_server(() => {
+    Peers.hold(elm_rows(1020))
+    expect rollcall_by_default("--out last.json").exit_code == 0
+    Peers.hold(elm_rows(1000))
+    damaged = ["S999", "S500"][..each(1, 2)]
+    for id in damaged { Peers.damage(id) }
+    expect rollcall_by_default(again) == CommandResult {
+      stdout: "1,000 addresses: 0 added, 0 changed, 20 removed. The whole list is verified.\n",
+    }
+
+    for id in damaged { expect Peers.looked_up.count(asked => asked == id) == 5 }
   })
 }
 
