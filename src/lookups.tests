@@ -2,7 +2,7 @@ import json
 import web { FakeHttp, Http, SendResult, reply }
 import ./samples { page, row }
 
-data Outcome { findings: Findings, newest: Map<Text, Row> }
+data Outcome { findings: Findings, newest: Map<Text, Row>, asked: List<Text> }
 
 fn found(id: Str, version: Int = 1) -> SendResult { reply(200, json.encode(row(id, version))) }
 
@@ -11,10 +11,13 @@ fn confirm_with(take http: FakeHttp, listed: Str, doubted: Str) -> Outcome {
   var seen = Sightings.new()
   for each_row in page(listed).rows { seen.add(each_row) }
   ids = page(doubted).rows.map(row => row.id)
-  with Http = edit http {
-    findings = confirm(server.at("http://old.example", :offset), ids, edit seen)
-    Outcome { findings, newest: seen.newest }
+  findings = with Http = edit http {
+    confirm(server.at("http://old.example", :offset), ids, edit seen)
   }
+
+  asked =
+    http.sent.map(request => request.url.trim_prefix("http://old.example/").replace("%2F", "/"))
+  Outcome { findings, newest: seen.newest, asked }
 }
 
 // A server that has just these entries, and answers 404 for any other.
@@ -64,6 +67,52 @@ test "each 404 for an id with a slash needs its own check" {
   replies = [reply(404), found("b/1"), reply(404), reply(404), reply(404), found("b/1")]
   outcome = confirm_with(FakeHttp { replies }, "a b/1", "x/1 x/2 x/3")
   expect outcome.findings == Findings { gone: Set.of<Text>(["x/1", "x/3"]), unconfirmed: ["x/2"] }
+}
+
+test "a control that failed is asked for again once the others fail too, and then comes first" {
+  (no, a, b) = (reply(404), found("a"), found("b"))
+  replies = [no, reply(403), b, no, b, no, reply(403), reply(403), a, no, a]
+  outcome = confirm_with(FakeHttp { replies }, "a b c", "w x y z")
+  expect outcome.asked.join(" ") == "w a b x b y b c a z a" and outcome.findings.gone.size == 4
+}
+
+data Control { has_slash: Bool, is_damaged: Bool }
+
+test "a control that has failed isn't asked for again while another would do" (
+  controls: [Control; 3],
+  doubted_slashes: List<Bool>,
+) {
+  var http = FakeHttp {}, listed = List<Text>(), working = List<Text>()
+  for index, control in controls {
+    id: Text = if control.has_slash { "c/{index}" } else { "c{index}" }
+    listed.push(id)
+    if not control.is_damaged { working.push(id) }
+    http.by_url["http://old.example/{id.percent_encode()}"] = if control.is_damaged {
+      reply(403)
+    } else {
+      found(id)
+    }
+  }
+
+  var doubted = List<Text>()
+  for index, has_slash in doubted_slashes {
+    doubted.push(if has_slash { "x/{index}" } else { "x{index}" })
+  }
+
+  outcome = confirm_with(http, listed.join(" "), doubted.join(" "))
+
+  // Each 404 that counts has its own check.
+  expect outcome.asked.count(id => working.has(id)) == outcome.findings.gone.size
+
+  var has_working_control = false
+  for at, id in outcome.asked {
+    if doubted.has(id) {
+      has_working_control = working.any(control => control.has('/') or not id.has('/'))
+      expect outcome.findings.gone.has(id) == has_working_control
+    } else if has_working_control and not working.has(id) {
+      expect not outcome.asked[..at].has(id)
+    }
+  }
 }
 
 // An entry that's in doubt.
