@@ -47,6 +47,8 @@
 - A 404 or 410 only counts if a listed entry is found open right after it. Three serve as that
   check, and once none of them can be found, the rest are left unconfirmed. So if the whole list is
   really deleted, its entries are reported as unconfirmed, and not as removed.
+- A check entry whose latest lookup failed is tried after the others, in the checks for slashes too.
+  Of several, the one that failed longest ago comes first.
 - If the description has `closed`, and there's no open entry to check with, the lookups go on, since
   a closed row needs no check. They then stop after three in a row that give no row, 404 or 410.
 - A check entry whose lookup gives a closed row doesn't pass the check. If that's its newest row, it

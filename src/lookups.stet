@@ -138,6 +138,7 @@ pub fn confirm(source: Server, ids: [Text], edit seen: Sightings) -> Findings {
   }
 
   var findings = Findings { gone: Set(), unconfirmed: [] }, unanswered = 0
+  var failed_controls = List<Text>()
   for index, id in ids {
     invariant every done in ids[..index] {
       findings.gone.has(done) or findings.unconfirmed.has(done) or was_found_open(done)
@@ -204,7 +205,7 @@ pub fn confirm(source: Server, ids: [Text], edit seen: Sightings) -> Findings {
 
     // A proxy may say 404 to any path with an escaped slash, while other lookups work.
     if answer is :gone(404) and id.has('/') {
-      if finds_any(source, slash_controls, edit seen) {
+      if finds_any(source, slash_controls, edit failed_controls, edit seen) {
         findings.gone.add(id)
       } else {
         Log.line("rollcall: the 404 for {id} doesn't count, as no listed id with a slash was found")
@@ -217,7 +218,7 @@ pub fn confirm(source: Server, ids: [Text], edit seen: Sightings) -> Findings {
     if answer is :unknown(why) { Log.line("rollcall: can't look up {id}: {why}") }
 
     // A broken route or a proxy says 404 to everything, which would close every account.
-    if not finds_any(source, controls, edit seen) {
+    if not finds_any(source, controls, edit failed_controls, edit seen) {
       // Having nothing open to try doesn't show that lookups are broken, and the rest may be closed
       // rows, which need no check.
       is_untried = source.marks_closed_rows() and controls.all(control => seen.is_closed(control))
@@ -260,8 +261,14 @@ fn choose_controls(listed: [Text]) -> List<Text> {
   [listed[listed.size - 1], listed[listed.size / 2], listed[0]]
 }
 
-// Whether a lookup finds one of the controls open.
-fn finds_any(source: Server, controls: [Text], edit seen: Sightings) -> Bool {
+// Whether a lookup finds one of the controls open. `failed` has those whose latest lookup didn't,
+// in the order that they failed. They're tried last, since each may wait through all its retries.
+fn finds_any(
+  source: Server,
+  controls: [Text],
+  edit failed: List<Text>,
+  edit seen: Sightings,
+) -> Bool {
   claim result == any Server.look_up(_, _) returned :found(row) { not row.is_closed }
   claim every Server.look_up(_, id) returned answer {
     controls.has(id) and if answer is :found(row) { row.id == id and seen.history.has(row) }
@@ -291,11 +298,17 @@ fn finds_any(source: Server, controls: [Text], edit seen: Sightings) -> Bool {
     (old seen.newest).get(id) == row or Server.look_up returned :found(row)
   }
 
-  for id in controls {
-    if not seen.is_closed(id) and source.look_up(id) is :found(row) {
+  in_turn = controls.sorted_by(id => failed.find(id) else -1)
+  for id in in_turn {
+    if seen.is_closed(id) { continue }
+
+    failed.retain(other => other != id)
+    if source.look_up(id) is :found(row) {
       seen.add(row)
       if not row.is_closed { return true }
     }
+
+    failed.push(id)
   }
 
   false
