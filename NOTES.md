@@ -1,9 +1,7 @@
 # Notes
 
 ## Open questions about the spec
-- The CSV replaces whatever is at `--csv`, but rule 7 forbids losing a report. So `--csv` can't be
-  the `--out` or the `--previous` file. Like `--out`, it can't be the `--server` file either, though
-  no rule demands that. Is that refusal wanted?
+None.
 
 ## Rules that must always hold
 1. An open entry that nobody touches during the run is on my list, unless it lies in a stretch that

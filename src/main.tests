@@ -1277,6 +1277,14 @@ test "the CSV can't take the place of a report or the description" {
   })
 }
 
+test "nor can it by a path that leaves a folder and comes back" {
+  after_billing(() => {
+    write_file("runs/january.json", read_file("last.json") else "")
+    run = rollcall("--out new.json --previous runs/january.json --csv runs/../runs/january.json")
+    expect run.exit_code == 2 and run.stdout == "" and run.stderr.contains("--csv")
+  })
+}
+
 test "two runs at once leave one whole CSV" {
   with_server(() => {
     Peers.set_churn(1)
