@@ -137,7 +137,7 @@ pub fn Coverage.place(edit self, page: Page) {
   }
 
   @placed.extend(page.rows)
-  for row in page.rows { @placed_ids.add(row.id) }
+  @placed_ids.extend(page.rows.map(row => row.id))
   if page.rows.last() is some(row) { @latest = row }
   if page.is_last { @has_reached_end = true }
   @pages = proof_only(@pages + [page])
