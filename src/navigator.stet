@@ -4,6 +4,9 @@ import ./listing { Window }
 import ./paging { Paging }
 import ./trail { Overlay }
 
+// The most that an offset or a total can be. A total that leaps can lead a guess past it.
+const last_position: Size = 1 << 56
+
 pub type Navigator {
   paging: Paging,
   pub readonly page_size: Size,
@@ -37,7 +40,8 @@ pub fn Navigator.overlap(self) -> Int {
 
 // `total` is the latest size of the list. Past that there's nothing to overlap with.
 pub fn Navigator.window(self, total: Size) -> Window {
-  @paging.window(min(@aim, total) + @drift, @overlap(), @page_size)
+  position = min(min(@aim, total) + @drift, last_position)
+  @paging.window(position, @overlap(), @page_size)
 }
 
 // Takes a bearing from a page that was laid over the trail, and ended at this position.

@@ -712,6 +712,12 @@ test "whatever the server sends, the walk ends without a panic" (
   expect outcome.requests <= 1 + later.size + 8
 }
 
+test "a total that leaps as far as it can doesn't lead to an offset that can't be asked for" {
+  first = Reply { rows: rows_between(0, 20), total: 0 }
+  requests = requests_until_over(first, _ => Reply { rows: [], total: 1 << 56 })
+  expect requests == 1 + 30 + 6
+}
+
 // What happens before one request.
 data Turn { changes: u8, is_failing: Bool }
 
