@@ -1,7 +1,10 @@
 # Notes
 
 ## Open questions about the spec
-None.
+- No entry should be looked up for lying between two copies of a row. But if the list slides so that
+  a page starts with the later copy, the one rule for joining pages accepts it, and the entries in
+  between look deleted. They're then looked up, which shows that the pages can't be trusted. Should a
+  second rule make the run back up there too?
 
 ## Rules that must always hold
 1. An open entry that nobody touches during the run is on my list, unless it lies in a stretch that
@@ -96,8 +99,8 @@ None.
 - Only the first page's total is held against `--max-entries`. Entries that closed during the run
   count toward it, and rows that only a lookup found don't. If the page that passes it also ends the
   list, the run still names the option, and nothing more is unverified.
-- New versions of one id don't count toward it either, so only the limit on requests holds back a
-  server that sends the same ids in ever newer versions.
+- New versions and copies of one id don't count toward it either, so only the limit on requests
+  holds back a server that keeps sending those, under a total that leaves room for them.
 - A `--csv` that's another of the run's files is refused with exit 2, before any request. If that only
   shows once the report is saved, the exit is 4. Any other trouble with it waits until then too.
 - The report and the CSV are saved one after the other. So a crash in between leaves the new report
