@@ -620,6 +620,24 @@ test "a list on one short page is verified, and so is one whose pages start wher
   })
 }
 
+test "a swap and a rounded size are each named, the swap first" {
+  with_server(() => {
+    var rows = elm_rows(300)
+    Peers.hold(rows)
+    rows.swap(60, 61)
+    Peers.hold_from_second_page(rows)
+    Peers.set_sizing(:rounds_down)
+    run = rollcall_by_default("--out new.json --paging numbered")
+    saved = saved_report()
+    expect saved.addresses.size == 300 and Peers.looked_up.is_empty()
+    expect saved.unverified == whole_list and run.exit_code == 1
+    expect run.stderr
+      == "rollcall: S60 and S61 swapped, so the order isn't fixed. Nothing is verified\n"
+        + "rollcall: the server doesn't use the page size that's asked for, "
+        + "so the pages can't overlap. Nothing is verified\n"
+  })
+}
+
 // ## Repeated rows
 
 // The rows, with a copy of one of them just before the row at `place`.
@@ -651,6 +669,22 @@ test "a row that comes again far away is named, and nothing is looked up or veri
     expect Peers.looked_up.size == 0 and Peers.page_queries.size <= most_requests
     expect saved.addresses.size == count and saved.unverified == whole_list and run.exit_code == 1
     expect run.stderr.lines().size == 1 and run.stderr.contains("S10 came again")
+  })
+}
+
+test "once a copy is named, an unchanged entry that only a lookup finds isn't named too" {
+  with_server(() => {
+    Peers.hold(elm_rows(1001))
+    expect rollcall_by_default("--out last.json").exit_code == 0
+    Peers.show_in_turn([with_copy(elm_rows(1000), 10, 1000)])
+    expect rollcall_by_default(again) == CommandResult {
+      exit_code: 1,
+      stdout: "1,001 addresses: 0 added, 0 changed, 0 removed. "
+        + "In doubt: 1 unverified stretch, 0 unconfirmed entries.\n",
+      stderr: "rollcall: S10 came again later, so it's listed twice or moved. Nothing is verified\n",
+    }
+
+    expect Peers.looked_up == ["S1000"]
   })
 }
 
@@ -1370,6 +1404,31 @@ test "a bad command line is refused" {
     expect run_command("http://old.example --out new.json --page-size 1").exit_code == 2
     expect run_command("http://old.example --out new.json --page-size 100001").exit_code == 2
     expect rollcall("").exit_code == 2
+  })
+}
+
+test "an option or a file that can't be used is refused with the reason" {
+  with_server(() => {
+    row = `{"id": "A", "version": 1, "address": "Elm Row 1"}`
+    rest = `"changes": {"added": [], "changed": [], "removed": []}, `
+      + `"unverified": [], "unconfirmed": []}`
+    write_file("january.json", `{"addresses": [` + row + "], " + rest)
+    write_file(
+      "doubled.json",
+      `{"addresses": [` + row + ", " + row.replace("1,", "2,") + "], " + rest,
+    )
+    write_file("ours.json", `{"id": "ACCT"}`)
+    write_file("one-name.json", `{"position": "size"}`)
+    (options, complaint) = each(
+      ("--out report.json --page-size 1", "--page-size"),
+      ("--out report.json --paging cursor", "--paging"),
+      ("--out report.json --previous doubled.json", "twice"),
+      ("--out january.json --previous ./january.json", "overwrite"),
+      ("--out ours.json --server ours.json", "overwrite"),
+      ("--out report.json --paging numbered --server one-name.json", "same name"),
+    )
+    run = run_command("http://127.0.0.1:1/addresses {options}")
+    expect run.exit_code == 2 and run.stdout == "" and run.stderr.contains(complaint)
   })
 }
 
