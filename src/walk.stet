@@ -4,16 +4,11 @@ import ./listing { Page, Reply, Row, Window }
 import ./navigator { Navigator }
 import ./order { OrderCheck }
 import ./paging { Paging }
+import ./patience { Patience }
 import ./sightings { Sightings }
 import ./size_check { SizeCheck }
 import ./sweep { Sweep }
 import ./trail { Trail }
-
-// After this many setbacks with no ground gained between them, the walk accepts a gap and moves on.
-const patience = 30
-
-// It then looks further and further ahead for a page to resume from, this many times.
-const max_skips = 6
 
 pub type Walk {
   pub readonly seen: Sightings = Sightings.new(),
@@ -31,8 +26,7 @@ pub type Walk {
   total_at_overlay: Size = 0,
   // How many entries the trail has to reach, for the walk to have gained ground.
   milestone: Int = 0,
-  setbacks: Int = 0,
-  skips: Int = 0,
+  patience: Patience = Patience.new(),
   // The latest page after a skip. It only ends the gap once the walk has gained ground from it.
   pub readonly landing: Page? = none,
   pub readonly requests_left: Int,
@@ -73,7 +67,7 @@ pub fn Walk.new(paging: Paging, window: Window, take first: Reply) -> Walk {
 
   // A list that grows faster than it's read would never end. This is enough requests to struggle
   // over every half page of the list as it first stood.
-  requests_left = (2 * first.total.ceil_div(page_size) + 10) * patience
+  requests_left = (2 * first.total.ceil_div(page_size) + 10) * patience.max_setbacks
 
   var walk = Walk {
     navigator: Navigator.new(paging, page_size),
@@ -91,8 +85,9 @@ pub fn Walk.next_window(self) -> Window? {
   claim if result is not none { @requests_left > 0 }
   claim terminates
 
-  if @coverage.has_reached_end or @skips > max_skips or @requests_left <= 0 { return none }
+  if @requests_left <= 0 { return none }
   if @sweep is some(sweep) { return sweep.next_window() }
+  if @coverage.has_reached_end or @patience.has_run_out() { return none }
   @size_check.probe() else @navigator.window(@total)
 }
 
@@ -122,11 +117,9 @@ pub fn Walk.record(edit self, window: Window, take reply: Reply) {
   }
 
   if edit @sweep is some(sweep) {
-    sweep.advance(reply.rows.size, has_new_entries: @seen.newest.size > entries_before, @total)
-    if reply.rows.is_empty() { @add_setbacks(1) } else { @forget_setbacks() }
+    sweep.record(reply.rows.size, has_new_entries: @seen.newest.size > entries_before, @total)
   } else if @size_check.shows_size_ignored(window, reply) {
-    @sweep = Sweep.new(@navigator.page_size, fixed_size: @size_check.first_size)
-    @forget_setbacks()
+    @sweep = Sweep.new(@navigator.page_size, server_size: @size_check.first_size)
   } else {
     is_probe = @size_check.probe() is not none
     @size_check.advance(window, reply, @trail.rows)
@@ -152,10 +145,10 @@ fn Walk.follow(edit self, window: Window, take page: Page) {
 
   page_end = window.offset + page.rows.size
   is_met = @trail.is_met_by(page)
-  is_skipping = @skips > 0 or @landing is not none
+  is_skipping = @patience.is_skipping() or @landing is not none
   if not is_met and (page.rows.is_empty() or not is_skipping) {
     @navigator.lost(@total, growth: @total - @total_at_overlay)
-    return @add_setbacks(1)
+    return @add_setback()
   }
 
   @total_at_overlay = @total
@@ -163,7 +156,7 @@ fn Walk.follow(edit self, window: Window, take page: Page) {
   overlay = @trail.overlay(page, rows_back: @navigator.place - window.offset)
   for row in overlay.vanished { @vanished[row.id] = row }
   if is_met { @navigator.found(page_end, overlay) } else { @navigator.resume(page_end) }
-  if overlay.rows_gained == 0 and not page.is_last { return @add_setbacks(1) }
+  if overlay.rows_gained == 0 and not page.is_last { return @add_setback() }
 
   // Ground is a tenth of a page of new entries. A busy stretch never runs out of new versions, and
   // now and then it gets a new entry too.
@@ -178,14 +171,14 @@ fn Walk.follow(edit self, window: Window, take page: Page) {
   }
 
   if has_gained_ground or not is_met {
-    @forget_setbacks()
+    @patience = Patience.new()
   } else if @trail.rows.size <= trail_size or page_end > @total {
     // Within the list, a longer trail is no setback, as when changed rows have to be read again.
-    @add_setbacks(1)
+    @add_setback()
   }
 }
 
-// Notes that the window couldn't be read. The client has already retried, so this counts for more.
+// Notes that the window couldn't be read.
 pub fn Walk.record_failure(edit self) {
   claim identical(@seen, old @seen) and identical(@coverage, old @coverage)
   claim identical(@order, old @order) and @landing == old @landing
@@ -195,26 +188,15 @@ pub fn Walk.record_failure(edit self) {
 
   @requests_left -= 1
   if edit @sweep is some(sweep) {
-    sweep.advance(rows: 0, has_new_entries: false, @total)
+    sweep.record_failure(@total)
   } else {
     @size_check.advance_after_failure()
+    if @patience.count_failure() is some(pages) { @navigator.skip(pages) }
   }
-
-  @add_setbacks(patience / 2)
 }
 
-fn Walk.add_setbacks(edit self, count: Int) {
-  @setbacks += count
-  if @setbacks < patience { return }
-
-  pages = 2.pow(@skips) - 1
-  if edit @sweep is some(sweep) { sweep.skip(pages) } else { @navigator.skip(pages) }
-  @skips += 1
-}
-
-fn Walk.forget_setbacks(edit self) {
-  @setbacks = 0
-  @skips = 0
+fn Walk.add_setback(edit self) {
+  if @patience.count_setback() is some(pages) { @navigator.skip(pages) }
 }
 
 pub fn Walk.unverified(self) -> List<Gap> {
