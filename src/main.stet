@@ -132,7 +132,7 @@ fn read_listing(source: Server, page_size: PageSize, max_entries: MaxEntries) ->
   // What's verified rests only on replies that were fetched, each with the window that was asked
   // for.
   claim if succeeds {
-    every page in result.coverage.pages {
+    every page in result.overlaps.coverage.pages {
       any Server.fetch(_, window) returned reply { page.stands_for(window, reply) }
     }
   }
@@ -177,7 +177,7 @@ fn read_listing(source: Server, page_size: PageSize, max_entries: MaxEntries) ->
     invariant Server.fetch.calls.size + progress.requests_left <= allowed
     invariant progress.order.replies == replies()
     invariant every page: Page {
-      if progress.rests_on(page) {
+      if progress.overlaps.rests_on(page) {
         any Server.fetch(_, asked) returned answer { page.stands_for(asked, answer) }
       }
     }
@@ -203,7 +203,7 @@ fn read_listing(source: Server, page_size: PageSize, max_entries: MaxEntries) ->
   if progress.order.swap is some(swap) {
     (one, other) = (swap.first.id, swap.second.id)
     Log.line("rollcall: {one} and {other} swapped, so the order isn't fixed. Nothing is verified")
-  } else if progress.trail.repeated is some(row) {
+  } else if progress.overlaps.trail.repeated is some(row) {
     Log.line(
       "rollcall: {row.id} came again later, so it's listed twice or moved. Nothing is verified"
     )
@@ -302,7 +302,7 @@ fn reconcile(source: Server, previous: Billed, finished: Walk) -> Report {
   // An entry that stays unchanged is on the list, unless it lies in an unverified stretch, a
   // lookup denies that it exists, or the server shows it as closed.
   claim every entry: Unchanged {
-    if finished.coverage.pages.all(page => entry.fits(page)) {
+    if finished.overlaps.coverage.pages.all(page => entry.fits(page)) {
       result.addresses.any(row => row.id == entry.row.id)
         or any gap: Gap {
           entry.lies_in(gap)
@@ -325,7 +325,7 @@ fn reconcile(source: Server, previous: Billed, finished: Walk) -> Report {
   }
 
   claim if finished.order.swap is not none
-      or finished.trail.repeated is not none
+      or finished.overlaps.trail.repeated is not none
       or finished.sweep is not none {
     result.unverified == [Stretch { after: none, before: none }]
   }

@@ -38,7 +38,7 @@ fn walk_with(
     requests,
     seen: walk.seen.newest,
     vanished: walk.vanished,
-    repeated: walk.trail.repeated,
+    repeated: walk.overlaps.trail.repeated,
   }
 }
 
