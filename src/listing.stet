@@ -67,3 +67,10 @@ pub fn Reply.into_page(take self, window: Window) -> Page {
   is_last = @rows.size < window.limit and window.offset + @rows.size == @total
   Page { rows: take @rows, is_first: window.offset == 0, is_last }
 }
+
+// For a reply that may not start where it was asked to, and so can't show where the list ends.
+pub fn Reply.into_open_ended_page(take self, window: Window) -> Page {
+  claim result.stands_for(window, old self)
+
+  Page { rows: take @rows, is_first: window.offset == 0, is_last: false }
+}

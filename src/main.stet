@@ -209,7 +209,7 @@ fn read_listing(source: Server, page_size: PageSize, max_entries: MaxEntries) ->
     )
   }
 
-  if progress.sweep is not none {
+  if progress.size_check.way() is :sweeping {
     Log.line(
       "rollcall: the server doesn't use the page size that's asked for, so the pages can't overlap. Nothing is verified"
     )
@@ -326,7 +326,7 @@ fn reconcile(source: Server, previous: Billed, finished: Walk) -> Report {
 
   claim if finished.order.swap is not none
       or finished.overlaps.trail.repeated is not none
-      or finished.sweep is not none {
+      or finished.size_check.way() is :sweeping {
     result.unverified == [Stretch { after: none, before: none }]
   }
 

@@ -4,6 +4,12 @@
 import ./listing { Reply, Row, Window }
 import ./paging { Paging }
 
+// How the walk reads next.
+pub type Way =
+  | overlapping  // nothing shows that the size is ignored
+  | probing      // it may be, so the first page is asked for again
+  | sweeping     // it is, so the pages are read in turn
+
 // The request that comes next.
 type Stage =
   | first_page
@@ -12,12 +18,13 @@ type Stage =
   | second_probe(Size)  // with how many rows the first one had
   | between_probes      // a page after a probe that showed nothing, so that the walk goes on
   | any_other
+  | swept_page  // there's no way back from this one
 
 pub type SizeCheck {
   paging: Paging,
   // The most rows that the walk asks for, and how many the first page had.
   page_size: Size,
-  pub readonly first_size: Size,
+  first_size: Size,
   stage: Stage = :first_page,
 }
 
@@ -25,14 +32,15 @@ pub fn SizeCheck.new(paging: Paging, page_size: Size, first_size: Size) -> SizeC
   SizeCheck { paging, page_size, first_size }
 }
 
-// The probe's window, if that's the request to make next.
-pub fn SizeCheck.probe(self) -> Window? {
-  if @stage is :probe | :second_probe(_) {
-    Window { offset: 0, limit: @page_size - 1 }
-  } else {
-    none
+pub fn SizeCheck.way(self) -> Way {
+  match @stage {
+    :first_page | :second_page | :between_probes | :any_other => :overlapping
+    :probe | :second_probe(_) => :probing
+    :swept_page => :sweeping
   }
 }
+
+pub fn SizeCheck.probe_window(self) -> Window { Window { offset: 0, limit: @page_size - 1 } }
 
 pub fn SizeCheck.shows_size_ignored(self, window: Window, reply: Reply) -> Bool {
   if @paging is :offset { return false }
@@ -61,6 +69,8 @@ fn SizeCheck.shows_size_honored(self, window: Window, reply: Reply, known: [Row]
     return window.offset + reply.rows.size == reply.total and known.get(window.offset) == first
   }
 
+  // A server that kept to the first page's size would have this many rows from this page on. If
+  // they're no more than was asked for, it could have sent a page of this very length too.
   rows_left = reply.total - window.offset / window.limit * @first_size
   reply.rows.size == window.limit
     and window.limit < min(@first_size, rows_left)
@@ -68,8 +78,10 @@ fn SizeCheck.shows_size_honored(self, window: Window, reply: Reply, known: [Row]
 }
 
 // Moves on after a reply. `known` has the rows that were read before it, in the list's order.
-pub fn SizeCheck.advance(edit self, window: Window, reply: Reply, known: [Row]) {
+pub fn SizeCheck.record(edit self, window: Window, reply: Reply, known: [Row]) {
   @stage = match @stage {
+    :swept_page => :swept_page
+    _ if @shows_size_ignored(window, reply) => :swept_page
     :first_page if @paging is :numbered => :second_page
     :second_page if not @shows_size_honored(window, reply, known) => :probe
     :between_probes => :probe
@@ -80,10 +92,10 @@ pub fn SizeCheck.advance(edit self, window: Window, reply: Reply, known: [Row]) 
 }
 
 // Moves on after a request that failed.
-pub fn SizeCheck.advance_after_failure(edit self) {
+pub fn SizeCheck.record_failure(edit self) {
   @stage = match @stage {
     :second_page | :between_probes => :probe
     :probe | :second_probe(_) => :between_probes
-    :first_page | :any_other => @stage
+    :first_page | :any_other | :swept_page => @stage
   }
 }

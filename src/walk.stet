@@ -1,4 +1,7 @@
 // One pass through the list. It says which window to fetch next, and is told what came back.
+//
+// There are three ways of reading, each in its own module: by overlaps, by probes of the page size,
+// and by a sweep. The size check says whose turn it is, and this module keeps what they all saw.
 import ./coverage { Gap, Unchanged }
 import ./listing { Page, Reply, Row, Window }
 import ./order { OrderCheck }
@@ -15,10 +18,8 @@ pub type Walk {
   pub readonly vanished: Map<Text, Row> = Map(),
   pub readonly order: OrderCheck = OrderCheck.new(),
   pub readonly overlaps: Overlaps,
-  size_check: SizeCheck,
-  // This takes over from the overlaps, once the pages turn out to come in fixed sizes.
-  pub readonly sweep: Sweep? = none,
-  page_size: Size,
+  pub readonly size_check: SizeCheck,
+  sweep: Sweep,
   total: Size,
   pub readonly requests_left: Int,
 }
@@ -58,7 +59,7 @@ pub fn Walk.new(paging: Paging, window: Window, take first: Reply) -> Walk {
   var walk = Walk {
     overlaps: Overlaps.new(paging, page_size),
     size_check: SizeCheck.new(paging, page_size, first.rows.size),
-    page_size,
+    sweep: Sweep.new(asked_size: page_size, server_size: first.rows.size),
     total: first.total,
     requests_left,
   }
@@ -73,9 +74,12 @@ pub fn Walk.next_window(self) -> Window? {
   claim terminates
 
   if @requests_left <= 0 { return none }
-  if @sweep is some(sweep) { return sweep.next_window() }
-  if @overlaps.is_over() { return none }
-  @size_check.probe() else @overlaps.next_window(@total)
+  match @size_check.way() {
+    :overlapping | :probing if @overlaps.is_over() => none
+    :overlapping => @overlaps.next_window(@total)
+    :probing => @size_check.probe_window()
+    :sweeping => @sweep.next_window()
+  }
 }
 
 pub fn Walk.record(edit self, window: Window, take reply: Reply) {
@@ -87,8 +91,9 @@ pub fn Walk.record(edit self, window: Window, take reply: Reply) {
     }
   }
 
-  claim if old @sweep is not none or (old @size_check).shows_size_ignored(window, old reply) {
-    @sweep is not none
+  claim if (old @size_check).way() is :sweeping
+      or (old @size_check).shows_size_ignored(window, old reply) {
+    @size_check.way() is :sweeping
   }
 
   claim @requests_left == old @requests_left - 1
@@ -103,36 +108,44 @@ pub fn Walk.record(edit self, window: Window, take reply: Reply) {
     _ = @vanished.swap_remove(row.id)
   }
 
-  if edit @sweep is some(sweep) {
-    sweep.record(reply.rows.size, has_new_entries: @seen.newest.size > entries_before, @total)
-  } else if @size_check.shows_size_ignored(window, reply) {
-    @sweep = Sweep.new(@page_size, server_size: @size_check.first_size)
-  } else {
-    is_probe = @size_check.probe() is not none
-    @size_check.advance(window, reply, @overlaps.trail.rows)
-    if is_probe { return }
-
-    // A page that may not start where it should can't show where the list ends.
-    var page = reply.into_page(window)
-    if @size_check.probe() is not none { page.is_last = false }
-    for row in @overlaps.record(window, page, @total) { @vanished[row.id] = row }
+  has_new_entries = @seen.newest.size > entries_before
+  match @size_check.way() {
+    :overlapping => @record_overlapping(window, reply)
+    :probing => @size_check.record(window, reply, @overlaps.trail.rows)
+    :sweeping => @sweep.record(reply.rows.size, has_new_entries, @total)
   }
+}
+
+// The reply was meant to overlap. How far it's trusted depends on what it shows of the page size.
+fn Walk.record_overlapping(edit self, window: Window, take reply: Reply) {
+  proved require every row in reply.rows { @seen.history.has(row) }
+
+  @size_check.record(window, reply, @overlaps.trail.rows)
+  page = match @size_check.way() {
+    :overlapping => reply.into_page(window)
+    :probing => reply.into_open_ended_page(window)
+    :sweeping => return
+  }
+
+  for row in @overlaps.record(window, page, @total) { @vanished[row.id] = row }
 }
 
 // Notes that the window couldn't be read.
 pub fn Walk.record_failure(edit self) {
   claim identical(@seen, old @seen) and identical(@overlaps.coverage, old @overlaps.coverage)
   claim identical(@order, old @order) and @overlaps.landing == old @overlaps.landing
-  claim (@sweep is none) == (old @sweep is none)
+  claim (@size_check.way() is :sweeping) == ((old @size_check).way() is :sweeping)
   claim @requests_left == old @requests_left - 1
   claim terminates
 
   @requests_left -= 1
-  if edit @sweep is some(sweep) {
-    sweep.record_failure(@total)
-  } else {
-    @size_check.advance_after_failure()
-    @overlaps.record_failure()
+  match @size_check.way() {
+    // A probe is only a detour, so its failure counts against the overlaps.
+    :overlapping | :probing => {
+      @size_check.record_failure()
+      @overlaps.record_failure()
+    }
+    :sweeping => @sweep.record_failure(@total)
   }
 }
 
@@ -147,7 +160,9 @@ pub fn Walk.unverified(self) -> List<Gap> {
   claim every gap in result { gap.has_ends_in(@seen.history) }
 
   // Only overlaps verify anything, and they show nothing unless each row has one fixed place.
-  if @sweep is not none or @order.swap is not none or @overlaps.trail.repeated is not none {
+  if @size_check.way() is :sweeping
+      or @order.swap is not none
+      or @overlaps.trail.repeated is not none {
     return [Gap { after: none, before: none }]
   }
 
