@@ -10,6 +10,7 @@ import settings
 import web
 import ./coverage { Gap, Unchanged }
 import ./description { Description }
+import ./distrust
 import ./list_csv
 import ./listing { Page, Reply, ReportRow, Row, Window }
 import ./lookups
@@ -200,21 +201,7 @@ fn read_listing(source: Server, page_size: PageSize, max_entries: MaxEntries) ->
     Log.line("rollcall: the pages showed over {max_entries} ids, so --max-entries allows no more")
   }
 
-  if progress.order.swap is some(swap) {
-    (one, other) = (swap.first.id, swap.second.id)
-    Log.line("rollcall: {one} and {other} swapped, so the order isn't fixed. Nothing is verified")
-  } else if progress.overlaps.trail.repeated is some(row) {
-    Log.line(
-      "rollcall: {row.id} came again later, so it's listed twice or moved. Nothing is verified"
-    )
-  }
-
-  if progress.size_check.way() is :sweeping {
-    Log.line(
-      "rollcall: the server doesn't use the page size that's asked for, so the pages can't overlap. Nothing is verified"
-    )
-  }
-
+  distrust.announce(progress.reasons_for_distrust())
   progress
 }
 
@@ -237,6 +224,18 @@ fn first_unchanged(rows: [Row], finished: Walk, previous: Billed) -> Row? {
   }
 
   none
+}
+
+// What's unverified, now that the lookups have found these open rows.
+fn unverified_stretches(finished: Walk, previous: Billed, found: [Row]) -> List<Stretch> {
+  gaps = finished.unverified()
+  var reasons = List<distrust.Reason>()
+  if gaps.is_empty() and first_unchanged(found, finished, previous) is some(row) {
+    reasons.push(:left_out(row))
+  }
+
+  distrust.announce(reasons)
+  distrust.unverified(gaps, reasons).map(gap => Stretch.of(gap))
 }
 
 // Whether one of the rows in `shown`, or a lookup, gave the entry as closed at this version or
@@ -464,14 +463,7 @@ fn reconcile(source: Server, previous: Billed, finished: Walk) -> Report {
     }
   }
 
-  // If the pages left out an unchanged entry, and no gap explains that, their overlaps show
-  // nothing.
-  var unverified = finished.unverified().map(gap => Stretch.of(gap))
-  if unverified.is_empty() and first_unchanged(findings.found, finished, previous) is some(row) {
-    Log.line("rollcall: the pages left out {row.id}, which hasn't changed, so nothing is verified")
-    unverified.push(Stretch { after: none, before: none })
-  }
-
+  unverified = unverified_stretches(finished, previous, findings.found)
   changes = report.changes_since(previous, addresses, findings.gone)
   Report { addresses, changes, unverified, unconfirmed: findings.unconfirmed }
 }

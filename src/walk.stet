@@ -3,6 +3,7 @@
 // There are three ways of reading, each in its own module: by overlaps, by probes of the page size,
 // and by a sweep. The size check says whose turn it is, and this module keeps what they all saw.
 import ./coverage { Gap, Unchanged }
+import ./distrust
 import ./listing { Page, Reply, Row, Window }
 import ./order { OrderCheck }
 import ./overlaps { Overlaps }
@@ -159,12 +160,19 @@ pub fn Walk.unverified(self) -> List<Gap> {
 
   claim every gap in result { gap.has_ends_in(@seen.history) }
 
-  // Only overlaps verify anything, and they show nothing unless each row has one fixed place.
-  if @size_check.way() is :sweeping
-      or @order.swap is not none
-      or @overlaps.trail.repeated is not none {
-    return [Gap { after: none, before: none }]
+  distrust.unverified(@overlaps.coverage.unverified(), @reasons_for_distrust())
+}
+
+pub fn Walk.reasons_for_distrust(self) -> List<distrust.Reason> {
+  var reasons = List<distrust.Reason>()
+
+  // A copy can show as a swap too, so only one of the two is given.
+  if @order.swap is some(swap) {
+    reasons.push(:swapped(swap))
+  } else if @overlaps.trail.repeated is some(row) {
+    reasons.push(:repeated(row))
   }
 
-  @overlaps.coverage.unverified()
+  if @size_check.way() is :sweeping { reasons.push(:size_ignored) }
+  reasons
 }
