@@ -26,6 +26,11 @@ pub spec fn Overlaps.rests_on(self, page: Page) -> Bool {
   @coverage.pages.has(page) or @landing == page
 }
 
+// Whether the row has been placed, or may be later.
+pub spec fn Overlaps.rests_on_row(self, row: Row) -> Bool {
+  @coverage.placed.has(row) or (@landing is some(page) and page.rows.has(row))
+}
+
 pub fn Overlaps.new(paging: Paging, page_size: Size) -> Overlaps {
   Overlaps { navigator: Navigator.new(paging, page_size) }
 }
@@ -38,6 +43,19 @@ pub fn Overlaps.next_window(self, total: Size) -> Window { @navigator.window(tot
 // Moves on from the page that came for this window. Returns the rows that dropped out of its
 // overlap.
 pub fn Overlaps.record(edit self, window: Window, take page: Page, total: Size) -> List<Row> {
+  // Nothing is added but this page and its rows.
+  claim every other: Page {
+    if @rests_on(other) { (old self).rests_on(other) or other == old page }
+  }
+
+  claim every row: Row {
+    if @rests_on_row(row) { (old self).rests_on_row(row) or (old page).rows.has(row) }
+  }
+
+  claim every row in @trail.rows { (old @trail.rows).has(row) or (old page).rows.has(row) }
+  claim every row in result { (old @trail.rows).has(row) }
+  claim terminates
+
   if @trail.is_met_by(page) { return @follow(window, page, total) }
 
   // Backing up after a skip would only lead into the trouble that was skipped.

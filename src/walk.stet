@@ -24,12 +24,11 @@ pub type Walk {
   total: Size,
   pub readonly requests_left: Int,
 }
-  claim every row in @overlaps.coverage.placed { @seen.history.has(row) }
+  claim every row: Row {
+    if @overlaps.rests_on_row(row) { @seen.history.has(row) }
+  }
   claim every row in @overlaps.trail.rows { @seen.newest.has(row.id) }
   claim every id, _ in @vanished { @seen.newest.has(id) }
-  claim if @overlaps.landing is some(page) {
-    every row in page.rows { @seen.history.has(row) }
-  }
 
 // The most requests that a walk may make: 60 for each page that the list had at first, and 300
 // more. A first page that has rows but is short sets the size.
