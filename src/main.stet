@@ -3,107 +3,21 @@
 //
 // Reads every service address from a listing that changes while it's being read.
 import cli
-import error
 import io
 import json
-import settings
-import web
+import ./command_line { MaxEntries, Options, PageSize }
+import ./connection { connect, read_token }
 import ./coverage { Gap, Unchanged }
 import ./description { Description }
 import ./distrust
-import ./list_csv
+import ./failure { Failure }
 import ./listing { Page, Reply, ReportRow, Row, Window }
 import ./lookups
 import ./order
-import ./paging { Paging }
 import ./report { Billed, Report, Stretch }
+import ./run_files { clashing_option, read_description, read_previous, save_csv }
 import ./server { Server }
 import ./walk { Walk }
-
-// Reads the whole list of service addresses at URL, and writes a report of it as JSON.
-data Options {
-  url: cli.Setting,
-  out: cli.File,                        // where to write the report
-  previous: cli.File?,                  // the report of the last billing run
-  paging: Paging = :offset,             // how the server takes a position
-  page_size: PageSize = 100,            // the most rows to ask for at once
-  max_entries: MaxEntries = 2_000_000,  // the longest list to read
-  server: cli.File?,                    // a description of the server, as JSON
-  csv: cli.File?,                       // where to write the list as CSV too
-}
-
-Options is cli.Cli { url as "URL", paging as "--paging" }
-
-// A page needs room for a known row and a new one.
-type PageSize = Int where 2 <= it <= 100_000
-type MaxEntries = Int where it >= 1
-
-// The ways that a run can fail. Each one holds the message for the user.
-type Failure = bad_input(LogLine) | no_listing(LogLine) | not_saved(LogLine)
-
-fn read_description(file: Path, out: Path, paging: Paging) -> Description {
-  claim if succeeds { io.is_same_file(file, out) returned false }
-
-  if io.is_same_file(file, out) { fail error.other("--out would overwrite it") }
-  description.parse(io.read(file), paging)
-}
-
-// Only this function has the token's text. The HTTP client keeps an Auth secret, and only sends it
-// to the URL's own server. `web.bearer_from_env` can't be used, as it doesn't always tell an empty
-// variable from a missing one.
-fn read_token(url: Url) -> web.Auth? {
-  claim before web.bearer_from_secret(_, base) { base == url }
-  claim never uses Log
-
-  token = try Env.get("ROLLCALL_TOKEN")
-  if not web.is_valid_token(token) {
-    fail Failure.bad_input("ROLLCALL_TOKEN has to be 1 to 16,384 visible ASCII characters")
-  }
-
-  web.bearer_from_secret(copy Str(token), url) catch _ {
-    fail Failure.bad_input("with ROLLCALL_TOKEN, URL has to be https or on this machine")
-  }
-}
-
-fn connect(address: cli.Setting, paging: Paging, described: Description?) -> Server {
-  url = settings.parse_url(address.setting())
-    else fail Failure.bad_input("URL has to be an http or https address")
-  auth = read_token(url)
-  server.at(url, paging, described, auth) catch e {
-    fail Failure.bad_input("can't use that URL: {e}")
-  }
-}
-
-fn read_previous(file: Path, out: Path) -> Billed {
-  claim if succeeds { io.is_same_file(file, out) returned false }
-
-  // The result has just the addresses of the report in that file.
-  claim if succeeds {
-    any io.read(path, _) returned contents {
-      path == file and any json.decode<Report>(source, _) returned earlier {
-        source == contents and every row: ReportRow {
-          (result.by_id.get(row.id) == row) == earlier.addresses.has(row)
-        }
-      }
-    }
-  }
-
-  // If the report replaced the previous one, running again would lose the changes since billing.
-  if io.is_same_file(file, out) { fail error.other("--out would overwrite it") }
-
-  earlier = json.decode<Report>(io.read(file))
-  var billed = Billed.new()
-  for at, row in earlier.addresses {
-    invariant every other: ReportRow {
-      (billed.by_id.get(other.id) == other) == earlier.addresses[..at].has(other)
-    }
-
-    if billed.by_id.has(row.id) { fail error.other("it lists {row.id} twice") }
-    billed.add(row)
-  }
-
-  billed
-}
 
 spec fn was_fetched(row: Row) -> Bool {
   any Server.fetch(_, _) returned reply { reply.rows.has(row) }
@@ -584,48 +498,6 @@ fn write_report(options: Options) -> Report {
   outcome
 }
 
-// Whether the CSV's file was found to be neither of the reports, nor the description.
-spec fn was_found_apart(csv: Path, options: Options) -> Bool {
-  io.is_same_file(csv, options.out.path()) returned false
-    and (if options.previous is some(file) { io.is_same_file(csv, file.path()) returned false })
-    and (if options.server is some(file) { io.is_same_file(csv, file.path()) returned false })
-}
-
-// The other option that names the --csv file, if there is one.
-fn clashing_option(csv: Path, options: Options) -> LogLine? {
-  claim if succeeds and result is none { was_found_apart(csv, options) }
-
-  if options.previous is some(file) and io.is_same_file(csv, file.path()) { return "--previous" }
-  if options.server is some(file) and io.is_same_file(csv, file.path()) { return "--server" }
-
-  // `is_same_file` only knows of files that exist, and the report may not yet.
-  out = options.out.path()
-  if io.is_same_file(csv, out) or (io.is_within(csv, out) and io.is_within(out, csv)) {
-    return "--out"
-  }
-
-  none
-}
-
-fn save_csv(file: Path, outcome: Report, options: Options) {
-  // The only change to any file is one atomic save, of the report's list, and it replaces no other
-  // file of the run's.
-  claim never uses files except [files.read, io.save]
-  claim io.save.calls.size <= 1
-  claim before io.save(path, contents, durable) {
-    path == file
-      and durable
-      and list_csv.reads_as_list_of(contents, outcome)
-      and was_found_apart(file, options)
-  }
-
-  claim if succeeds { io.save returned _ }
-
-  // Some clashes only show once the report exists, as on a disk that ignores a name's case.
-  if clashing_option(file, options) is some(option) { fail error.other("it's the {option} file") }
-  io.save(file, list_csv.encode(outcome))
-}
-
 fn run(options: Options) -> Report {
   claim never uses files except [files.read, write_report, save_csv]
   claim never uses Env except [read_token]
@@ -676,8 +548,8 @@ fn main() -> u8 {
   claim never uses files except [run]
 
   options = cli.read<Options>("rollcall") catch e { return cli.report(e) }
-  outcome = run(options) catch failure {
-    return match failure {
+  outcome = run(options) catch e {
+    return match e {
       :bad_input(message) => io.report(2, "rollcall: {message}")
       :no_listing(message) => io.report(3, "rollcall: {message}")
       :not_saved(message) => io.report(4, "rollcall: {message}")

@@ -5,7 +5,9 @@ import server/scenarios {
 }
 import tasks
 import web
+import ./list_csv
 import ./listing { Reply }
+import ./paging { Paging }
 import ./register { Register }
 import ./samples { unmarked }
 
