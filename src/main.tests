@@ -6,7 +6,7 @@ import server/scenarios {
 import tasks
 import web
 import ./list_csv
-import ./listing { Reply }
+import ./listing { Reply, Window }
 import ./paging { Paging }
 import ./register { Register }
 import ./samples { unmarked }

@@ -1,5 +1,4 @@
-// Reads the run's input files and saves its CSV, and sees that no output takes another file's
-// place.
+// Reads the run's input files and saves its CSV, and sees that no output replaces another file.
 import error
 import io
 import json
