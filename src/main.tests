@@ -6,10 +6,11 @@ import server/scenarios {
 import tasks
 import web
 import ./list_csv
-import ./listing { Reply, Window }
+import ./listing { Reply, ReportRow, Window }
 import ./paging { Paging }
 import ./register { Register }
 import ./samples { unmarked }
+import ./walk { Walk }
 
 with scenarios
 
