@@ -1,4 +1,5 @@
 // Asks the server, one at a time, about the entries that seem to have disappeared.
+import ./check_entries { CheckEntries, is_heeded }
 import ./listing { Row }
 import ./server { Server }
 import ./sightings { Sightings }
@@ -20,13 +21,6 @@ pub spec fn was_found_closed(id: Str, shown: [Row]) -> Bool {
       if other.id == id and not other.is_closed { other.version <= row.version }
     }
   }
-}
-
-// Whether the entry's newest row is closed, or has a higher version than this closed one.
-spec fn is_heeded(closed: Row, seen: Sightings) -> Bool {
-  seen.newest.get(closed.id) is some(kept)
-    and kept.version >= closed.version
-    and (kept.is_closed or kept.version > closed.version)
 }
 
 pub spec fn has_no_repeats(ids: [Text]) -> Bool {
@@ -107,7 +101,7 @@ pub fn confirm(source: Server, ids: [Text], edit seen: Sightings) -> Findings {
     }
   }
 
-  // `seen` gains just the rows that lookups returned, including the controls'.
+  // `seen` gains just the rows that lookups returned, including the check entries'.
   claim every row in old seen.history { seen.history.has(row) }
   claim every Server.look_up(_, _) returned answer {
     if answer is :found(row) { seen.history.has(row) }
@@ -117,28 +111,11 @@ pub fn confirm(source: Server, ids: [Text], edit seen: Sightings) -> Findings {
     (old seen.history).has(row) or Server.look_up returned :found(row)
   }
 
-  // Each id takes one lookup, and at most three for the controls.
+  // Each id takes one lookup, and at most three for the check entries.
   claim Server.look_up.calls.size <= 4 * ids.size
 
-  doubted = Set.of(ids)
-  listed = seen.newest.keys().filter(id => not doubted.has(id) and not seen.is_closed(id))
-  controls = choose_controls(listed)
-  slash_controls = choose_controls(listed.filter(id => id.has('/')))
-  prove every id in controls {
-    seen.newest.has(id) and not seen.ends_closed(id) and not ids.has(id)
-  }
-
-  prove every id in slash_controls {
-    seen.newest.has(id) and not seen.ends_closed(id) and not ids.has(id) and id.has('/')
-  }
-
-  all_controls = controls + slash_controls
-  prove every id in all_controls {
-    seen.newest.has(id) and not seen.ends_closed(id) and not ids.has(id)
-  }
-
+  var checks = CheckEntries.choose(seen, ids)
   var findings = Findings { gone: Set(), unconfirmed: [] }, unanswered = 0
-  var failed_controls = List<Text>()
   for index, id in ids {
     invariant every done in ids[..index] {
       findings.gone.has(done) or findings.unconfirmed.has(done) or was_found_open(done)
@@ -158,19 +135,19 @@ pub fn confirm(source: Server, ids: [Text], edit seen: Sightings) -> Findings {
       if given is :found(row) and row.is_closed {
         findings.gone.has(asked)
           or findings.unconfirmed.has(asked)
-          or (row.id == asked and all_controls.has(asked) and is_heeded(row, seen))
+          or (row.id == asked and checks.has(asked) and is_heeded(row, seen))
       }
     }
 
-    // Apart from those ids, only a control gets a new newest row.
+    // Apart from those ids, only a check entry gets a new newest row.
     invariant every other: Text {
       seen.newest.get(other) == (old seen.newest).get(other)
         or ids[..index].has(other)
-        or all_controls.has(other)
+        or checks.has(other)
     }
 
-    invariant every control in all_controls {
-      if seen.newest.get(control) is some(row) and row.is_closed {
+    invariant every other: Text {
+      if checks.has(other) and seen.newest.get(other) is some(row) and row.is_closed {
         Server.look_up returned :found(row)
       }
     }
@@ -203,9 +180,8 @@ pub fn confirm(source: Server, ids: [Text], edit seen: Sightings) -> Findings {
       continue
     }
 
-    // A proxy may say 404 to any path with an escaped slash, while other lookups work.
     if answer is :gone(404) and id.has('/') {
-      if finds_any(source, slash_controls, edit failed_controls, edit seen) {
+      if checks.passes(source, :with_slash, edit seen) {
         findings.gone.add(id)
       } else {
         Log.line("rollcall: the 404 for {id} doesn't count, as no listed id with a slash was found")
@@ -217,11 +193,10 @@ pub fn confirm(source: Server, ids: [Text], edit seen: Sightings) -> Findings {
 
     if answer is :unknown(why) { Log.line("rollcall: can't look up {id}: {why}") }
 
-    // A broken route or a proxy says 404 to everything, which would close every account.
-    if not finds_any(source, controls, edit failed_controls, edit seen) {
+    if not checks.passes(source, :any_id, edit seen) {
       // Having nothing open to try doesn't show that lookups are broken, and the rest may be closed
       // rows, which need no check.
-      is_untried = source.marks_closed_rows() and controls.all(control => seen.is_closed(control))
+      is_untried = source.marks_closed_rows() and checks.has_none_open(seen)
       if is_untried and unanswered < max_unanswered {
         Log.line("rollcall: {id} is unconfirmed, and there's no open entry to check with")
         findings.unconfirmed.push(id)
@@ -236,10 +211,10 @@ pub fn confirm(source: Server, ids: [Text], edit seen: Sightings) -> Findings {
     if answer is :gone(_) { findings.gone.add(id) } else { findings.unconfirmed.push(id) }
   }
 
-  // A control that its own lookup showed to be closed goes too.
-  closed_controls = all_controls.filter(id => seen.is_closed(id))
-  prove every id in closed_controls { not ids.has(id) }
-  prove every id in closed_controls { was_found_closed(id, old seen.history) } by {
+  // A check entry that its own lookup showed to be closed goes too.
+  closed_checks = checks.closed(seen)
+  prove every id in closed_checks { not ids.has(id) }
+  prove every id in closed_checks { was_found_closed(id, old seen.history) } by {
     spec row = seen.newest[id]
     prove row.id == id and row.is_closed and Server.look_up returned :found(row)
     prove every other in old seen.history {
@@ -247,69 +222,6 @@ pub fn confirm(source: Server, ids: [Text], edit seen: Sightings) -> Findings {
     }
   }
 
-  findings.gone.extend(closed_controls)
+  findings.gone.extend(closed_checks)
   findings
-}
-
-// A few of the entries that should still exist. They're far apart, since neighbors may close
-// together.
-fn choose_controls(listed: [Text]) -> List<Text> {
-  claim result.size <= 3
-  claim every id in result { listed.has(id) }
-
-  if listed.size <= 3 { return copy listed }
-  [listed[listed.size - 1], listed[listed.size / 2], listed[0]]
-}
-
-// Whether a lookup finds one of the controls open. `failed` has those whose latest lookup didn't,
-// in the order that they failed. They're tried last, since each may wait through all its retries.
-fn finds_any(
-  source: Server,
-  controls: [Text],
-  edit failed: List<Text>,
-  edit seen: Sightings,
-) -> Bool {
-  claim result == any Server.look_up(_, _) returned :found(row) { not row.is_closed }
-  claim every Server.look_up(_, id) returned answer {
-    controls.has(id) and if answer is :found(row) { row.id == id and seen.history.has(row) }
-  }
-
-  claim every Server.look_up(_, _) returned answer {
-    if answer is :found(row) and row.is_closed { is_heeded(row, seen) }
-  }
-
-  claim every row: Row {
-    if is_heeded(row, old seen) { is_heeded(row, seen) }
-  }
-
-  claim Server.look_up.calls.size <= controls.size
-  claim every row in old seen.history { seen.history.has(row) }
-  claim every row in seen.history {
-    (old seen.history).has(row) or Server.look_up returned :found(row)
-  }
-
-  // Only a control that was open can have a new newest row, which is one that a lookup gave.
-  claim every id: Text {
-    seen.newest.get(id) == (old seen.newest).get(id)
-      or (controls.has(id) and not (old seen).ends_closed(id))
-  }
-
-  claim every id, row in seen.newest {
-    (old seen.newest).get(id) == row or Server.look_up returned :found(row)
-  }
-
-  in_turn = controls.sorted_by(id => failed.find(id) else -1)
-  for id in in_turn {
-    if seen.is_closed(id) { continue }
-
-    failed.retain(other => other != id)
-    if source.look_up(id) is :found(row) {
-      seen.add(row)
-      if not row.is_closed { return true }
-    }
-
-    failed.push(id)
-  }
-
-  false
 }

@@ -25,7 +25,7 @@ fn server_with(ids: Str) -> FakeHttp {
   FakeHttp { by_url: Map.of(page(ids).rows, row => ("http://old.example/{row.id}", found(row.id))) }
 }
 
-test "the newer row that a control's lookup returns is kept" {
+test "the newer row that a check entry's lookup returns is kept" {
   outcome = confirm_with(FakeHttp { replies: [reply(404), found("a", version: 2)] }, "a", "x")
   expect outcome.findings.gone == Set.of<Text>(["x"]) and outcome.newest["a"].version == 2
 }
@@ -35,17 +35,17 @@ test "a lookup that's behind the pages doesn't bring back an older row" {
   expect outcome.newest["a"] == row("a") and outcome.findings.unconfirmed.is_empty()
 }
 
-test "one control that's still open is enough" {
+test "one check entry that's still open is enough" {
   outcome = confirm_with(server_with(each("a", "d", "g")), "a b c d e f g", "x")
   expect outcome.findings == Findings { gone: Set.of<Text>(["x"]), unconfirmed: [] }
 }
 
-test "in a list of three, each entry is a control" {
+test "in a list of three, each entry is a check entry" {
   outcome = confirm_with(server_with(each("a", "b", "c")), "a b c", "x")
   expect outcome.findings.gone.has("x")
 }
 
-test "an entry that's in doubt isn't used as a control" {
+test "an entry that's in doubt isn't used as a check entry" {
   outcome = confirm_with(server_with("b"), "a b c d e", "a c e")
   expect outcome.findings == Findings { gone: Set.of<Text>(["a", "c", "e"]), unconfirmed: [] }
 }
@@ -69,25 +69,25 @@ test "each 404 for an id with a slash needs its own check" {
   expect outcome.findings == Findings { gone: Set.of<Text>(["x/1", "x/3"]), unconfirmed: ["x/2"] }
 }
 
-test "a control that failed is asked for again once the others fail too, and then comes first" {
+test "a check entry that failed is asked for again once the others fail too, and then comes first" {
   (no, a, b) = (reply(404), found("a"), found("b"))
   replies = [no, reply(403), b, no, b, no, reply(403), reply(403), a, no, a]
   outcome = confirm_with(FakeHttp { replies }, "a b c", "w x y z")
   expect outcome.asked.join(" ") == "w a b x b y b c a z a" and outcome.findings.gone.size == 4
 }
 
-data Control { has_slash: Bool, is_damaged: Bool }
+data CheckEntry { has_slash: Bool, is_damaged: Bool }
 
-test "a control that has failed isn't asked for again while another would do" (
-  controls: [Control; 3],
+test "a check entry that has failed isn't asked for again while another would do" (
+  checks: [CheckEntry; 3],
   doubted_slashes: List<Bool>,
 ) {
   var http = FakeHttp {}, listed = List<Text>(), working = List<Text>()
-  for index, control in controls {
-    id: Text = if control.has_slash { "c/{index}" } else { "c{index}" }
+  for index, check in checks {
+    id: Text = if check.has_slash { "c/{index}" } else { "c{index}" }
     listed.push(id)
-    if not control.is_damaged { working.push(id) }
-    http.by_url["http://old.example/{id.percent_encode()}"] = if control.is_damaged {
+    if not check.is_damaged { working.push(id) }
+    http.by_url["http://old.example/{id.percent_encode()}"] = if check.is_damaged {
       reply(403)
     } else {
       found(id)
@@ -104,12 +104,12 @@ test "a control that has failed isn't asked for again while another would do" (
   // Each 404 that counts has its own check.
   expect outcome.asked.count(id => working.has(id)) == outcome.findings.gone.size
 
-  var has_working_control = false
+  var has_working_check = false
   for at, id in outcome.asked {
     if doubted.has(id) {
-      has_working_control = working.any(control => control.has('/') or not id.has('/'))
-      expect outcome.findings.gone.has(id) == has_working_control
-    } else if has_working_control and not working.has(id) {
+      has_working_check = working.any(check => check.has('/') or not id.has('/'))
+      expect outcome.findings.gone.has(id) == has_working_check
+    } else if has_working_check and not working.has(id) {
       expect not outcome.asked[..at].has(id)
     }
   }

@@ -323,7 +323,7 @@ test "changes since the last run are reported, and only the disappearance is loo
     expect changes.changed.map(change => (change.was.address, change.now.address))
       == [("000001000", "000077000")]
     expect changes.removed.map(row => row.id) == ["e3"]
-    expect Peers.looked_up == ["e3", "e0"]  // The second is the control.
+    expect Peers.looked_up == ["e3", "e0"]  // The second is the check entry.
   })
 }
 
@@ -1040,9 +1040,9 @@ fn Story.fate(self) -> Fate {
 test "whatever the pages and lookups show of an entry, it meets the fate that the rules give" (
   story: Story,
 ) {
-  control = account(0)
+  check_entry = account(0)
   var http = web.FakeHttp {}
-  http.by_url["http://old.example/0"] = web.reply(200, our_entry(control).body)
+  http.by_url["http://old.example/0"] = web.reply(200, our_entry(check_entry).body)
   http.by_url["http://old.example/1"] = match story.lookup {
     :row(given) => web.reply(200, our_entry(given.row(1)).body)
     :not_found => web.reply(404)
@@ -1052,10 +1052,12 @@ test "whatever the pages and lookups show of an entry, it meets the fate that th
   var previous = Billed.new()
   if story.is_billed { previous.add(account(1).unmarked()) }
 
-  rows = story.shown.map(state => state.row(1)) + [control]
+  rows = story.shown.map(state => state.row(1)) + [check_entry]
   window = Window { offset: 0, limit: rows.size + 1 }
   var finished = Walk.new(:offset, window, Reply { rows, total: rows.size })
-  if story.drops_out { finished.record(window, Reply { rows: [control], total: 1 }) }
+  if story.drops_out {
+    finished.record(window, Reply { rows: [check_entry], total: 1 })
+  }
 
   source = server.at("http://old.example", :offset, description.parse(our_description, :offset))
   outcome = with web.Http = edit http { reconcile(source, previous, finished) }
