@@ -51,17 +51,24 @@ fn three_far_apart(listed: [Text]) -> List<Text> {
   [listed[listed.size - 1], listed[listed.size / 2], listed[0]]
 }
 
-// Whether a lookup finds a check entry of this kind open. The rows that turn up are added to
-// `seen`.
+pub fn CheckEntries.of_kind(self, kind: Kind) -> [Text] {
+  match kind {
+    :any_id => @any_ids
+    :with_slash => @slash_ids
+  }
+}
+
+// Whether a lookup finds one of this kind open. The rows that turn up are added to `seen`.
 pub fn CheckEntries.passes(edit self, source: Server, kind: Kind, edit seen: Sightings) -> Bool {
   claim every id: Text { @has(id) == (old self).has(id) }
   claim every Server.look_up(_, id) returned _ {
-    if kind is :with_slash { id.has('/') }
+    @has(id) and if kind is :with_slash { id.has('/') }
   }
 
   claim result == any Server.look_up(_, _) returned :found(row) { not row.is_closed }
   claim every Server.look_up(_, id) returned answer {
-    @has(id) and if answer is :found(row) { row.id == id and seen.history.has(row) }
+    (old self).of_kind(kind).has(id)
+      and if answer is :found(row) { row.id == id and seen.history.has(row) }
   }
 
   claim every Server.look_up(_, _) returned answer {
@@ -72,7 +79,7 @@ pub fn CheckEntries.passes(edit self, source: Server, kind: Kind, edit seen: Sig
     if is_heeded(row, old seen) { is_heeded(row, seen) }
   }
 
-  claim Server.look_up.calls.size <= 3
+  claim Server.look_up.calls.size <= (old self).of_kind(kind).size <= 3
   claim every row in old seen.history { seen.history.has(row) }
   claim every row in seen.history {
     (old seen.history).has(row) or Server.look_up returned :found(row)
@@ -81,7 +88,7 @@ pub fn CheckEntries.passes(edit self, source: Server, kind: Kind, edit seen: Sig
   // Only a check entry that was open can have a new newest row, which is one that a lookup gave.
   claim every id: Text {
     seen.newest.get(id) == (old seen.newest).get(id)
-      or (@has(id) and not (old seen).ends_closed(id))
+      or ((old self).of_kind(kind).has(id) and not (old seen).ends_closed(id))
   }
 
   claim every id, row in seen.newest {
@@ -89,8 +96,7 @@ pub fn CheckEntries.passes(edit self, source: Server, kind: Kind, edit seen: Sig
   }
 
   // One that has failed is tried last, since it may wait through all its retries again.
-  ids = if kind is :with_slash { @slash_ids } else { @any_ids }
-  in_turn = ids.sorted_by(id => @failed.find(id) else -1)
+  in_turn = @of_kind(kind).sorted_by(id => @failed.find(id) else -1)
   for id in in_turn {
     if seen.is_closed(id) { continue }
 

@@ -1,4 +1,6 @@
 // Asks the server, one at a time, about the entries that seem to have disappeared.
+part lookups_claims
+
 import ./check_entries { CheckEntries, is_heeded }
 import ./listing { Row }
 import ./server { Server }
@@ -10,210 +12,37 @@ const max_unanswered = 3
 // `found` has the open rows that the lookups gave for the ids in doubt.
 pub data Findings { found: List<Row> = [], gone: Set<Text>, unconfirmed: List<Text> }
 
-pub spec fn was_found_open(id: Str) -> Bool {
-  any Server.look_up(_, _) returned :found(row) { row.id == id and not row.is_closed }
-}
-
-// Whether a lookup gave the entry as closed, and none of the rows in `shown` is a newer open one.
-pub spec fn was_found_closed(id: Str, shown: [Row]) -> Bool {
-  any Server.look_up(_, _) returned :found(row) {
-    row.id == id and row.is_closed and every other in shown {
-      if other.id == id and not other.is_closed { other.version <= row.version }
-    }
-  }
-}
-
-pub spec fn has_no_repeats(ids: [Text]) -> Bool {
-  every i in 0..ids.size {
-    every j in 0..i { ids[i] != ids[j] }
-  }
-}
-
 // Looks up each of the ids. The rows that turn up are added to `seen`.
 pub fn confirm(source: Server, ids: [Text], edit seen: Sightings) -> Findings {
-  claim every id in result.gone {
-    (ids.has(id) and Server.look_up(id: id) returned :gone(_))
-      or was_found_closed(id, old seen.history)
-  }
+  claim only_asks_about(ids, old seen)
+  claim passes_over_none(ids, result) and keeps_open_rows(ids, result.found)
+  claim confirms_each_removal(ids, result, old seen)
+  claim checks_each_denial(ids, result, old seen)
+  claim heeds_closed_rows(ids, result, old seen, seen)
+  claim if has_no_repeats(ids) { gives_one_verdict(result, old seen, seen) }
+  claim adds_just_the_rows_found(old seen, seen)
 
-  // A "gone" only counts if a later lookup finds an open entry, which shows that lookups work.
-  claim after Server.look_up(_, id) returned :gone(_) {
-    not ids.has(id)
-      or result.unconfirmed.has(id)
-      or any Server.look_up(_, _) returned :found(row) { not row.is_closed }
-  }
-
-  // If it's a 404 for an id with a slash, that entry's id has to have a slash too.
-  claim after Server.look_up(_, id) returned :gone(404) {
-    not (ids.has(id) and id.has('/'))
-      or result.unconfirmed.has(id)
-      or any Server.look_up(_, other) returned :found(row) {
-        other.has('/') and (old seen.newest).has(other) and not row.is_closed
-      }
-  }
-
-  claim every Server.look_up(_, id) returned _ {
-    ids.has(id) or ((old seen.newest).has(id) and not (old seen).ends_closed(id))
-  }
-
-  // No id is passed over.
-  claim every id in ids {
-    was_found_open(id) or result.gone.has(id) or result.unconfirmed.has(id)
-  }
-
-  claim every Server.look_up(_, id) returned answer {
-    if answer is :found(row) {
-      row.id == id and if ids.has(id) and not row.is_closed { result.found.has(row) }
-    }
-  }
-
-  // No entry that's in doubt, or that a lookup closes, is simply left as closed.
-  claim every id: Text {
-    if seen.ends_closed(id) and (ids.has(id) or not (old seen).ends_closed(id)) {
-      result.gone.has(id) or result.unconfirmed.has(id)
-    }
-  }
-
-  // A lookup's closed row is only set aside for a higher version.
-  claim every Server.look_up(_, id) returned answer {
-    if answer is :found(row) and row.is_closed {
-      result.gone.has(id)
-        or result.unconfirmed.has(id)
-        or (seen.newest.get(id) is some(kept) and kept.version > row.version)
-    }
-  }
-
-  // The other closed entries stay closed.
-  claim every id: Text {
-    if (old seen).ends_closed(id) and not ids.has(id) { seen.ends_closed(id) }
-  }
-
-  claim every id in result.unconfirmed { ids.has(id) }
-  claim if has_no_repeats(ids) {
-    every id in result.unconfirmed {
-      not result.gone.has(id) and if seen.ends_closed(id) { (old seen).ends_closed(id) }
-    }
-  }
-
-  claim if has_no_repeats(ids) {
-    every id in result.gone {
-      seen.ends_closed(id) or Server.look_up(id: id) returned :gone(_)
-    }
-  }
-
-  // `seen` gains just the rows that lookups returned, including the check entries'.
-  claim every row in old seen.history { seen.history.has(row) }
-  claim every Server.look_up(_, _) returned answer {
-    if answer is :found(row) { seen.history.has(row) }
-  }
-
-  claim every row in seen.history {
-    (old seen.history).has(row) or Server.look_up returned :found(row)
-  }
-
-  // Each id takes one lookup, and at most three for the check entries.
+  // Each id takes one lookup, and at most three for its check.
   claim Server.look_up.calls.size <= 4 * ids.size
 
-  var checks = CheckEntries.choose(seen, ids)
-  var findings = Findings { gone: Set(), unconfirmed: [] }, unanswered = 0
+  var findings = Findings { gone: Set(), unconfirmed: [] }
+  var inquiry = Inquiry { checks: CheckEntries.choose(seen, ids) }
   for index, id in ids {
-    invariant every done in ids[..index] {
-      findings.gone.has(done) or findings.unconfirmed.has(done) or was_found_open(done)
-    }
-
-    invariant every done in ids[..index] {
-      findings.gone.has(done) or findings.unconfirmed.has(done) or not seen.ends_closed(done)
-    }
-
-    invariant every done in findings.unconfirmed { ids[..index].has(done) }
-    invariant every done in findings.gone { ids[..index].has(done) }
-    invariant every done in findings.gone {
-      Server.look_up(id: done) returned :gone(_) or was_found_closed(done, old seen.history)
-    }
-
-    invariant every Server.look_up(_, asked) returned given {
-      if given is :found(row) and row.is_closed {
-        findings.gone.has(asked)
-          or findings.unconfirmed.has(asked)
-          or (row.id == asked and checks.has(asked) and is_heeded(row, seen))
-      }
-    }
-
-    // Apart from those ids, only a check entry gets a new newest row.
-    invariant every other: Text {
-      seen.newest.get(other) == (old seen.newest).get(other)
-        or ids[..index].has(other)
-        or checks.has(other)
-    }
-
-    invariant every other: Text {
-      if checks.has(other) and seen.newest.get(other) is some(row) and row.is_closed {
-        Server.look_up returned :found(row)
-      }
-    }
-
-    invariant if has_no_repeats(ids) {
-      every done in findings.unconfirmed {
-        not findings.gone.has(done) and if seen.ends_closed(done) { (old seen).ends_closed(done) }
-      }
-    }
-
-    invariant if has_no_repeats(ids) {
-      every done in findings.gone {
-        seen.ends_closed(done) or Server.look_up(id: done) returned :gone(_)
-      }
-    }
+    invariant inquiry.has_settled(ids[..index], findings, old seen, seen)
+    invariant inquiry.has_changed_only(ids[..index], old seen, seen)
+    invariant if has_no_repeats(ids) { gives_one_verdict(findings, old seen, seen) }
+    invariant adds_just_the_rows_found(old seen, seen) and keeps_open_rows(ids, inquiry.found)
 
     prove if has_no_repeats(ids) { not ids[..index].has(id) }
-    answer = source.look_up(id)
-    unanswered = if answer is :unknown(_) { unanswered + 1 } else { 0 }
-    if answer is :found(row) {
-      if seen.overrules(row) {
-        Log.line("rollcall: the lookup of {id} is behind the pages, so it doesn't count")
-        findings.unconfirmed.push(id)
-      } else if row.is_closed {
-        findings.gone.add(id)
-      }
-
-      if not row.is_closed { findings.found.push(row) }
-      seen.add(row)
-      continue
+    match inquiry.settle(source, id, edit seen) {
+      :open => {}
+      :gone => findings.gone.add(id)
+      :unconfirmed => findings.unconfirmed.push(id)
     }
-
-    if answer is :gone(404) and id.has('/') {
-      if checks.passes(source, :with_slash, edit seen) {
-        findings.gone.add(id)
-      } else {
-        Log.line("rollcall: the 404 for {id} doesn't count, as no listed id with a slash was found")
-        findings.unconfirmed.push(id)
-      }
-
-      continue
-    }
-
-    if answer is :unknown(why) { Log.line("rollcall: can't look up {id}: {why}") }
-
-    if not checks.passes(source, :any_id, edit seen) {
-      // Having nothing open to try doesn't show that lookups are broken, and the rest may be closed
-      // rows, which need no check.
-      is_untried = source.marks_closed_rows() and checks.has_none_open(seen)
-      if is_untried and unanswered < max_unanswered {
-        Log.line("rollcall: {id} is unconfirmed, and there's no open entry to check with")
-        findings.unconfirmed.push(id)
-        continue
-      }
-
-      Log.line("rollcall: no listed entry could be looked up, so the lookups were stopped")
-      findings.unconfirmed.extend(ids[index..])
-      break
-    }
-
-    if answer is :gone(_) { findings.gone.add(id) } else { findings.unconfirmed.push(id) }
   }
 
   // A check entry that its own lookup showed to be closed goes too.
-  closed_checks = checks.closed(seen)
-  prove every id in closed_checks { not ids.has(id) }
+  closed_checks = inquiry.checks.closed(seen)
   prove every id in closed_checks { was_found_closed(id, old seen.history) } by {
     spec row = seen.newest[id]
     prove row.id == id and row.is_closed and Server.look_up returned :found(row)
@@ -223,5 +52,97 @@ pub fn confirm(source: Server, ids: [Text], edit seen: Sightings) -> Findings {
   }
 
   findings.gone.extend(closed_checks)
+  findings.found = inquiry.found
   findings
+}
+
+// What becomes of an entry that's in doubt.
+type Verdict = open | gone | unconfirmed
+
+// What one lookup leaves for the next.
+type Inquiry {
+  checks: CheckEntries,
+  found: List<Row> = [],
+  // How many lookups in a row have had no answer.
+  unanswered: Int = 0,
+  // Whether lookups seem to be broken, so that no more are made.
+  is_stopped: Bool = false,
+}
+
+// Looks up one id, and makes any check that the answer calls for.
+fn Inquiry.settle(edit self, source: Server, id: Text, edit seen: Sightings) -> Verdict {
+  proved require not @checks.has(id)
+  claim result.follows_from_lookup(id, old seen, seen)
+  claim result.rests_on_a_check(id, @checks)
+  claim @has_changed_only([id], old seen, seen)
+  claim @carries_on_from(old self, old seen, seen)
+  claim adds_just_the_rows_found(old seen, seen) and keeps_open_rows([id], @found)
+  claim Server.look_up.calls.size <= 4
+
+  if @is_stopped { return :unconfirmed }
+
+  answer = source.look_up(id)
+  @unanswered = if answer is :unknown(_) { @unanswered + 1 } else { 0 }
+  match answer {
+    :found(row) => @settle_row(row, edit seen)
+    :gone(404) if id.has('/') => @settle_404_with_slash(source, id, edit seen)
+    :gone(_) => if @check_lookups_work(source, id, edit seen) { :gone } else { :unconfirmed }
+    :unknown(why) => @settle_failure(source, id, why, edit seen)
+  }
+}
+
+// A row needs no check, since it shows that the lookup worked.
+fn Inquiry.settle_row(edit self, row: Row, edit seen: Sightings) -> Verdict {
+  is_behind = seen.overrules(row)
+  seen.add(row)
+  if not row.is_closed { @found.push(row) }
+  if not is_behind {
+    return if row.is_closed { :gone } else { :open }
+  }
+
+  Log.line("rollcall: the lookup of {row.id} is behind the pages, so it doesn't count")
+  :unconfirmed
+}
+
+// If this check fails, ids with no slash may still work, so the lookups go on.
+fn Inquiry.settle_404_with_slash(
+  edit self,
+  source: Server,
+  id: Text,
+  edit seen: Sightings,
+) -> Verdict {
+  if @checks.passes(source, :with_slash, edit seen) { return :gone }
+
+  Log.line("rollcall: the 404 for {id} doesn't count, as no listed id with a slash was found")
+  :unconfirmed
+}
+
+// The entry is unconfirmed either way. The check only decides whether to go on.
+fn Inquiry.settle_failure(
+  edit self,
+  source: Server,
+  id: Text,
+  why: LogLine,
+  edit seen: Sightings,
+) -> Verdict {
+  Log.line("rollcall: can't look up {id}: {why}")
+  _ = @check_lookups_work(source, id, edit seen)
+  :unconfirmed
+}
+
+// Whether a check entry is found, after the lookup of `id`. If not, this may stop the lookups.
+fn Inquiry.check_lookups_work(edit self, source: Server, id: Text, edit seen: Sightings) -> Bool {
+  if @checks.passes(source, :any_id, edit seen) { return true }
+
+  // Having nothing open to try doesn't show that lookups are broken, and the rest may be closed
+  // rows, which need no check.
+  is_untried = source.marks_closed_rows() and @checks.has_none_open(seen)
+  if is_untried and @unanswered < max_unanswered {
+    Log.line("rollcall: {id} is unconfirmed, and there's no open entry to check with")
+  } else {
+    Log.line("rollcall: no listed entry could be looked up, so the lookups were stopped")
+    @is_stopped = true
+  }
+
+  false
 }

@@ -130,15 +130,12 @@ pub spec fn heeds_closed_by_lookup(report: Report) -> Bool {
   }
 }
 
-// An entry that dropped out of an overlap only stays if a lookup finds it, or as unconfirmed.
-pub spec fn settles_dropouts(report: Report, finished: Walk) -> Bool {
+// An entry that dropped out of an overlap only stays if a lookup finds it, or as unconfirmed. Every
+// unconfirmed entry does stay.
+pub spec fn keeps_doubts_visible(report: Report, finished: Walk) -> Bool {
   every id, _ in finished.vanished {
     not report.lists(id) or was_found_open(id) or report.unconfirmed.has(id)
-  }
-}
-
-pub spec fn lists_the_unconfirmed(report: Report) -> Bool {
-  every id in report.unconfirmed { report.lists(id) }
+  } and every id in report.unconfirmed { report.lists(id) }
 }
 
 // ## The terms that those use

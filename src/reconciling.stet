@@ -20,8 +20,7 @@ pub fn reconcile(source: Server, previous: Billed, finished: Walk) -> Report {
   claim promises.invents_no_row(result, previous, finished)
   claim promises.heeds_closed_on_pages(result, previous, finished)
   claim promises.heeds_closed_by_lookup(result)
-  claim promises.settles_dropouts(result, finished)
-  claim promises.lists_the_unconfirmed(result)
+  claim promises.keeps_doubts_visible(result, finished)
 
   var seen = finished.seen
   in_doubt = disappearances(previous, finished)
