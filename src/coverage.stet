@@ -1,5 +1,6 @@
-// Decides which stretches of the list are verified. It relies on no position and on no knowledge
-// of how the server sorts, so no mistake in choosing which pages to ask for can make it wrong.
+// Decides which stretches the overlaps verify, unless distrust.stet has a reason to overrule them.
+// It relies on no position and on no knowledge of how the server sorts, so no mistake in choosing
+// which pages to ask for can make it wrong.
 //
 // A row is placed once every unchanged entry before it is accounted for. A page that shares a row
 // with the placed ones continues them with nothing in between, so all of its rows are placed too.

@@ -1,9 +1,9 @@
 // What the server's listing is made of.
 import json { Json }
 
-// One version of an entry. The server raises the version whenever a clerk changes the entry, so a
-// row that's seen twice has kept its place among the other unchanged entries.
-// Closing an entry may not raise it, but that makes a different row too.
+// One version of an entry. The server raises the version whenever a clerk changes the entry.
+// Closing it may not, but that makes a different row too. So a row that's seen twice has either
+// kept its place among the other unchanged entries, or is a copy that the server lists elsewhere.
 pub data Row { id: Text, version: Int, address: Text, is_closed: Bool = false }
 
 // Only a described server marks rows as closed.

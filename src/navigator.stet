@@ -1,5 +1,6 @@
-// Chooses where to read next. All of this is guesswork about positions: a bad guess costs requests,
-// and coverage.stet alone decides what's verified.
+// Chooses where to read next. All of this is guesswork about positions. A bad guess costs requests,
+// or leaves a stretch unverified, but verifying goes by the rows that the pages share and not by
+// these guesses.
 import ./listing { Window }
 import ./paging { Paging }
 import ./trail { Overlay }
@@ -48,7 +49,9 @@ pub fn Navigator.window(self, total: Size) -> Window {
 pub fn Navigator.found(edit self, page_end: Int, overlay: Overlay) {
   moved = page_end - overlay.rows_gained + overlay.rows_ahead - @place
   slide = moved / (@misses + 1)
-  @turbulence = min(max(slide.abs() + overlay.rows_in_doubt, @turbulence * 3 / 4), @page_size)
+
+  // The slide may be off by as much as the gain is, so the overlap has to allow for that too.
+  @turbulence = min(max(slide.abs() + overlay.possible_overcount, @turbulence * 3 / 4), @page_size)
 
   // Two slides the same way suggest a batch job, which will move the list again before we ask.
   is_steady = slide.sign() == @slide.sign()
@@ -63,7 +66,7 @@ pub fn Navigator.found(edit self, page_end: Int, overlay: Overlay) {
 
 // Backs up after a page that didn't meet the trail. `growth` is how much longer the list has become
 // since a page last did.
-pub fn Navigator.lost(edit self, total: Size, growth: Int = 0) {
+pub fn Navigator.lost(edit self, total: Size, growth: Int) {
   @misses += 1
   @drift = 0
   @turbulence = @page_size

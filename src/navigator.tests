@@ -32,7 +32,7 @@ test "the overlap widens after a slide, and narrows when the list is calm again"
 test "it backs up by longer and longer steps, as far as the start" {
   var navigator = under_way()
   for offset in [950, 850, 650, 250, 0, 0] {
-    navigator.lost(total)
+    navigator.lost(total, growth: 0)
     expect navigator.window(total).offset == offset
   }
 }
@@ -49,7 +49,7 @@ test "from known rows it jumps to the first unread one, and halves a jump that f
   var navigator = under_way()
   navigator.found(1145, Overlay { rows_ahead: 800, rows_gained: 0, vanished: [] })
   expect navigator.window(total).offset == 1945 - 50
-  navigator.lost(total)
+  navigator.lost(total, growth: 0)
   expect navigator.window(total).offset == 1545 - 50
 }
 
@@ -64,19 +64,19 @@ test "it leads a list that keeps sliding one way" {
 test "it stops leading the list once it's lost" {
   var navigator = under_way()
   for _ in 0..2 { navigator.advance(slide: 30) }
-  navigator.lost(total)
+  navigator.lost(total, growth: 0)
   expect navigator.window(total).offset == navigator.place - 50 - navigator.overlap()
 }
 
 test "a slide is spread over the requests that it took, and then it starts afresh" {
   var navigator = under_way()
-  for _ in 0..3 { navigator.lost(total) }
+  for _ in 0..3 { navigator.lost(total, growth: 0) }
   navigator.advance(slide: -400)
   expect navigator.slide == -100
 
   navigator.advance(slide: 8)
   expect navigator.slide == 8
-  navigator.lost(total)
+  navigator.lost(total, growth: 0)
   expect navigator.window(total).offset == navigator.place - 50 - navigator.overlap()
 }
 

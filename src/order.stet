@@ -1,4 +1,4 @@
-// Checks the assumption that all verifying rests on: that unchanged entries never swap places.
+// Checks an assumption that all verifying rests on: that unchanged entries never swap places.
 import ./listing { Reply, Row }
 
 spec fn comes_before(rows: [Row], first: Row, second: Row) -> Bool {

@@ -22,8 +22,10 @@ pub data Overlay {
   rows_gained: Size,
   // The rows that should have been on the page and weren't.
   vanished: List<Row>,
-  // How many fewer were gained, if the row that the trail had is really a later copy on the page.
-  rows_in_doubt: Size = 0,
+  // How much too high `rows_gained` may be. It's 0 unless the page has a later copy of the last row
+  // that it shares with the trail. Either could be the trail's, and the gain is counted from the
+  // earlier. After a trail that ends in c, the page "c d c e" gains 3 rows, or perhaps only 1.
+  possible_overcount: Size = 0,
 }
 
 pub fn Trail.new() -> Trail { Trail {} }
@@ -41,7 +43,7 @@ pub fn Trail.is_met_by(self, page: Page) -> Bool {
 // Lays a page over the trail. A page that goes past the rows it matches becomes the trail's new
 // end, and so does one that doesn't meet it. `rows_back` is how far before the trail's end the page
 // would start if nothing had changed, which only serves to choose among a row's copies.
-pub fn Trail.overlay(edit self, page: Page, rows_back: Int = 0) -> Overlay {
+pub fn Trail.overlay(edit self, page: Page, rows_back: Int) -> Overlay {
   claim every row in @rows { (old @rows).has(row) or page.rows.has(row) }
   claim every row in result.vanished { (old @rows).has(row) }
 
@@ -49,7 +51,8 @@ pub fn Trail.overlay(edit self, page: Page, rows_back: Int = 0) -> Overlay {
   last = matches.last()
   gained = page.rows[if last is some(found) { found.on_page + 1 } else { 0 }..]
   is_new_end = not gained.is_empty() or page.is_last
-  rows_in_doubt = if last is some(found) and gained.find_last(@rows[found.on_trail]) is some(at) {
+  possible_overcount = if last is some(found)
+      and gained.find_last(@rows[found.on_trail]) is some(at) {
     at + 1
   } else {
     0
@@ -67,7 +70,7 @@ pub fn Trail.overlay(edit self, page: Page, rows_back: Int = 0) -> Overlay {
     if matches.is_empty() { @breaks.push(start) }
   }
 
-  Overlay { rows_ahead, rows_gained: gained.size, vanished, rows_in_doubt }
+  Overlay { rows_ahead, rows_gained: gained.size, vanished, possible_overcount }
 }
 
 // A row's index on a page, and on the trail.
