@@ -9,7 +9,7 @@ import ./list_csv
 import ./listing { Reply, ReportRow, Window }
 import ./paging { Paging }
 import ./register { Register }
-import ./samples { unmarked }
+import ./samples { Copies, closed_row, plain_rows, row, unmarked, with_copies }
 import ./walk { Walk }
 
 with scenarios
@@ -115,7 +115,7 @@ fn OldServer.list(edit self, window: Window) -> FakeResponse {
   }
 
   if @endless_total is some(first_total) {
-    rows = List.filled_by(window.limit, i => samples.row("e{window.offset + i}"))
+    rows = plain_rows(window.limit, "e", first: window.offset)
     total = if @page_queries.size == 1 { first_total } else { trillion }
     return FakeResponse { body: json.encode(Reply { rows, total }) }
   }
@@ -245,6 +245,12 @@ fn after_billing(scene: fn()) {
     expect rollcall("--out last.json").exit_code == 0
     scene()
   })
+}
+
+// Has the server hold these rows, and reports them in last.json.
+fn bill(rows: [Row]) {
+  Peers.hold(rows)
+  expect rollcall_by_default("--out last.json").exit_code == 0
 }
 
 const again = "--previous last.json --out new.json"
@@ -442,16 +448,10 @@ test "with busy clerks and a failing network, no open entry is lost" {
 
 // ## Ids with a slash
 
-// Bills "Elm Row 001" to "Elm Row 300" in last.json. Their ids are S1 to S300, except that those
-// with these numbers have a slash.
-fn bill_elm_row(with_slash: [Int]) -> List<Row> {
-  rows = List.filled_by(300, i => {
-    id: Text = if with_slash.has(i + 1) { "S/{i + 1}" } else { "S{i + 1}" }
-    Row { id, version: 1, address: "Elm Row {(i + 1).zero_pad(3)}" }
-  })
-
-  Peers.hold(rows)
-  expect rollcall_by_default("--out last.json").exit_code == 0
+// S1 to S300, except that those with these numbers have a slash, as in S/17.
+fn rows_with_slashes(numbers: [Int]) -> List<Row> {
+  var rows = plain_rows(300, first: 1)
+  for at in numbers { rows[at - 1] = row("S/{at}") }
   rows
 }
 
@@ -459,7 +459,8 @@ fn without_250_and_280(rows: [Row]) -> List<Row> { rows[..249] + rows[250..279] 
 
 test "an open entry isn't removed because a proxy refuses the slash in its id" {
   with_server(() => {
-    billed = bill_elm_row([17, 250])
+    billed = rows_with_slashes([17, 250])
+    bill(billed)
     renamed = Row { id: "S/250", version: 2, address: "Ash Row 001" }
     Peers.hold_from_second_page([renamed] + without_250_and_280(billed))
     Peers.refuse_slashes()
@@ -473,7 +474,9 @@ test "an open entry isn't removed because a proxy refuses the slash in its id" {
 
 test "a closed entry with a slash is removed if another with a slash can be found" {
   with_server(() => {
-    Peers.hold(without_250_and_280(bill_elm_row([17, 250])))
+    billed = rows_with_slashes([17, 250])
+    bill(billed)
+    Peers.hold(without_250_and_280(billed))
     expect rollcall_by_default(again).exit_code == 0
     expect saved_report().changes.removed.map(row => row.id) == ["S/250", "S280"]
   })
@@ -481,7 +484,9 @@ test "a closed entry with a slash is removed if another with a slash can be foun
 
 test "the only entry with a slash is removed by a 410, and not by a 404" {
   with_server(() => {
-    Peers.hold(without_250_and_280(bill_elm_row([250])))
+    billed = rows_with_slashes([250])
+    bill(billed)
+    Peers.hold(without_250_and_280(billed))
     is_410 = each(false, true)
     Peers.set_closed_status(if is_410 { 410 } else { 404 })
     run = rollcall_by_default(again)
@@ -499,13 +504,8 @@ test "the only entry with a slash is removed by a 410, and not by a 404" {
 
 const whole_list: List<Stretch> = [Stretch { after: none, before: none }]
 
-// E0001, E0002 and so on.
-fn numbered_rows(count: Size) -> List<Row> {
-  List.filled_by(count, i => Row { id: "E{(i + 1).zero_pad(4)}", version: 1, address: "Elm Row" })
-}
-
-fn swap_99_and_100_from_second_page() {
-  var rows = numbered_rows(1000)
+fn swap_98_and_99_from_second_page() {
+  var rows = plain_rows(1000)
   Peers.hold(rows)
   rows.swap(98, 99)
   Peers.hold_from_second_page(rows)
@@ -513,20 +513,20 @@ fn swap_99_and_100_from_second_page() {
 
 test "nothing is verified once two pages show unchanged entries in opposite orders" {
   with_server(() => {
-    swap_99_and_100_from_second_page()
+    swap_98_and_99_from_second_page()
     run = rollcall_by_default("--out new.json --paging {each("offset", "numbered")}")
     saved = saved_report()
-    expect saved.addresses == unmarked(numbered_rows(1000))
+    expect saved.addresses == unmarked(plain_rows(1000)).sorted_by(row => row.id)
     expect saved.unverified == whole_list and run.exit_code == 1
     expect run.stderr.count("order isn't fixed") == 1
-    expect run.stderr.contains("E0099") and run.stderr.contains("E0100")
+    expect run.stderr.contains("S98") and run.stderr.contains("S99")
   })
 }
 
 test "a page that can't be read doesn't hide that entries swapped places" {
   with_server(() => {
-    swap_99_and_100_from_second_page()
-    Peers.corrupt("E0700", status: 400)
+    swap_98_and_99_from_second_page()
+    Peers.corrupt("S699", status: 400)
     expect rollcall_by_default().exit_code == 1
     expect saved_report().unverified == whole_list
   })
@@ -534,11 +534,11 @@ test "a page that can't be read doesn't hide that entries swapped places" {
 
 test "with no swap, only the stretch around a page that can't be read is unverified" {
   with_server(() => {
-    Peers.hold(numbered_rows(1000))
-    Peers.corrupt("E0700", status: 400)
+    Peers.hold(plain_rows(1000))
+    Peers.corrupt("S699", status: 400)
     expect rollcall_by_default().exit_code == 1
     stretches = saved_report().unverified.map(gap => (gap.after?.id, gap.before?.id))
-    expect stretches == [("E0670", "E0766")]
+    expect stretches == [("S669", "S765")]
   })
 }
 
@@ -549,7 +549,7 @@ test "numbered pages of one fixed size are all read, and aren't verified" {
   with_server(() => {
     (count, size, most_requests) =
       each((20_000, 50, 410), (3000, 100, 40), (2000, 500, 14), (26, 25, 12))
-    Peers.hold(numbered_rows(count))
+    Peers.hold(plain_rows(count))
     Peers.fix_size(size)
     run = rollcall_by_default("--out new.json --paging numbered")
     saved = saved_report()
@@ -561,7 +561,7 @@ test "numbered pages of one fixed size are all read, and aren't verified" {
 
 test "a list that fits on one short page of a fixed size is verified" {
   with_server(() => {
-    Peers.hold(numbered_rows(25))
+    Peers.hold(plain_rows(25))
     Peers.fix_size(25)
     expect rollcall_by_default("--out new.json --paging numbered") == CommandResult {
       stdout: "25 addresses: 25 added, 0 changed, 0 removed. The whole list is verified.\n",
@@ -584,11 +584,6 @@ test "billed entries that no page of a fixed size showed are looked up" {
 
 // ## Numbered pages of a few sizes
 
-// S0, S1 and so on.
-fn elm_rows(count: Size) -> List<Row> {
-  List.filled_by(count, i => Row { id: "S{i}", version: 1, address: "Elm S{i}" })
-}
-
 test "numbered pages that come in a few sizes are all read, and aren't verified" {
   with_server(() => {
     (sizing, count, page_size, most_requests) = each(
@@ -598,7 +593,7 @@ test "numbered pages that come in a few sizes are all read, and aren't verified"
       (Sizing.defaults_to_25, 120, 100, 12),
       (Sizing.defaults_to_25, 3000, 100, 40),
     )
-    Peers.hold(elm_rows(count))
+    Peers.hold(plain_rows(count))
     Peers.set_sizing(sizing)
     run = rollcall_by_default("--out new.json --paging numbered --page-size {page_size}")
     saved = saved_report()
@@ -616,7 +611,7 @@ test "a list on one short page is verified, and so is one whose pages start wher
       (Sizing.caps_at_50, 3000),
       (Sizing.cuts_second_answer, 3000),
     )
-    Peers.hold(elm_rows(count))
+    Peers.hold(plain_rows(count))
     Peers.set_sizing(sizing)
     run = rollcall_by_default("--out new.json --paging numbered")
     expect run.exit_code == 0 and run.stderr == "" and saved_report().addresses.size == count
@@ -625,7 +620,7 @@ test "a list on one short page is verified, and so is one whose pages start wher
 
 test "a swap and a rounded size are each named, the swap first" {
   with_server(() => {
-    var rows = elm_rows(300)
+    var rows = plain_rows(300)
     Peers.hold(rows)
     rows.swap(60, 61)
     Peers.hold_from_second_page(rows)
@@ -643,19 +638,14 @@ test "a swap and a rounded size are each named, the swap first" {
 
 // ## Repeated rows
 
-// The rows, with a copy of one of them just before the row at `place`.
-fn with_copy(rows: [Row], original: Size, place: Size) -> List<Row> {
-  rows[..place] + [rows[original]] + rows[place..]
-}
-
 test "a copy of a page's last row doesn't hide the entries that slid past" {
   with_server(() => {
-    rows = with_copy(elm_rows(300), 99, 150)
+    rows = with_copies(plain_rows(300), [Copies { original: 99, place: 150 }])
     Peers.hold(rows)
     Peers.hold_from_second_page(rows[20..])
     _ = rollcall_by_default()
     saved = saved_report()
-    for row in elm_rows(300)[20..] {
+    for row in plain_rows(300)[20..] {
       expect saved.addresses.count(listed => listed.id == row.id) == 1
     }
   })
@@ -666,7 +656,7 @@ test "a row that comes again far away is named, and nothing is looked up or veri
   with_server(() => {
     (count, place, most_requests) =
       each((1000, 1000, 11), (20_000, 20_000, 230), (20_000, 15_000, 230))
-    Peers.hold(with_copy(elm_rows(count), 10, place))
+    Peers.hold(with_copies(plain_rows(count), [Copies { original: 10, place: u16(place) }]))
     run = rollcall_by_default()
     saved = saved_report()
     expect Peers.looked_up.size == 0 and Peers.page_queries.size <= most_requests
@@ -677,9 +667,8 @@ test "a row that comes again far away is named, and nothing is looked up or veri
 
 test "once a copy is named, an unchanged entry that only a lookup finds isn't named too" {
   with_server(() => {
-    Peers.hold(elm_rows(1001))
-    expect rollcall_by_default("--out last.json").exit_code == 0
-    Peers.show_in_turn([with_copy(elm_rows(1000), 10, 1000)])
+    bill(plain_rows(1001))
+    Peers.show_in_turn([with_copies(plain_rows(1000), [Copies { original: 10, place: 1000 }])])
     expect rollcall_by_default(again) == CommandResult {
       exit_code: 1,
       stdout: "1,001 addresses: 0 added, 0 changed, 0 removed. "
@@ -694,7 +683,9 @@ test "once a copy is named, an unchanged entry that only a lookup finds isn't na
 test "a copy that two pages in a row show as a swap is only reported as that" {
   with_server(() => {
     (original, place) = each((10, 150), (99, 150), (99, 194))
-    Peers.hold(with_copy(elm_rows(1000), original, place))
+    Peers.hold(with_copies(plain_rows(1000), [
+      Copies { original: u16(original), place: u16(place) },
+    ]))
     run = rollcall_by_default()
     expect Peers.looked_up.size == 0 and saved_report().unverified == whole_list
     expect run.stderr.lines().size == 1 and run.stderr.contains(" swapped")
@@ -705,7 +696,9 @@ test "a copy that two pages in a row show as a swap is only reported as that" {
 test "a copy that's near its original can leave the list verified" {
   with_server(() => {
     (original, place) = each((99, 100), (10, 20), (10, 95), (99, 120))
-    Peers.hold(with_copy(elm_rows(1000), original, place))
+    Peers.hold(with_copies(plain_rows(1000), [
+      Copies { original: u16(original), place: u16(place) },
+    ]))
     expect rollcall_by_default() == CommandResult {
       stdout: "1,000 addresses: 1,000 added, 0 changed, 0 removed. The whole list is verified.\n",
     }
@@ -718,8 +711,8 @@ test "a copy that's near its original can leave the list verified" {
 test "an import into the part that's been read costs no lookups, and the list is verified" {
   set_time_limit(120s)
   with_server(() => {
-    rows = elm_rows(30_000)
-    imported = List.filled_by(5000, i => Row { id: "N{i}", version: 1, address: "Elm N{i}" })
+    rows = plain_rows(30_000)
+    imported = plain_rows(5000, "N")
     Peers.hold(rows)
     Peers.hold_from_page(119, rows[..6369] + imported + rows[6369..])
     run = rollcall_by_default()
@@ -733,9 +726,8 @@ test "an import into the part that's been read costs no lookups, and the list is
 
 test "a check entry whose lookup always fails is only asked for in one lookup's tries" {
   with_server(() => {
-    Peers.hold(elm_rows(1020))
-    expect rollcall_by_default("--out last.json").exit_code == 0
-    Peers.hold(elm_rows(1000))
+    bill(plain_rows(1020))
+    Peers.hold(plain_rows(1000))
     damaged = ["S999", "S500"][..each(1, 2)]
     for id in damaged { Peers.damage(id) }
     expect rollcall_by_default(again) == CommandResult {
@@ -761,7 +753,7 @@ test "by default, a first page that states over two million entries ends the run
 
 test "a list of just --max-entries is verified" {
   with_server(() => {
-    Peers.hold(numbered_rows(300))
+    Peers.hold(plain_rows(300))
     expect rollcall_by_default("--out new.json --max-entries 300") == CommandResult {
       stdout: "300 addresses: 300 added, 0 changed, 0 removed. The whole list is verified.\n",
     }
@@ -770,7 +762,7 @@ test "a list of just --max-entries is verified" {
 
 test "a longer one takes one request, and nothing is written" {
   with_server(() => {
-    Peers.hold(numbered_rows(300))
+    Peers.hold(plain_rows(300))
     run = rollcall_by_default("--out new.json --max-entries 299")
     expect run.exit_code == 3 and run.stderr.contains("--max-entries")
     expect Peers.page_queries.size == 1 and read_file("new.json") is none
@@ -891,16 +883,11 @@ test "a good description doesn't excuse a missing previous report" {
 
 // ## Closed entries
 
-fn account(id: Int, version: Int = 1) -> Row {
-  Row { id: "{id}", version, address: "Elm Row {id}" }
-}
+// Our server's ids are numbers, from 1.
+fn accounts(count: Size) -> List<Row> { plain_rows(count, prefix: "", first: 1) }
 
-fn closed_account(id: Int, version: Int = 1) -> Row {
-  Row { ..account(id, version), is_closed: true }
-}
+fn closed(rows: [Row]) -> List<Row> { rows.map(open => closed_row(open.id)) }
 
-fn accounts(count: Size) -> List<Row> { List.filled_by(count, i => account(i + 1)) }
-fn closed_accounts(count: Size) -> List<Row> { List.filled_by(count, i => closed_account(i + 1)) }
 fn removed_ids() -> List<Text> { saved_report().changes.removed.map(row => row.id) }
 
 // Runs a scene on our own server, in which last.json has the accounts from 1 to `count`.
@@ -922,12 +909,12 @@ fn after_billing_accounts(count: Size, paging: Paging = :offset, scene: fn()) {
 
 test "billed entries that the pages show as closed are settled by their lookups" {
   after_billing_accounts(300, scene: () => {
-    var rows = accounts(300) + closed_accounts(700)[300..]
-    for id in [10, 20, 30, 40, 50] { rows[id - 1] = closed_account(id, version: 2) }
+    var rows = accounts(300) + closed(accounts(700))[300..]
+    for id in [10, 20, 30, 40, 50] { rows[id - 1] = closed_row("{id}", version: 2) }
     Peers.hold(rows)
-    Peers.answer(20, our_entry(account(20, version: 3)))
+    Peers.answer(20, our_entry(row("20", version: 3)))
     Peers.answer(30, FakeResponse { status: 400 })
-    Peers.answer(40, our_entry(account(40)))
+    Peers.answer(40, our_entry(row("40")))
     Peers.answer(50, FakeResponse { status: 404 })
     run = rollcall_ours()
     expect run.exit_code == 1
@@ -938,7 +925,7 @@ test "billed entries that the pages show as closed are settled by their lookups"
     saved = saved_report()
     expect removed_ids() == ["10", "50"] and saved.unconfirmed == ["30", "40"]
     expect saved.addresses.filter(row => row.version > 1)
-      == unmarked([account(20, version: 3), account(30, version: 2), account(40, version: 2)])
+      == unmarked([row("20", version: 3), row("30", version: 2), row("40", version: 2)])
     expect Peers.looked_up == ["10", "20", "30", "300", "40", "50", "300"]
   })
 }
@@ -947,7 +934,7 @@ test "an entry that no page shows is removed by a closed row, with the version t
   paging = each(Paging.all)
   after_billing_accounts(300, paging, () => {
     Peers.hold(accounts(300).filter(row => row.id != "60"))
-    Peers.answer(60, our_entry(closed_account(60)))
+    Peers.answer(60, our_entry(closed_row("60")))
     expect rollcall_ours("{again} --paging {paging}") == CommandResult {
       stdout: "299 addresses: 0 added, 0 changed, 1 removed. The whole list is verified.\n",
     }
@@ -959,7 +946,7 @@ test "an entry that no page shows is removed by a closed row, with the version t
 test "a list that's all closed is all removed" {
   paging = each(Paging.all)
   after_billing_accounts(300, paging, () => {
-    Peers.hold(closed_accounts(300))
+    Peers.hold(closed(accounts(300)))
     expect rollcall_ours("{again} --paging {paging}") == CommandResult {
       stdout: "0 addresses: 0 added, 0 changed, 300 removed. The whole list is verified.\n",
     }
@@ -968,7 +955,7 @@ test "a list that's all closed is all removed" {
 
 test "a closed entry is no check for a 404, which doesn't keep other closed entries billed" {
   after_billing_accounts(5, scene: () => {
-    Peers.hold(closed_accounts(9))
+    Peers.hold(closed(accounts(9)))
     Peers.answer(2, FakeResponse { status: each(404, 410, 400) })
     expect rollcall_ours().exit_code == 1
     expect saved_report().unconfirmed == ["2"] and removed_ids() == ["1", "3", "4", "5"]
@@ -979,7 +966,7 @@ test "a closed entry is no check for a 404, which doesn't keep other closed entr
 
 test "lookups that keep failing are stopped, even with no open entry to check with" {
   after_billing_accounts(9, scene: () => {
-    Peers.hold(closed_accounts(9))
+    Peers.hold(closed(accounts(9)))
     for id in [1, 2, 4, 5, 6] { Peers.answer(id, FakeResponse { status: 500 }) }
     expect rollcall_ours().exit_code == 1
     expect removed_ids() == ["3"] and saved_report().unconfirmed.size == 8
@@ -989,9 +976,9 @@ test "lookups that keep failing are stopped, even with no open entry to check wi
 
 test "a check entry that turns out to be closed goes, and the next one is tried" {
   after_billing_accounts(4, scene: () => {
-    Peers.hold([account(3), account(9), account(4)])
-    Peers.answer(3, our_entry(closed_account(3)))
-    Peers.answer(9, our_entry(closed_account(9)))
+    Peers.hold([row("3"), row("9"), row("4")])
+    Peers.answer(3, our_entry(closed_row("3")))
+    Peers.answer(9, our_entry(closed_row("9")))
     expect rollcall_ours() == CommandResult {
       stdout: "1 address: 0 added, 0 changed, 3 removed. The whole list is verified.\n",
     }
@@ -1008,7 +995,7 @@ type Lookup = row(State) | not_found | refused
 // overlap.
 data Story { is_billed: Bool, shown: List<State>, drops_out: Bool, lookup: Lookup }
 
-fn State.row(self, id: Int) -> Row { Row { ..account(id, @version), is_closed: @is_closed } }
+fn State.row(self, id: Str) -> Row { Row { ..row(id, @version), is_closed: @is_closed } }
 
 // `version` is none if the entry isn't on the list.
 data Fate { is_looked_up: Bool, version: Int? = none, is_unconfirmed: Bool = false }
@@ -1040,19 +1027,19 @@ fn Story.fate(self) -> Fate {
 test "whatever the pages and lookups show of an entry, it meets the fate that the rules give" (
   story: Story,
 ) {
-  check_entry = account(0)
+  check_entry = row("0")
   var http = web.FakeHttp {}
   http.by_url["http://old.example/0"] = web.reply(200, our_entry(check_entry).body)
   http.by_url["http://old.example/1"] = match story.lookup {
-    :row(given) => web.reply(200, our_entry(given.row(1)).body)
+    :row(given) => web.reply(200, our_entry(given.row("1")).body)
     :not_found => web.reply(404)
     :refused => web.reply(400)
   }
 
   var previous = Billed.new()
-  if story.is_billed { previous.add(account(1).unmarked()) }
+  if story.is_billed { previous.add(row("1").unmarked()) }
 
-  rows = story.shown.map(state => state.row(1)) + [check_entry]
+  rows = story.shown.map(state => state.row("1")) + [check_entry]
   window = Window { offset: 0, limit: rows.size + 1 }
   var finished = Walk.new(:offset, window, Reply { rows, total: rows.size })
   if story.drops_out {
@@ -1081,12 +1068,12 @@ test "whatever the pages and lookups show of an entry, it meets the fate that th
 
 test "closed rows count toward --max-entries" {
   after_billing_accounts(0, scene: () => {
-    Peers.hold(closed_accounts(150))
-    Peers.hold_from_second_page(closed_accounts(900))
+    Peers.hold(closed(accounts(150)))
+    Peers.hold_from_second_page(closed(accounts(900)))
     run = rollcall_ours("{again} --max-entries 150")
     expect run.exit_code == 1 and run.stderr.contains("--max-entries")
     expect Peers.page_queries.size == 2
-    expect saved_report().unverified == [Stretch { after: account(195).unmarked(), before: none }]
+    expect saved_report().unverified == [Stretch { after: row("195").unmarked(), before: none }]
   })
 }
 
@@ -1101,9 +1088,13 @@ test "every page and lookup carries the token" {
   after_billing_accounts(300, paging, () => {
     Peers.demand_token("s3cret")
     Peers.hold(
-      if is_all_closed { closed_accounts(300) } else { accounts(300).filter(row => row.id != "60") }
+      if is_all_closed {
+        closed(accounts(300))
+      } else {
+        accounts(300).filter(row => row.id != "60")
+      }
     )
-    Peers.answer(60, our_entry(closed_account(60)))
+    Peers.answer(60, our_entry(closed_row("60")))
     run = rollcall_with_token("s3cret", "{again} --server ours.json --paging {paging}")
     expect run.exit_code == 0 and run.stderr == ""
     expect removed_ids().size == if is_all_closed { 300 } else { 1 }
@@ -1203,23 +1194,10 @@ test "the CSV has the report's rows exactly, and changes nothing else" {
   })
 }
 
-fn lettered_row(id: Str, number: Int) -> Row { Row { id, version: 1, address: "Elm Row {number}" } }
-
 test "the CSV gives each row's status, and has no line for a removed or a new closed entry" {
   with_server(() => {
-    Peers.hold([
-      lettered_row("A", 1),
-      lettered_row("B", 2),
-      lettered_row("C", 3),
-      lettered_row("D", 4),
-    ])
-    expect rollcall("--out last.json").exit_code == 0
-
-    rows = [
-      lettered_row("A", 1),
-      Row { id: "B", version: 2, address: "Oak Row 2" },
-      lettered_row("E", 5),
-    ]
+    bill([row("A"), row("B"), row("C"), row("D")])
+    rows = [row("A"), Row { id: "B", version: 2, address: "Oak B" }, row("E")]
     Peers.hold(rows)
     Peers.corrupt("D", status: 400)
     var options: Text = "--previous last.json {with_csv}"
@@ -1230,8 +1208,8 @@ test "the CSV gives each row's status, and has no line for a removed or a new cl
       Peers.answer_pages(
         `{"total": 5, "rows": [`
           + rows.map(row => json.encode(row)).join(",")
-          + `, {"id": "D", "version": 2, "address": "Elm Row 4", "shut": true}`
-          + `, {"id": "F", "version": 1, "address": "Elm Row 6", "shut": true}]}`
+          + `, {"id": "D", "version": 2, "address": "Elm D", "shut": true}`
+          + `, {"id": "F", "version": 1, "address": "Elm F", "shut": true}]}`
       )
     }
 
@@ -1243,8 +1221,8 @@ test "the CSV gives each row's status, and has no line for a removed or a new cl
         + "In doubt: 0 unverified stretches, 1 unconfirmed entry.\n"
     expect read_file("list.csv")
       == csv_header
-        + "A,1,Elm Row 1,same\r\nB,2,Oak Row 2,changed\r\n"
-        + "D,{version_of_d},Elm Row 4,unconfirmed\r\nE,1,Elm Row 5,added\r\n"
+        + "A,1,Elm A,same\r\nB,2,Oak B,changed\r\n"
+        + "D,{version_of_d},Elm D,unconfirmed\r\nE,1,Elm E,added\r\n"
   })
 }
 

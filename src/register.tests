@@ -21,7 +21,7 @@ pub fn Register.new(size: Int, seed: u64 = 1) -> Register {
 
 // Just these rows, in this order.
 pub fn Register.of(rows: [Row]) -> Register {
-  Register { rows: copy rows, original: copy rows, rng: random.new(1) }
+  Register { rows: copy rows, original: copy rows, next_id: rows.size, rng: random.new(1) }
 }
 
 fn sorts_before(a: Row, b: Row) -> Bool {
@@ -56,9 +56,6 @@ pub fn Register.rename(edit self, index: Size, address: Int) {
   row = @rows.remove(index)
   @insert(Row { id: row.id, version: row.version + 1, address: address.zero_pad(9) })
 }
-
-// Lists a row a second time, just before the row at `place`.
-pub fn Register.repeat(edit self, index: Size, place: Size) { @rows.insert(place, @rows[index]) }
 
 // Changes an entry in a way that leaves it where it is.
 pub fn Register.touch(edit self, index: Size) { @rows[index].version += 1 }

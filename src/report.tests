@@ -62,9 +62,8 @@ test "the JSON has the fields that README.md describes" {
 
 test "a closed mark is neither written nor read" {
   expect json.encode(Stretch.of(Gap { after: closed_row("a"), before: none }))
-    == `{"after":{"id":"a","version":1,"address":"a Street"},"before":null}`
-  expect json.decode<Row>(`{"id":"a","version":1,"address":"a Street","is_closed":true}`)
-    == row("a")
+    == `{"after":{"id":"a","version":1,"address":"Elm a"},"before":null}`
+  expect json.decode<Row>(`{"id":"a","version":1,"address":"Elm a","is_closed":true}`) == row("a")
 }
 
 test "any report reads back whole" (report: Report) {

@@ -1,6 +1,6 @@
 import random
 import ./register { Register, is_in }
-import ./samples { row }
+import ./samples { Copies, plain_rows, row, with_copies }
 
 data Outcome {
   gaps: List<Gap>,
@@ -506,24 +506,20 @@ fn requests_until_over(first: Reply, serve: fn(Int) -> Reply?) -> Int {
   }).requests
 }
 
-fn rows_between(start: Int, end: Int) -> List<Row> {
-  List.filled_by(end - start, i => row("e{start + i}"))
-}
-
 test "it gives up after the numbers of requests that the notes state" {
-  first = Reply { rows: rows_between(0, 10), total: 30 }
+  first = Reply { rows: plain_rows(10), total: 30 }
   expect requests_until_over(first, _ => none) == 1 + 2 + 6
   expect requests_until_over(first, _ => first) == 1 + 30 + 6
 
   growing = requests_until_over(first, request => {
-    Reply { rows: rows_between(request * 9, request * 9 + 10), total: 1_000_000 }
+    Reply { rows: plain_rows(10, first: request * 9), total: 1_000_000 }
   })
 
   expect growing == 3 * 60 + 300
 }
 
 test "a server that keeps sending the same rows in a new order is only read as far as its total" {
-  var rng = random.new(1), rows = rows_between(0, 10)
+  var rng = random.new(1), rows = plain_rows(10)
   requests = requests_until_over(Reply { rows, total: 30 }, _ => {
     rng.shuffle(edit rows)
     Reply { rows, total: 30 }
@@ -606,21 +602,6 @@ test "whatever goes on in one stretch, the list on both sides is read and verifi
   }
 }
 
-// Copies of `count` rows, from `original` on and `step` apart, that are listed together at `place`.
-data Copies { original: u16, place: u16, count: Count, step: u8 }
-type Count = Int where 0 <= it <= 250
-
-fn with_copies(rows: [Row], batches: [Copies]) -> List<Row> {
-  var listed = copy rows
-  for batch in batches {
-    copies = List.filled_by(batch.count, i => rows[(batch.original + i * batch.step) % rows.size])
-    place = batch.place % (listed.size + 1)
-    listed = listed[..place] + copies + listed[place..]
-  }
-
-  listed
-}
-
 fn check_still_list(paging: Paging, rows: [Row], page_size: Size) {
   outcome =
     walk_with(paging, Register.of(rows), page_size, (register, _, window) => register.reply(window))
@@ -632,9 +613,9 @@ fn check_still_list(paging: Paging, rows: [Row], page_size: Size) {
 
 test "wherever a still list repeats a row, it's read whole, and no entry seems to drop out" {
   (paging, rows) = (each(Paging.all), Register.new(70).rows)
-  for original in 0..70 {
-    for place in 0..=70 {
-      check_still_list(paging, rows[..place] + [rows[original]] + rows[place..], 20)
+  for original in u16(0)..70 {
+    for place in u16(0)..=70 {
+      check_still_list(paging, with_copies(rows, [Copies { original, place }]), 20)
     }
   }
 }
@@ -673,9 +654,9 @@ test "however far the list slides, a copy hides nothing, unless a page starts wi
   slide_at: u8,
   failures: u8,
 ) {
-  var start = Register.new(600)
-  repeated = start.rows[original]
-  start.repeat(original, Int(original) + 1 + distance)
+  rows = Register.new(600).rows
+  repeated = rows[original]
+  start = Register.of(with_copies(rows, [Copies { original, place: u16(original) + 1 + distance }]))
   moment = 1 + slide_at % 12
   var kept = List<Row>()
   outcome = walk_with(paging, start, 30, (register, request, window) => {
@@ -713,7 +694,7 @@ test "whatever the server sends, the walk ends without a panic" (
 }
 
 test "a total that leaps as far as it can doesn't lead to an offset that can't be asked for" {
-  first = Reply { rows: rows_between(0, 20), total: 0 }
+  first = Reply { rows: plain_rows(20), total: 0 }
   requests = requests_until_over(first, _ => Reply { rows: [], total: 1 << 56 })
   expect requests == 1 + 30 + 6
 }
