@@ -1,227 +1,19 @@
 // These tests run the real main against a fake of the old server, on a simulated network and disk.
 import server/scenarios {
-  Behavior, CommandResult, FakeResponse, PeerRequest, Peers, check_all_or_nothing, peer_address,
-  read_file, run_command, set_peer, set_peer_behavior, write_file,
+  Behavior, CommandResult, FakeResponse, Peers, check_all_or_nothing, peer_address, read_file,
+  run_command, set_peer, set_peer_behavior, write_file,
 }
 import tasks
 import web
 import ./list_csv
 import ./listing { Reply, ReportRow, Window }
+import ./old_server { OldServer, Pages, our_description, our_entry, trillion }
 import ./paging { Paging }
-import ./register { Register }
 import ./samples { Copies, closed_row, plain_rows, row, unmarked, with_copies }
+import ./sizing { Sizing }
 import ./walk { Walk }
 
-with scenarios
-
-// ## The fake server
-
-const trillion = 1_000_000_000_000
-
-// What the server makes of the size that a numbered page is asked for in.
-type Sizing = honors | rounds_down | defaults_to_25 | caps_at_50 | cuts_second_answer
-
-const usual_sizes = [10, 25, 50, 100]
-
-fn Sizing.size_for(self, asked: Int) -> Int {
-  match self {
-    :honors | :cuts_second_answer => asked
-    :rounds_down => usual_sizes.last_where(size => size <= asked) else 10
-    :defaults_to_25 => if usual_sizes.has(asked) { asked } else { 25 }
-    :caps_at_50 => min(asked, 50)
-  }
-}
-
-shared type OldServer {
-  register: Register = Register.new(30),
-  // This takes the register's place just before the page with the number `later_page` is cut.
-  later_register: Register? = none,
-  later_page: Int = 2,
-  // If this is set, numbered pages have this size, whatever is asked for.
-  fixed_size: Size? = none,
-  sizing: Sizing = :honors,
-  // If this is set, there's a row at every position. It's the first page's total, and the later
-  // ones state a trillion.
-  endless_total: Size? = none,
-  // How many entries the clerks change before each request.
-  churn: Int = 0,
-  // Any answer that would have one of these entries is an error.
-  corrupt_ids: List<Text> = [],
-  corrupt_status: u16 = 500,
-  // The lookups of these give 500, though their pages can be read.
-  damaged_ids: List<Text> = [],
-  // Entries to close, each just after it's first listed.
-  closing_ids: List<Text> = [],
-  // The listing has these rows in turn, in place of the register's. Lookups aren't affected.
-  listings: List<List<Row>> = [],
-  // If this is set, it's the body of every page.
-  page_body: Text? = none,
-  // If this is set, it's the response to every lookup.
-  lookup_response: FakeResponse? = none,
-  // Whether a proxy answers 404 to any path with an escaped slash.
-  refuses_slashes: Bool = false,
-  // The status for an entry that's closed.
-  closed_status: u16 = 404,
-  // The responses to the lookups of these ids, in place of the register's rows.
-  responses_by_id: Map<Text, FakeResponse> = Map(),
-  // If this is set, it speaks as `our_description` says, and this is its first position.
-  our_first: Int? = none,
-  is_numbered: Bool = false,
-  // If this is set, a request without it gets a 401, which repeats what was sent.
-  token: Text? = none,
-  // Each request's Authorization header.
-  authorizations: List<Text?> = [],
-  looked_up: List<Text> = [],
-  page_queries: List<Map<Text, Text>> = [],
-}
-
-OldServer is Peers {
-  fn respond(edit self, request: PeerRequest) -> FakeResponse {
-    authorization = request.header("authorization")
-    @authorizations.push(authorization)
-    if @token is some(token) and authorization != "Bearer {token}" {
-      return FakeResponse { status: 401, body: json.quote(authorization else "") }
-    }
-
-    @register.churn(@churn)
-    if request.route == ["GET", "addresses"] { @page_queries.push(request.query) }
-    match request.route {
-      ["GET", "addresses"] if @our_first is some(first) => {
-        (passed, limit) = (number(request, "start") - first, number(request, "page[size]"))
-        @list(Window { offset: if @is_numbered { passed * limit } else { passed }, limit })
-      }
-      ["GET", "addresses"] if request.query.has("page") => {
-        size = @fixed_size else @sizing.size_for(number(request, "size"))
-        is_cut = @sizing is :cuts_second_answer and @page_queries.size == 2
-        limit = if is_cut { 50 } else { size }
-        @list(Window { offset: (number(request, "page") - 1) * size, limit })
-      }
-      ["GET", "addresses"] =>
-        @list(Window { offset: number(request, "offset"), limit: number(request, "limit") })
-      ["GET", "addresses", id] => @look_up(id)
-      else => FakeResponse { status: 404 }
-    }
-  }
-}
-
-fn number(request: PeerRequest, name: Str) -> Int {
-  request.query[name].to_int() else panic("{name} should be a number")
-}
-
-fn OldServer.list(edit self, window: Window) -> FakeResponse {
-  if @page_body is some(body) { return FakeResponse { body } }
-  if @page_queries.size == @later_page and @later_register.take() is some(later) {
-    @register = later
-  }
-
-  if @endless_total is some(first_total) {
-    rows = plain_rows(window.limit, "e", first: window.offset)
-    total = if @page_queries.size == 1 { first_total } else { trillion }
-    return FakeResponse { body: json.encode(Reply { rows, total }) }
-  }
-
-  if not @listings.is_empty() {
-    rows = @listings[@page_queries.size % @listings.size]
-    shown = rows[min(window.offset, rows.size)..].first_items(window.limit)
-    return FakeResponse { body: json.encode(Reply { rows: copy shown, total: rows.size }) }
-  }
-
-  reply = @register.reply(window)
-  if reply.rows.any(row => @corrupt_ids.has(row.id)) {
-    return FakeResponse { status: @corrupt_status }
-  }
-
-  for index, row in reverse reply.rows {
-    if @closing_ids.has(row.id) { @close(window.offset + index, window.offset + index + 1) }
-  }
-
-  if @our_first is not none { return our_page(reply) }
-  FakeResponse { body: json.encode(reply) }
-}
-
-const our_description = `{"position": "start", "size": "page[size]", "first": 1,`
-  + `"rows": "data/items", "total": "meta/count", "entry": "data",`
-  + `"id": "ACCT", "version": "REV", "address": ["FLAT", "STREET", "TOWN"],`
-  + `"closed": {"field": "STATUS", "values": ["C", 9]}}`
-
-// The row's id has to be a number.
-fn our_row(row: Row) -> Text {
-  status = if row.is_closed { "C" } else { "A" }
-  "\{\"ACCT\": {row.id}, \"REV\": {row.version}, \"STREET\": {json.quote(row.address)}, "
-    + "\"STATUS\": {json.quote(status)}\}"
-}
-
-fn our_page(reply: Reply) -> FakeResponse {
-  items = reply.rows.map(our_row).join(", ")
-  FakeResponse {
-    body: `{"meta": {"count": ` + "{reply.total}" + `}, "data": {"items": [` + items + `]}}`,
-  }
-}
-
-fn our_entry(row: Row) -> FakeResponse { FakeResponse { body: `{"data": ` + our_row(row) + `}` } }
-
-fn OldServer.look_up(edit self, id: Str) -> FakeResponse {
-  @looked_up.push(id)
-  if @lookup_response is some(response) { return response }
-  if @responses_by_id.get(id) is some(response) { return response }
-  if @damaged_ids.has(id) { return FakeResponse { status: 500 } }
-  if @corrupt_ids.has(id) { return FakeResponse { status: @corrupt_status } }
-  if @refuses_slashes and id.has('/') { return FakeResponse { status: 404 } }
-  row = @register.rows.first_where(row => row.id == id)
-    else return FakeResponse { status: @closed_status }
-  if @our_first is not none { return our_entry(row) }
-  FakeResponse { body: json.encode(row) }
-}
-
-fn OldServer.hold(edit self, rows: [Row]) { @register = Register.of(rows) }
-
-fn OldServer.hold_from_second_page(edit self, rows: [Row]) {
-  @later_register = Register.of(rows)
-  @page_queries.clear()
-}
-
-fn OldServer.hold_from_page(edit self, number: Int, rows: [Row]) {
-  @hold_from_second_page(rows)
-  @later_page = number
-}
-
-fn OldServer.fix_size(edit self, size: Size) { @fixed_size = size }
-fn OldServer.set_sizing(edit self, sizing: Sizing) { @sizing = sizing }
-
-fn OldServer.never_end(edit self, first_total: Size) {
-  @endless_total = first_total
-  @page_queries.clear()
-}
-
-fn OldServer.speak_our_way(edit self, first: Int, is_numbered: Bool) {
-  @our_first = first
-  @is_numbered = is_numbered
-}
-
-fn OldServer.answer(edit self, id: Int, response: FakeResponse) {
-  @responses_by_id["{id}"] = response
-}
-
-fn OldServer.demand_token(edit self, token: Str) { @token = token }
-fn OldServer.refuse_slashes(edit self) { @refuses_slashes = true }
-fn OldServer.set_closed_status(edit self, status: u16) { @closed_status = status }
-fn OldServer.set_churn(edit self, changes: Int) { @churn = changes }
-
-fn OldServer.corrupt(edit self, id: Str, status: u16 = 500) {
-  @corrupt_ids.push(id)
-  @corrupt_status = status
-}
-
-fn OldServer.damage(edit self, id: Str) { @damaged_ids.push(id) }
-fn OldServer.close_once_listed(edit self, id: Str) { @closing_ids.push(id) }
-fn OldServer.show_in_turn(edit self, take listings: List<List<Row>>) { @listings = listings }
-fn OldServer.answer_pages(edit self, body: Str) { @page_body = body }
-fn OldServer.answer_lookups(edit self, response: FakeResponse) { @lookup_response = response }
-fn OldServer.add(edit self, address: Int) { @register.add(address) }
-fn OldServer.close(edit self, start: Size, end: Size) { @register.close(start, end) }
-fn OldServer.rename(edit self, index: Size, address: Int) { @register.rename(index, address) }
-
-with Peers = OldServer {}
+with scenarios, Peers = OldServer.new()
 
 // ## Running the tool
 
@@ -366,7 +158,7 @@ test "the list isn't called verified if unchanged entries are seen to swap place
   with_server(() => {
     // The server sorts by address alone, and each six entries share one.
     rows = Peers.register.rows
-    Peers.show_in_turn([List.filled_by(30, i => rows[i / 6 * 6 + 5 - i % 6]), rows])
+    Peers.show(:in_turn([List.filled_by(30, i => rows[i / 6 * 6 + 5 - i % 6]), rows]))
     run = rollcall()
     expect_nothing_missed(saved_report())
     expect run.exit_code == 1
@@ -375,7 +167,7 @@ test "the list isn't called verified if unchanged entries are seen to swap place
 
 test "the list isn't called verified if it leaves out a billed entry that hasn't changed" {
   after_billing(() => {
-    Peers.show_in_turn([copy Peers.register.rows[each(1, 30)..]])
+    Peers.show(:in_turn([copy Peers.register.rows[each(1, 30)..]]))
     run = rollcall(again)
     expect run.exit_code == 1 and run.stderr.contains("e0")
     saved = saved_report()
@@ -388,6 +180,7 @@ test "lookups that can't find even a listed entry remove nothing" {
   after_billing(() => {
     Peers.close(3, 5)
     Peers.answer_lookups(
+      :all,
       each(
         FakeResponse { status: 404 },
         FakeResponse { status: 410 },
@@ -396,7 +189,7 @@ test "lookups that can't find even a listed entry remove nothing" {
         FakeResponse { status: 0 },
         FakeResponse { body: "<html>" },
         FakeResponse { body: `{"id": "other", "version": 1, "address": ""}` },
-      )
+      ),
     )
     expect rollcall(again).exit_code == 1
     saved = saved_report()
@@ -462,8 +255,8 @@ test "an open entry isn't removed because a proxy refuses the slash in its id" {
     billed = rows_with_slashes([17, 250])
     bill(billed)
     renamed = Row { id: "S/250", version: 2, address: "Ash Row 001" }
-    Peers.hold_from_second_page([renamed] + without_250_and_280(billed))
-    Peers.refuse_slashes()
+    Peers.hold_from_page(2, [renamed] + without_250_and_280(billed))
+    Peers.answer_lookups(:with_slash, FakeResponse { status: 404 })
     run = rollcall_by_default(again)
     saved = saved_report()
     expect saved.changes.removed.map(row => row.id) == ["S280"]
@@ -488,7 +281,7 @@ test "the only entry with a slash is removed by a 410, and not by a 404" {
     bill(billed)
     Peers.hold(without_250_and_280(billed))
     is_410 = each(false, true)
-    Peers.set_closed_status(if is_410 { 410 } else { 404 })
+    Peers.answer_lookups(:of_missing_ids, FakeResponse { status: if is_410 { 410 } else { 404 } })
     run = rollcall_by_default(again)
     saved = saved_report()
     removed = saved.changes.removed.map(row => row.id)
@@ -508,7 +301,7 @@ fn swap_98_and_99_from_second_page() {
   var rows = plain_rows(1000)
   Peers.hold(rows)
   rows.swap(98, 99)
-  Peers.hold_from_second_page(rows)
+  Peers.hold_from_page(2, rows)
 }
 
 test "nothing is verified once two pages show unchanged entries in opposite orders" {
@@ -550,7 +343,7 @@ test "numbered pages of one fixed size are all read, and aren't verified" {
     (count, size, most_requests) =
       each((20_000, 50, 410), (3000, 100, 40), (2000, 500, 14), (26, 25, 12))
     Peers.hold(plain_rows(count))
-    Peers.fix_size(size)
+    Peers.set_sizing(:fixed(size))
     run = rollcall_by_default("--out new.json --paging numbered")
     saved = saved_report()
     expect saved.addresses.size == count and Peers.page_queries.size <= most_requests
@@ -562,7 +355,7 @@ test "numbered pages of one fixed size are all read, and aren't verified" {
 test "a list that fits on one short page of a fixed size is verified" {
   with_server(() => {
     Peers.hold(plain_rows(25))
-    Peers.fix_size(25)
+    Peers.set_sizing(:fixed(25))
     expect rollcall_by_default("--out new.json --paging numbered") == CommandResult {
       stdout: "25 addresses: 25 added, 0 changed, 0 removed. The whole list is verified.\n",
     }
@@ -571,7 +364,7 @@ test "a list that fits on one short page of a fixed size is verified" {
 
 test "billed entries that no page of a fixed size showed are looked up" {
   after_billing(() => {
-    Peers.fix_size(7)
+    Peers.set_sizing(:fixed(7))
     Peers.close(3, 4)
     Peers.corrupt("e15")
     expect rollcall("{again} --paging numbered").exit_code == 1
@@ -590,8 +383,8 @@ test "numbered pages that come in a few sizes are all read, and aren't verified"
       (Sizing.rounds_down, 145, 100, 12),
       (Sizing.rounds_down, 3000, 100, 40),
       (Sizing.rounds_down, 3000, 80, 70),
-      (Sizing.defaults_to_25, 120, 100, 12),
-      (Sizing.defaults_to_25, 3000, 100, 40),
+      (Sizing.defaults_to(25), 120, 100, 12),
+      (Sizing.defaults_to(25), 3000, 100, 40),
     )
     Peers.hold(plain_rows(count))
     Peers.set_sizing(sizing)
@@ -605,14 +398,15 @@ test "numbered pages that come in a few sizes are all read, and aren't verified"
 
 test "a list on one short page is verified, and so is one whose pages start where they should" {
   with_server(() => {
-    (sizing, count) = each(
-      (Sizing.rounds_down, 60),
-      (Sizing.honors, 3000),
-      (Sizing.caps_at_50, 3000),
-      (Sizing.cuts_second_answer, 3000),
+    (sizing, pages, count) = each(
+      (Sizing.rounds_down, Pages.register, 60),
+      (Sizing.honors, Pages.register, 3000),
+      (Sizing.caps_at(50), Pages.register, 3000),
+      (Sizing.honors, Pages.short_second_page(50), 3000),
     )
     Peers.hold(plain_rows(count))
     Peers.set_sizing(sizing)
+    Peers.show(pages)
     run = rollcall_by_default("--out new.json --paging numbered")
     expect run.exit_code == 0 and run.stderr == "" and saved_report().addresses.size == count
   })
@@ -623,7 +417,7 @@ test "a swap and a rounded size are each named, the swap first" {
     var rows = plain_rows(300)
     Peers.hold(rows)
     rows.swap(60, 61)
-    Peers.hold_from_second_page(rows)
+    Peers.hold_from_page(2, rows)
     Peers.set_sizing(:rounds_down)
     run = rollcall_by_default("--out new.json --paging numbered")
     saved = saved_report()
@@ -642,7 +436,7 @@ test "a copy of a page's last row doesn't hide the entries that slid past" {
   with_server(() => {
     rows = with_copies(plain_rows(300), [Copies { original: 99, place: 150 }])
     Peers.hold(rows)
-    Peers.hold_from_second_page(rows[20..])
+    Peers.hold_from_page(2, rows[20..])
     _ = rollcall_by_default()
     saved = saved_report()
     for row in plain_rows(300)[20..] {
@@ -668,7 +462,7 @@ test "a row that comes again far away is named, and nothing is looked up or veri
 test "once a copy is named, an unchanged entry that only a lookup finds isn't named too" {
   with_server(() => {
     bill(plain_rows(1001))
-    Peers.show_in_turn([with_copies(plain_rows(1000), [Copies { original: 10, place: 1000 }])])
+    Peers.show(:in_turn([with_copies(plain_rows(1000), [Copies { original: 10, place: 1000 }])]))
     expect rollcall_by_default(again) == CommandResult {
       exit_code: 1,
       stdout: "1,001 addresses: 0 added, 0 changed, 0 removed. "
@@ -729,7 +523,7 @@ test "a check entry whose lookup always fails is only asked for in one lookup's 
     bill(plain_rows(1020))
     Peers.hold(plain_rows(1000))
     damaged = ["S999", "S500"][..each(1, 2)]
-    for id in damaged { Peers.damage(id) }
+    for id in damaged { Peers.answer_lookups(:of(id), FakeResponse { status: 500 }) }
     expect rollcall_by_default(again) == CommandResult {
       stdout: "1,000 addresses: 0 added, 0 changed, 20 removed. The whole list is verified.\n",
     }
@@ -771,8 +565,8 @@ test "a longer one takes one request, and nothing is written" {
 
 test "a server that never stops sending rows is only read as far as --max-entries" {
   with_server(() => {
-    Peers.never_end(first_total: 1000)
-    Peers.fix_size(100)
+    Peers.show(:endless(first_total: 1000))
+    Peers.set_sizing(:fixed(100))
     paging = each("offset", "numbered")
     run = rollcall_by_default("--out new.json --max-entries 2000 --paging {paging}")
     expect run.exit_code == 1 and run.stderr.count("--max-entries") == 1
@@ -785,7 +579,7 @@ test "a server that never stops sending rows is only read as far as --max-entrie
 test "billed entries beyond --max-entries are looked up as usual" {
   after_billing(() => {
     Peers.close(28, 29)
-    Peers.never_end(first_total: 15)
+    Peers.show(:endless(first_total: 15))
     expect rollcall("{again} --max-entries 15").exit_code == 1
     saved = saved_report()
     expect saved.addresses.size == 29 and saved.changes.removed.map(row => row.id) == ["e28"]
@@ -834,7 +628,7 @@ test "an empty description reads the usual server" {
 
 fn describe_ours(paging: Paging = :offset) {
   first = if paging is :numbered { 0 } else { 1 }
-  Peers.speak_our_way(first, is_numbered: paging is :numbered)
+  Peers.speak(:ours(first, is_numbered: paging is :numbered))
   write_file("ours.json", our_description.replace(`"first": 1`, "\"first\": {first}"))
 }
 
@@ -850,7 +644,7 @@ const our_only_page = `{"meta": {"count": "3"}, "data": {"items": [`
 test "a described page is read by its own names, and its closed row is left out" {
   with_server(() => {
     describe_ours()
-    Peers.answer_pages(our_only_page)
+    Peers.show(:body(our_only_page))
     expect rollcall_ours("--out new.json") == CommandResult {
       stdout: "2 addresses: 2 added, 0 changed, 0 removed. The whole list is verified.\n",
     }
@@ -867,7 +661,7 @@ test "a described page is read by its own names, and its closed row is left out"
 test "a row with no id fails the first page, by the server's name for it" {
   with_server(() => {
     describe_ours()
-    Peers.answer_pages(our_only_page.replace(`"ACCT": 17,`, ""))
+    Peers.show(:body(our_only_page.replace(`"ACCT": 17,`, "")))
     run = rollcall_ours("--out new.json")
     expect run.exit_code == 3 and run.stderr.contains("ACCT")
   })
@@ -912,10 +706,10 @@ test "billed entries that the pages show as closed are settled by their lookups"
     var rows = accounts(300) + closed(accounts(700))[300..]
     for id in [10, 20, 30, 40, 50] { rows[id - 1] = closed_row("{id}", version: 2) }
     Peers.hold(rows)
-    Peers.answer(20, our_entry(row("20", version: 3)))
-    Peers.answer(30, FakeResponse { status: 400 })
-    Peers.answer(40, our_entry(row("40")))
-    Peers.answer(50, FakeResponse { status: 404 })
+    Peers.answer_lookups(:of("20"), our_entry(row("20", version: 3)))
+    Peers.answer_lookups(:of("30"), FakeResponse { status: 400 })
+    Peers.answer_lookups(:of("40"), our_entry(row("40")))
+    Peers.answer_lookups(:of("50"), FakeResponse { status: 404 })
     run = rollcall_ours()
     expect run.exit_code == 1
       and run.stdout
@@ -934,7 +728,7 @@ test "an entry that no page shows is removed by a closed row, with the version t
   paging = each(Paging.all)
   after_billing_accounts(300, paging, () => {
     Peers.hold(accounts(300).filter(row => row.id != "60"))
-    Peers.answer(60, our_entry(closed_row("60")))
+    Peers.answer_lookups(:of("60"), our_entry(closed_row("60")))
     expect rollcall_ours("{again} --paging {paging}") == CommandResult {
       stdout: "299 addresses: 0 added, 0 changed, 1 removed. The whole list is verified.\n",
     }
@@ -956,7 +750,7 @@ test "a list that's all closed is all removed" {
 test "a closed entry is no check for a 404, which doesn't keep other closed entries billed" {
   after_billing_accounts(5, scene: () => {
     Peers.hold(closed(accounts(9)))
-    Peers.answer(2, FakeResponse { status: each(404, 410, 400) })
+    Peers.answer_lookups(:of("2"), FakeResponse { status: each(404, 410, 400) })
     expect rollcall_ours().exit_code == 1
     expect saved_report().unconfirmed == ["2"] and removed_ids() == ["1", "3", "4", "5"]
     expect saved_report().changes.changed.is_empty()
@@ -967,7 +761,10 @@ test "a closed entry is no check for a 404, which doesn't keep other closed entr
 test "lookups that keep failing are stopped, even with no open entry to check with" {
   after_billing_accounts(9, scene: () => {
     Peers.hold(closed(accounts(9)))
-    for id in [1, 2, 4, 5, 6] { Peers.answer(id, FakeResponse { status: 500 }) }
+    for id in [1, 2, 4, 5, 6] {
+      Peers.answer_lookups(:of("{id}"), FakeResponse { status: 500 })
+    }
+
     expect rollcall_ours().exit_code == 1
     expect removed_ids() == ["3"] and saved_report().unconfirmed.size == 8
     expect not Peers.looked_up.has("7")
@@ -977,8 +774,8 @@ test "lookups that keep failing are stopped, even with no open entry to check wi
 test "a check entry that turns out to be closed goes, and the next one is tried" {
   after_billing_accounts(4, scene: () => {
     Peers.hold([row("3"), row("9"), row("4")])
-    Peers.answer(3, our_entry(closed_row("3")))
-    Peers.answer(9, our_entry(closed_row("9")))
+    Peers.answer_lookups(:of("3"), our_entry(closed_row("3")))
+    Peers.answer_lookups(:of("9"), our_entry(closed_row("9")))
     expect rollcall_ours() == CommandResult {
       stdout: "1 address: 0 added, 0 changed, 3 removed. The whole list is verified.\n",
     }
@@ -1069,7 +866,7 @@ test "whatever the pages and lookups show of an entry, it meets the fate that th
 test "closed rows count toward --max-entries" {
   after_billing_accounts(0, scene: () => {
     Peers.hold(closed(accounts(150)))
-    Peers.hold_from_second_page(closed(accounts(900)))
+    Peers.hold_from_page(2, closed(accounts(900)))
     run = rollcall_ours("{again} --max-entries 150")
     expect run.exit_code == 1 and run.stderr.contains("--max-entries")
     expect Peers.page_queries.size == 2
@@ -1094,7 +891,7 @@ test "every page and lookup carries the token" {
         accounts(300).filter(row => row.id != "60")
       }
     )
-    Peers.answer(60, our_entry(closed_row("60")))
+    Peers.answer_lookups(:of("60"), our_entry(closed_row("60")))
     run = rollcall_with_token("s3cret", "{again} --server ours.json --paging {paging}")
     expect run.exit_code == 0 and run.stderr == ""
     expect removed_ids().size == if is_all_closed { 300 } else { 1 }
@@ -1148,8 +945,8 @@ test "an empty token isn't taken for none, even where none could be sent" {
 test "a lookup's answer can't send the token elsewhere, or get it printed" {
   after_billing_accounts(2, scene: () => {
     Peers.hold(accounts(1))
-    Peers.answer(
-      2,
+    Peers.answer_lookups(
+      :of("2"),
       each(
         FakeResponse { status: 307, headers: [("location", "{peer_address("other")}/s3cret")] },
         FakeResponse { status: 401, body: "s3cret" },
@@ -1179,7 +976,7 @@ const awkward_page = `{"total": 4, "rows": [`
 
 test "the CSV has the report's rows exactly, and changes nothing else" {
   with_server(() => {
-    Peers.answer_pages(awkward_page)
+    Peers.show(:body(awkward_page))
     expect rollcall(with_csv) == CommandResult {
       stdout: "4 addresses: 4 added, 0 changed, 0 removed. The whole list is verified.\n",
     }
@@ -1205,11 +1002,13 @@ test "the CSV gives each row's status, and has no line for a removed or a new cl
     if shows_closed {
       write_file("ours.json", `{"closed": {"field": "shut", "values": [true]}}`)
       options += " --server ours.json"
-      Peers.answer_pages(
-        `{"total": 5, "rows": [`
-          + rows.map(row => json.encode(row)).join(",")
-          + `, {"id": "D", "version": 2, "address": "Elm D", "shut": true}`
-          + `, {"id": "F", "version": 1, "address": "Elm F", "shut": true}]}`
+      Peers.show(
+        :body(
+          `{"total": 5, "rows": [`
+            + rows.map(row => json.encode(row)).join(",")
+            + `, {"id": "D", "version": 2, "address": "Elm D", "shut": true}`
+            + `, {"id": "F", "version": 1, "address": "Elm F", "shut": true}]}`
+        )
       )
     }
 
@@ -1229,7 +1028,7 @@ test "the CSV gives each row's status, and has no line for a removed or a new cl
 test "an empty list leaves just the first line of a longer CSV" {
   with_server(() => {
     write_file("list.csv", last_months_csv)
-    Peers.answer_pages(`{"total": 0, "rows": []}`)
+    Peers.show(:body(`{"total": 0, "rows": []}`))
     expect rollcall(with_csv).exit_code == 0 and read_file("list.csv") == csv_header
   })
 }
@@ -1245,7 +1044,7 @@ test "a run that can't read the first page leaves the CSV alone" {
 test "so does one that can't save its report" {
   with_server(() => {
     write_file("list.csv", last_months_csv)
-    Peers.answer_pages(awkward_page)
+    Peers.show(:body(awkward_page))
     run = rollcall("--out missing/new.json --csv list.csv")
     expect run.exit_code == 4 and run.stdout == "" and not run.stderr.contains("report was saved")
     expect read_file("list.csv") == last_months_csv
@@ -1270,7 +1069,7 @@ test "so does one whose command line or previous report can't be used" {
 
 test "a CSV that can't be written fails the run, but the report is saved" {
   with_server(() => {
-    Peers.answer_pages(awkward_page)
+    Peers.show(:body(awkward_page))
     expect rollcall("--out alone.json").exit_code == 0
     file = each("missing/list.csv", "alone.json/list.csv", "new.json/list.csv", ".")
     run = rollcall("--out new.json --csv {file}")
@@ -1316,7 +1115,7 @@ test "two runs at once leave one whole CSV" {
 
 test "whatever fails, the CSV is the old one, or the new one with its report" {
   with_server(() => {
-    Peers.answer_pages(awkward_page)
+    Peers.show(:body(awkward_page))
     expect rollcall("--out whole.json --csv whole.csv").exit_code == 0
     (whole_report, whole_csv) = (read_file("whole.json"), read_file("whole.csv"))
     write_file("list.csv", last_months_csv)

@@ -1,6 +1,7 @@
 import random
 import ./register { Register, is_in }
 import ./samples { Copies, plain_rows, row, with_copies }
+import ./sizing { Sizing }
 
 data Outcome {
   gaps: List<Gap>,
@@ -260,11 +261,6 @@ test "a server's own limit on a page isn't taken for the end" {
   expect outcome.gaps.is_empty() and outcome.seen.size == 200
 }
 
-// The page with the window's number, from a server whose pages all have this size.
-fn fixed_page(window: Window, size: Size) -> Window {
-  Window { offset: window.offset / window.limit * size, limit: size }
-}
-
 // What a server may do when it's asked for a page that it doesn't have.
 type PastTheEnd = sends_no_rows | refuses | repeats_last_page
 
@@ -273,7 +269,7 @@ fn check_fixed_size(count: Size, size: Size, page_size: Size, past_the_end: Past
 
   pages = max(count.ceil_div(size), 1)
   outcome = walk_with(:numbered, Register.new(count), page_size, (register, _, window) => {
-    cut = fixed_page(window, size)
+    cut = Sizing.fixed(size).page_for(window)
     if cut.offset < pages * size { return register.reply(cut) }
     match past_the_end {
       :sends_no_rows => register.reply(cut)
@@ -318,7 +314,7 @@ test "so is any other, whether its pages are smaller than is asked for, the same
 // reply.
 fn sweep_with(count: Size, serve: fn(Int, Reply) -> Reply?) -> Outcome {
   walk_with(:numbered, Register.new(count), 10, (register, _, window) => {
-    serve(window.offset / window.limit + 1, register.reply(fixed_page(window, 10)))
+    serve(window.offset / window.limit + 1, register.reply(Sizing.fixed(10).page_for(window)))
   })
 }
 
@@ -356,7 +352,7 @@ test "pages of a fixed size aren't verified, even where a slide makes them overl
   count = each(11..40)
   outcome = walk_with(:numbered, Register.new(count), 10, (register, request, window) => {
     if request > 0 { register.add(0) }
-    register.reply(fixed_page(window, 10))
+    register.reply(Sizing.fixed(10).page_for(window))
   })
 
   expect outcome.gaps == [Gap { after: none, before: none }]
@@ -388,30 +384,13 @@ test "a server that has been seen to honor the size isn't asked for the first pa
   })
 }
 
-// What a server does with a size that it doesn't offer.
-type Rounding = down | up | to_default(Size)
-
-fn Rounding.size_for(self, asked: Size, offered: [Size]) -> Size {
-  match self {
-    :down => offered.last_where(size => size <= asked) else offered[0]
-    :up => offered.first_where(size => size >= asked) else offered[offered.size - 1]
-    :to_default(size) => if offered.has(asked) { asked } else { size }
-  }
-}
-
-fn check_few_sizes(
-  count: Size,
-  offered: [Size],
-  rounding: Rounding,
-  page_size: Size,
-  failing: Int,
-) {
+fn check_few_sizes(count: Size, offered: [Size], rounding: Sizing, page_size: Size, failing: Int) {
   size = rounding.size_for(page_size, offered)
   var is_noticeable = true
   outcome = walk_with(:numbered, Register.new(count), page_size, (register, request, window) => {
     if request == failing { return none }
     if request == 1 { is_noticeable = not offered.has(window.limit) }
-    register.reply(fixed_page(window, rounding.size_for(window.limit, offered)))
+    register.reply(rounding.page_for(window, offered))
   })
 
   // README.md gives this limit: a server passes if it offers the second page's size.
@@ -425,7 +404,8 @@ fn check_few_sizes(
 }
 
 test "a list of any length is read whole from pages of a few sizes, and isn't verified" {
-  rounding = each(Rounding.down, :up, :to_default(10), :to_default(20), :to_default(50))
+  rounding =
+    each(Sizing.rounds_down, :rounds_up, :defaults_to(10), :defaults_to(20), :defaults_to(50))
   page_size = each(10, 25, 40, 50)
   for count in 0..=130 {
     check_few_sizes(count, [10, 25, 50], rounding, page_size, failing: -1)
@@ -445,22 +425,22 @@ test "the same goes for any sizes, and one request that fails costs at most its 
   }
 
   default = offered[rounding_choice / 3 % offered.size]
-  rounding = [Rounding.down, :up, :to_default(default)][rounding_choice % 3]
+  rounding = [Sizing.rounds_down, :rounds_up, :defaults_to(default)][rounding_choice % 3]
   page_size = 10 + 5 * (Int(page_size_choice) % 30)
   check_few_sizes(count % 500, offered, rounding, page_size, failing: 1 + failing % 20)
 }
 
 test "a short list doesn't take many requests because the first page of its sweep fails" {
-  check_few_sizes(each(25, 26), [10, 25], :down, 25, failing: each(1..=5))
+  check_few_sizes(each(25, 26), [10, 25], :rounds_down, 25, failing: each(1..=5))
 }
 
 test "after a probe that fails, a page in one of the server's sizes doesn't settle the matter" {
-  check_few_sizes(133, [10, 60, 100], :down, 100, failing: 2)
+  check_few_sizes(133, [10, 60, 100], :rounds_down, 100, failing: 2)
 }
 
 test "pages of a few sizes are all read after a first page that's short" {
   outcome = walk_with(:numbered, Register.new(300), 100, (register, request, window) => {
-    cut = fixed_page(window, Rounding.down.size_for(window.limit, [10, 25, 50, 100]))
+    cut = Sizing.rounds_down.page_for(window)
     register.reply(if request == 0 { Window { ..cut, limit: 37 } } else { cut })
   })
 
