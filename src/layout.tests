@@ -103,7 +103,7 @@ test "a row that can't be read is blamed on the server's name for the field" {
   expect row_complaint(members).contains(name)
 }
 
-test "so is a page, or an answer with no row" {
+test "a page or an answer that can't be read is blamed on the server's name for the field" {
   (body, name) = each(
     (`{"meta": {"count": 0}}`, "data/items"),
     (`{"meta": {"count": 0}, "data": {"items": null}}`, "data/items"),

@@ -22,19 +22,19 @@ fn with_server(scene: fn()) {
   scenarios.run(main, autostart: false, scene)
 }
 
-fn command(options: Str) -> Text { "{peer_address("old")}/addresses --page-size 10 {options}" }
+fn command(options: Str) -> Text { "{peer_address("old")}/addresses {options}" }
 
 fn rollcall(options: Str = "--out new.json") -> CommandResult { run_command(command(options)) }
 
-// Leaves the page size as it is by default.
-fn rollcall_by_default(options: Str = "--out new.json") -> CommandResult {
-  run_command("{peer_address("old")}/addresses {options}")
+// With pages of 10, the register's 30 entries take several.
+fn rollcall_by_tens(options: Str = "--out new.json") -> CommandResult {
+  rollcall("--page-size 10 {options}")
 }
 
 // Runs a scene in which last.json is a report of the register as it starts.
 fn after_billing(scene: fn()) {
   with_server(() => {
-    expect rollcall("--out last.json").exit_code == 0
+    expect rollcall_by_tens("--out last.json").exit_code == 0
     scene()
   })
 }
@@ -42,7 +42,7 @@ fn after_billing(scene: fn()) {
 // Has the server hold these rows, and reports them in last.json.
 fn bill(rows: [Row]) {
   Peers.hold(rows)
-  expect rollcall_by_default("--out last.json").exit_code == 0
+  expect rollcall("--out last.json").exit_code == 0
 }
 
 const again = "--previous last.json --out new.json"
@@ -66,7 +66,7 @@ fn expect_nothing_missed(saved: Report) {
 
 test "a still list is written whole" {
   with_server(() => {
-    expect rollcall() == CommandResult {
+    expect rollcall_by_tens() == CommandResult {
       stdout: "30 addresses: 30 added, 0 changed, 0 removed. The whole list is verified.\n",
     }
 
@@ -77,7 +77,7 @@ test "a still list is written whole" {
 test "a list that changes at every request is verified" {
   with_server(() => {
     Peers.set_churn(4)
-    expect rollcall("--out new.json --paging {each("offset", "numbered")}").exit_code == 0
+    expect rollcall_by_tens("--out new.json --paging {each("offset", "numbered")}").exit_code == 0
     expect_nothing_missed(saved_report())
   })
 }
@@ -85,7 +85,7 @@ test "a list that changes at every request is verified" {
 test "a page that always fails is reported as unverified" {
   with_server(() => {
     Peers.corrupt("e15")
-    run = rollcall()
+    run = rollcall_by_tens()
     expect run.exit_code == 1
     expect run.stdout.ends_with("In doubt: 1 unverified stretch, 0 unconfirmed entries.\n")
     expect saved_report().unverified.map(gap => (gap.after?.id, gap.before?.id)) == [("e9", "e19")]
@@ -100,7 +100,7 @@ test "the options choose the form and the size of a request" {
       ("--page-size 100000", "limit=100000 offset=0"),
       ("--paging numbered", "page=1 size=100"),
     )
-    expect rollcall_by_default("--out new.json {options}").exit_code == 0
+    expect rollcall("--out new.json {options}").exit_code == 0
     expect Peers.page_queries[0].map((name, value) => "{name}={value}").sorted().join(" ") == query
   })
 }
@@ -112,7 +112,7 @@ test "changes since the last run are reported, and only the disappearance is loo
     Peers.close(3, 4)
     Peers.rename(0, 77_000)
     Peers.add(500)
-    expect rollcall(again) == CommandResult {
+    expect rollcall_by_tens(again) == CommandResult {
       stdout: "30 addresses: 1 added, 1 changed, 1 removed. The whole list is verified.\n",
     }
 
@@ -128,7 +128,7 @@ test "changes since the last run are reported, and only the disappearance is loo
 test "an entry that closes after it was listed is looked up and dropped" {
   after_billing(() => {
     Peers.close_once_listed("e9")
-    expect rollcall(again).exit_code == 0
+    expect rollcall_by_tens(again).exit_code == 0
     saved = saved_report()
     expect saved.addresses.size == 29 and saved.changes.removed.map(row => row.id) == ["e9"]
   })
@@ -137,7 +137,7 @@ test "an entry that closes after it was listed is looked up and dropped" {
 test "a new entry that closes after it was listed is dropped, and isn't reported as removed" {
   with_server(() => {
     Peers.close_once_listed("e9")
-    expect rollcall() == CommandResult {
+    expect rollcall_by_tens() == CommandResult {
       stdout: "29 addresses: 29 added, 0 changed, 0 removed. The whole list is verified.\n",
     }
   })
@@ -147,7 +147,7 @@ test "billed entries in an unverified stretch are found by lookup, or kept as un
   after_billing(() => {
     Peers.corrupt("e15")
     Peers.rename(16, 17_001)
-    expect rollcall(again).exit_code == 1
+    expect rollcall_by_tens(again).exit_code == 1
     saved = saved_report()
     expect saved.addresses == unmarked(Peers.register.rows).sorted_by(row => row.id)
     expect saved.unconfirmed == ["e15"] and saved.changes.removed.is_empty()
@@ -159,7 +159,7 @@ test "the list isn't called verified if unchanged entries are seen to swap place
     // The server sorts by address alone, and each six entries share one.
     rows = Peers.register.rows
     Peers.show(:in_turn([List.filled_by(30, i => rows[i / 6 * 6 + 5 - i % 6]), rows]))
-    run = rollcall()
+    run = rollcall_by_tens()
     expect_nothing_missed(saved_report())
     expect run.exit_code == 1
   })
@@ -168,7 +168,7 @@ test "the list isn't called verified if unchanged entries are seen to swap place
 test "the list isn't called verified if it leaves out a billed entry that hasn't changed" {
   after_billing(() => {
     Peers.show(:in_turn([copy Peers.register.rows[each(1, 30)..]]))
-    run = rollcall(again)
+    run = rollcall_by_tens(again)
     expect run.exit_code == 1 and run.stderr.contains("e0")
     saved = saved_report()
     expect saved.addresses.size == 30
@@ -191,7 +191,7 @@ test "lookups that can't find even a listed entry remove nothing" {
         FakeResponse { body: `{"id": "other", "version": 1, "address": ""}` },
       ),
     )
-    expect rollcall(again).exit_code == 1
+    expect rollcall_by_tens(again).exit_code == 1
     saved = saved_report()
     expect saved.addresses.size == 30 and saved.changes.removed.is_empty()
     expect saved.unconfirmed == ["e3", "e4"] and not Peers.looked_up.has("e4")
@@ -201,7 +201,7 @@ test "lookups that can't find even a listed entry remove nothing" {
 test "a server that has lost all of its data doesn't close every account" {
   after_billing(() => {
     Peers.close(0, 30)
-    expect rollcall(again).exit_code == 1
+    expect rollcall_by_tens(again).exit_code == 1
     expect saved_report().addresses.size == 30 and saved_report().unconfirmed.size == 30
   })
 }
@@ -210,7 +210,7 @@ test "two runs at once leave one whole report, and don't touch the previous one"
   after_billing(() => {
     last = read_file("last.json")
     Peers.set_churn(1)
-    runs = simulate(only: [], () => tasks.map_index(2, _ => rollcall(again)))
+    runs = simulate(only: [], () => tasks.map_index(2, _ => rollcall_by_tens(again)))
     expect runs.all(run => run.exit_code == 0)
     expect runs.any(run => run.stdout == saved_report().summary() + "\n")
     expect read_file("last.json") == last
@@ -222,7 +222,7 @@ test "with busy clerks and a failing network, no open entry is lost" {
     billed = Peers.register.rows
     Peers.set_churn(2)
     set_peer("old", :flaky(each(30, 90)))
-    run = simulate(only: [], () => rollcall(again))
+    run = simulate(only: [], () => rollcall_by_tens(again))
     if run.exit_code == 3 {
       expect read_file("new.json") is none
       return
@@ -257,7 +257,7 @@ test "an open entry isn't removed because a proxy refuses the slash in its id" {
     renamed = Row { id: "S/250", version: 2, address: "Ash Row 001" }
     Peers.hold_from_page(2, [renamed] + without_250_and_280(billed))
     Peers.answer_lookups(:with_slash, FakeResponse { status: 404 })
-    run = rollcall_by_default(again)
+    run = rollcall(again)
     saved = saved_report()
     expect saved.changes.removed.map(row => row.id) == ["S280"]
     expect saved.unconfirmed == ["S/250"] and saved.addresses.has(billed[249].unmarked())
@@ -270,7 +270,7 @@ test "a closed entry with a slash is removed if another with a slash can be foun
     billed = rows_with_slashes([17, 250])
     bill(billed)
     Peers.hold(without_250_and_280(billed))
-    expect rollcall_by_default(again).exit_code == 0
+    expect rollcall(again).exit_code == 0
     expect saved_report().changes.removed.map(row => row.id) == ["S/250", "S280"]
   })
 }
@@ -282,7 +282,7 @@ test "the only entry with a slash is removed by a 410, and not by a 404" {
     Peers.hold(without_250_and_280(billed))
     is_410 = each(false, true)
     Peers.answer_lookups(:of_missing_ids, FakeResponse { status: if is_410 { 410 } else { 404 } })
-    run = rollcall_by_default(again)
+    run = rollcall(again)
     saved = saved_report()
     removed = saved.changes.removed.map(row => row.id)
     if is_410 {
@@ -307,7 +307,7 @@ fn swap_98_and_99_from_second_page() {
 test "nothing is verified once two pages show unchanged entries in opposite orders" {
   with_server(() => {
     swap_98_and_99_from_second_page()
-    run = rollcall_by_default("--out new.json --paging {each("offset", "numbered")}")
+    run = rollcall("--out new.json --paging {each("offset", "numbered")}")
     saved = saved_report()
     expect saved.addresses == unmarked(plain_rows(1000)).sorted_by(row => row.id)
     expect saved.unverified == whole_list and run.exit_code == 1
@@ -320,7 +320,7 @@ test "a page that can't be read doesn't hide that entries swapped places" {
   with_server(() => {
     swap_98_and_99_from_second_page()
     Peers.corrupt("S699", status: 400)
-    expect rollcall_by_default().exit_code == 1
+    expect rollcall().exit_code == 1
     expect saved_report().unverified == whole_list
   })
 }
@@ -329,7 +329,7 @@ test "with no swap, only the stretch around a page that can't be read is unverif
   with_server(() => {
     Peers.hold(plain_rows(1000))
     Peers.corrupt("S699", status: 400)
-    expect rollcall_by_default().exit_code == 1
+    expect rollcall().exit_code == 1
     stretches = saved_report().unverified.map(gap => (gap.after?.id, gap.before?.id))
     expect stretches == [("S669", "S765")]
   })
@@ -344,7 +344,7 @@ test "numbered pages of one fixed size are all read, and aren't verified" {
       each((20_000, 50, 410), (3000, 100, 40), (2000, 500, 14), (26, 25, 12))
     Peers.hold(plain_rows(count))
     Peers.set_sizing(:fixed(size))
-    run = rollcall_by_default("--out new.json --paging numbered")
+    run = rollcall("--out new.json --paging numbered")
     saved = saved_report()
     expect saved.addresses.size == count and Peers.page_queries.size <= most_requests
     expect saved.unverified == whole_list and run.exit_code == 1
@@ -356,7 +356,7 @@ test "a list that fits on one short page of a fixed size is verified" {
   with_server(() => {
     Peers.hold(plain_rows(25))
     Peers.set_sizing(:fixed(25))
-    expect rollcall_by_default("--out new.json --paging numbered") == CommandResult {
+    expect rollcall("--out new.json --paging numbered") == CommandResult {
       stdout: "25 addresses: 25 added, 0 changed, 0 removed. The whole list is verified.\n",
     }
   })
@@ -367,7 +367,7 @@ test "billed entries that no page of a fixed size showed are looked up" {
     Peers.set_sizing(:fixed(7))
     Peers.close(3, 4)
     Peers.corrupt("e15")
-    expect rollcall("{again} --paging numbered").exit_code == 1
+    expect rollcall_by_tens("{again} --paging numbered").exit_code == 1
     saved = saved_report()
     expect saved.addresses == unmarked(Peers.register.rows).sorted_by(row => row.id)
     expect saved.changes.removed.map(row => row.id) == ["e3"] and saved.unconfirmed == ["e15"]
@@ -388,7 +388,7 @@ test "numbered pages that come in a few sizes are all read, and aren't verified"
     )
     Peers.hold(plain_rows(count))
     Peers.set_sizing(sizing)
-    run = rollcall_by_default("--out new.json --paging numbered --page-size {page_size}")
+    run = rollcall("--out new.json --paging numbered --page-size {page_size}")
     saved = saved_report()
     expect saved.addresses.size == count and Peers.page_queries.size <= most_requests
     expect saved.unverified == whole_list and run.exit_code == 1 and Peers.looked_up.is_empty()
@@ -407,7 +407,7 @@ test "a list on one short page is verified, and so is one whose pages start wher
     Peers.hold(plain_rows(count))
     Peers.set_sizing(sizing)
     Peers.show(pages)
-    run = rollcall_by_default("--out new.json --paging numbered")
+    run = rollcall("--out new.json --paging numbered")
     expect run.exit_code == 0 and run.stderr == "" and saved_report().addresses.size == count
   })
 }
@@ -419,7 +419,7 @@ test "a swap and a rounded size are each named, the swap first" {
     rows.swap(60, 61)
     Peers.hold_from_page(2, rows)
     Peers.set_sizing(:rounds_down)
-    run = rollcall_by_default("--out new.json --paging numbered")
+    run = rollcall("--out new.json --paging numbered")
     saved = saved_report()
     expect saved.addresses.size == 300 and Peers.looked_up.is_empty()
     expect saved.unverified == whole_list and run.exit_code == 1
@@ -437,7 +437,7 @@ test "a copy of a page's last row doesn't hide the entries that slid past" {
     rows = with_copies(plain_rows(300), [Copies { original: 99, place: 150 }])
     Peers.hold(rows)
     Peers.hold_from_page(2, rows[20..])
-    _ = rollcall_by_default()
+    _ = rollcall()
     saved = saved_report()
     for row in plain_rows(300)[20..] {
       expect saved.addresses.count(listed => listed.id == row.id) == 1
@@ -451,7 +451,7 @@ test "a row that comes again far away is named, and nothing is looked up or veri
     (count, place, most_requests) =
       each((1000, 1000, 11), (20_000, 20_000, 230), (20_000, 15_000, 230))
     Peers.hold(with_copies(plain_rows(count), [Copies { original: 10, place: u16(place) }]))
-    run = rollcall_by_default()
+    run = rollcall()
     saved = saved_report()
     expect Peers.looked_up.size == 0 and Peers.page_queries.size <= most_requests
     expect saved.addresses.size == count and saved.unverified == whole_list and run.exit_code == 1
@@ -463,7 +463,7 @@ test "once a copy is named, an unchanged entry that only a lookup finds isn't na
   with_server(() => {
     bill(plain_rows(1001))
     Peers.show(:in_turn([with_copies(plain_rows(1000), [Copies { original: 10, place: 1000 }])]))
-    expect rollcall_by_default(again) == CommandResult {
+    expect rollcall(again) == CommandResult {
       exit_code: 1,
       stdout: "1,001 addresses: 0 added, 0 changed, 0 removed. "
         + "In doubt: 1 unverified stretch, 0 unconfirmed entries.\n",
@@ -480,7 +480,7 @@ test "a copy that two pages in a row show as a swap is only reported as that" {
     Peers.hold(with_copies(plain_rows(1000), [
       Copies { original: u16(original), place: u16(place) },
     ]))
-    run = rollcall_by_default()
+    run = rollcall()
     expect Peers.looked_up.size == 0 and saved_report().unverified == whole_list
     expect run.stderr.lines().size == 1 and run.stderr.contains(" swapped")
     expect run.stderr.contains("S{original} ") and Peers.page_queries.size <= 20
@@ -493,7 +493,7 @@ test "a copy that's near its original can leave the list verified" {
     Peers.hold(with_copies(plain_rows(1000), [
       Copies { original: u16(original), place: u16(place) },
     ]))
-    expect rollcall_by_default() == CommandResult {
+    expect rollcall() == CommandResult {
       stdout: "1,000 addresses: 1,000 added, 0 changed, 0 removed. The whole list is verified.\n",
     }
   })
@@ -509,7 +509,7 @@ test "an import into the part that's been read costs no lookups, and the list is
     imported = plain_rows(5000, "N")
     Peers.hold(rows)
     Peers.hold_from_page(119, rows[..6369] + imported + rows[6369..])
-    run = rollcall_by_default()
+    run = rollcall()
     expect Peers.looked_up.size == 0 and Peers.page_queries.size <= 500
     expect run.exit_code == 0 and run.stderr == ""
     expect saved_report().addresses.count(row => row.id.starts_with("S")) == 30_000
@@ -524,7 +524,7 @@ test "a check entry whose lookup always fails is only asked for in one lookup's 
     Peers.hold(plain_rows(1000))
     damaged = ["S999", "S500"][..each(1, 2)]
     for id in damaged { Peers.answer_lookups(:of(id), FakeResponse { status: 500 }) }
-    expect rollcall_by_default(again) == CommandResult {
+    expect rollcall(again) == CommandResult {
       stdout: "1,000 addresses: 0 added, 0 changed, 20 removed. The whole list is verified.\n",
     }
 
@@ -538,7 +538,7 @@ test "by default, a first page that states over two million entries ends the run
   with_server(() => {
     (total, exit_code) = each((trillion, 3), (2_000_001, 3), (2_000_000, 1))
     set_peer_behavior("old", Behavior { body: json.encode(Reply { rows: [], total }) })
-    run = rollcall()
+    run = rollcall_by_tens()
     expect run.exit_code == exit_code
     expect run.stderr.contains("--max-entries") == (exit_code == 3)
     expect (read_file("new.json") is none) == (exit_code == 3)
@@ -548,16 +548,16 @@ test "by default, a first page that states over two million entries ends the run
 test "a list of just --max-entries is verified" {
   with_server(() => {
     Peers.hold(plain_rows(300))
-    expect rollcall_by_default("--out new.json --max-entries 300") == CommandResult {
+    expect rollcall("--out new.json --max-entries 300") == CommandResult {
       stdout: "300 addresses: 300 added, 0 changed, 0 removed. The whole list is verified.\n",
     }
   })
 }
 
-test "a longer one takes one request, and nothing is written" {
+test "a list longer than --max-entries takes one request, and nothing is written" {
   with_server(() => {
     Peers.hold(plain_rows(300))
-    run = rollcall_by_default("--out new.json --max-entries 299")
+    run = rollcall("--out new.json --max-entries 299")
     expect run.exit_code == 3 and run.stderr.contains("--max-entries")
     expect Peers.page_queries.size == 1 and read_file("new.json") is none
   })
@@ -568,7 +568,7 @@ test "a server that never stops sending rows is only read as far as --max-entrie
     Peers.show(:endless(first_total: 1000))
     Peers.set_sizing(:fixed(100))
     paging = each("offset", "numbered")
-    run = rollcall_by_default("--out new.json --max-entries 2000 --paging {paging}")
+    run = rollcall("--out new.json --max-entries 2000 --paging {paging}")
     expect run.exit_code == 1 and run.stderr.count("--max-entries") == 1
     saved = saved_report()
     expect 2001 <= saved.addresses.size <= 2100
@@ -580,7 +580,7 @@ test "billed entries beyond --max-entries are looked up as usual" {
   after_billing(() => {
     Peers.close(28, 29)
     Peers.show(:endless(first_total: 15))
-    expect rollcall("{again} --max-entries 15").exit_code == 1
+    expect rollcall_by_tens("{again} --max-entries 15").exit_code == 1
     saved = saved_report()
     expect saved.addresses.size == 29 and saved.changes.removed.map(row => row.id) == ["e28"]
     expect saved.unverified.map(gap => (gap.after?.id, gap.before?.id)) == [("e18", none)]
@@ -610,7 +610,7 @@ test "a description that's missing, wrong or about to be overwritten is refused"
     write_file("bad.json", `{"position": "start", "first": 2}`)
     (name, complaint) =
       each(("absent.json", "absent.json"), ("bad.json", "first"), ("./good.json", "--out"))
-    run = rollcall("--server {name} --out good.json")
+    run = rollcall_by_tens("--server {name} --out good.json")
     expect run.exit_code == 2 and run.stdout == ""
     expect run.stderr.contains("--server") and run.stderr.contains(complaint)
     expect Peers.page_queries.is_empty() and read_file("good.json") == `{}`
@@ -621,7 +621,7 @@ test "an empty description reads the usual server" {
   with_server(() => {
     write_file("ours.json", `{}`)
     paging = each("offset", "numbered")
-    expect rollcall("--out new.json --server ours.json --paging {paging}").exit_code == 0
+    expect rollcall_by_tens("--out new.json --server ours.json --paging {paging}").exit_code == 0
     expect saved_report().addresses == unmarked(Peers.register.rows).sorted_by(row => row.id)
   })
 }
@@ -632,9 +632,7 @@ fn describe_ours(paging: Paging = :offset) {
   write_file("ours.json", our_description.replace(`"first": 1`, "\"first\": {first}"))
 }
 
-fn rollcall_ours(options: Str = again) -> CommandResult {
-  rollcall_by_default("--server ours.json {options}")
-}
+fn rollcall_ours(options: Str = again) -> CommandResult { rollcall("--server ours.json {options}") }
 
 const our_only_page = `{"meta": {"count": "3"}, "data": {"items": [`
   + `{"ACCT": 17, "REV": "3", "FLAT": 2, "STREET": "Elm Row 12", "TOWN": "Ayr", "STATUS": "9"},`
@@ -877,7 +875,7 @@ test "closed rows count toward --max-entries" {
 // ## Signing in
 
 fn rollcall_with_token(token: Str, options: Str) -> CommandResult {
-  run_command("ROLLCALL_TOKEN='{token}' {peer_address("old")}/addresses {options}")
+  run_command("ROLLCALL_TOKEN='{token}' {command(options)}")
 }
 
 test "every page and lookup carries the token" {
@@ -977,7 +975,7 @@ const awkward_page = `{"total": 4, "rows": [`
 test "the CSV has the report's rows exactly, and changes nothing else" {
   with_server(() => {
     Peers.show(:body(awkward_page))
-    expect rollcall(with_csv) == CommandResult {
+    expect rollcall_by_tens(with_csv) == CommandResult {
       stdout: "4 addresses: 4 added, 0 changed, 0 removed. The whole list is verified.\n",
     }
 
@@ -986,7 +984,7 @@ test "the CSV has the report's rows exactly, and changes nothing else" {
         + "007,1, Château Way,added\r\n\"9,1\",2,,added\r\nS/10,1,\"Elm Row 12\nAyr\",added\r\n"
         + "S/2,3,\"Flat 2, \"\"Ash\"\" Row\",added\r\n"
 
-    expect rollcall("--out alone.json").exit_code == 0
+    expect rollcall_by_tens("--out alone.json").exit_code == 0
     expect read_file("new.json") == read_file("alone.json")
   })
 }
@@ -1013,7 +1011,7 @@ test "the CSV gives each row's status, and has no line for a removed or a new cl
     }
 
     (changed, version_of_d) = if shows_closed { (2, 2) } else { (1, 1) }
-    run = rollcall(options)
+    run = rollcall_by_tens(options)
     expect run.exit_code == 1
     expect run.stdout
       == "4 addresses: 1 added, {changed} changed, 1 removed. "
@@ -1029,7 +1027,7 @@ test "an empty list leaves just the first line of a longer CSV" {
   with_server(() => {
     write_file("list.csv", last_months_csv)
     Peers.show(:body(`{"total": 0, "rows": []}`))
-    expect rollcall(with_csv).exit_code == 0 and read_file("list.csv") == csv_header
+    expect rollcall_by_tens(with_csv).exit_code == 0 and read_file("list.csv") == csv_header
   })
 }
 
@@ -1037,21 +1035,21 @@ test "a run that can't read the first page leaves the CSV alone" {
   with_server(() => {
     write_file("list.csv", last_months_csv)
     Peers.corrupt("e0", status: 400)
-    expect rollcall(with_csv).exit_code == 3 and read_file("list.csv") == last_months_csv
+    expect rollcall_by_tens(with_csv).exit_code == 3 and read_file("list.csv") == last_months_csv
   })
 }
 
-test "so does one that can't save its report" {
+test "a run that can't save its report leaves the CSV alone" {
   with_server(() => {
     write_file("list.csv", last_months_csv)
     Peers.show(:body(awkward_page))
-    run = rollcall("--out missing/new.json --csv list.csv")
+    run = rollcall_by_tens("--out missing/new.json --csv list.csv")
     expect run.exit_code == 4 and run.stdout == "" and not run.stderr.contains("report was saved")
     expect read_file("list.csv") == last_months_csv
   })
 }
 
-test "so does one whose command line or previous report can't be used" {
+test "a run whose command line or previous report can't be used leaves the CSV alone" {
   with_server(() => {
     write_file("list.csv", last_months_csv)
     write_file("list-of-january.csv", last_months_csv)
@@ -1070,9 +1068,9 @@ test "so does one whose command line or previous report can't be used" {
 test "a CSV that can't be written fails the run, but the report is saved" {
   with_server(() => {
     Peers.show(:body(awkward_page))
-    expect rollcall("--out alone.json").exit_code == 0
+    expect rollcall_by_tens("--out alone.json").exit_code == 0
     file = each("missing/list.csv", "alone.json/list.csv", "new.json/list.csv", ".")
-    run = rollcall("--out new.json --csv {file}")
+    run = rollcall_by_tens("--out new.json --csv {file}")
     expect run.exit_code == 4 and run.stdout == ""
     expect run.stderr.contains("--csv") and run.stderr.contains("report was saved")
     expect read_file("new.json") == read_file("alone.json")
@@ -1086,17 +1084,19 @@ test "the CSV can't take the place of a report or the description" {
     (name, option) =
       each(("last.json", "--previous"), ("new.json", "--out"), ("ours.json", "--server"))
     (contents, requests) = (read_file(name), Peers.authorizations.size)
-    run = rollcall("{again} --server ours.json --csv {each("", "./")}{name}")
+    run = rollcall_by_tens("{again} --server ours.json --csv {each("", "./")}{name}")
     expect run.exit_code == 2 and run.stdout == ""
     expect run.stderr.contains("--csv") and run.stderr.contains(option)
     expect read_file(name) == contents and Peers.authorizations.size == requests
   })
 }
 
-test "nor can it by a path that leaves a folder and comes back" {
+test "the CSV can't replace a report by a path that leaves a folder and comes back" {
   after_billing(() => {
     write_file("runs/january.json", read_file("last.json") else "")
-    run = rollcall("--out new.json --previous runs/january.json --csv runs/../runs/january.json")
+    run = rollcall_by_tens(
+      "--out new.json --previous runs/january.json --csv runs/../runs/january.json"
+    )
     expect run.exit_code == 2 and run.stdout == "" and run.stderr.contains("--csv")
   })
 }
@@ -1104,8 +1104,10 @@ test "nor can it by a path that leaves a folder and comes back" {
 test "two runs at once leave one whole CSV" {
   with_server(() => {
     Peers.set_churn(1)
-    runs =
-      simulate(only: [], () => tasks.map_index(2, i => rollcall("--out {i}.json --csv list.csv")))
+    runs = simulate(
+      only: [],
+      () => tasks.map_index(2, i => rollcall_by_tens("--out {i}.json --csv list.csv")),
+    )
     expect runs.all(run => run.exit_code == 0)
     expect ["0.json", "1.json"].any(name => {
       read_file("list.csv") == list_csv.encode(json.decode<Report>(read_file(name) else ""))
@@ -1116,10 +1118,10 @@ test "two runs at once leave one whole CSV" {
 test "whatever fails, the CSV is the old one, or the new one with its report" {
   with_server(() => {
     Peers.show(:body(awkward_page))
-    expect rollcall("--out whole.json --csv whole.csv").exit_code == 0
+    expect rollcall_by_tens("--out whole.json --csv whole.csv").exit_code == 0
     (whole_report, whole_csv) = (read_file("whole.json"), read_file("whole.csv"))
     write_file("list.csv", last_months_csv)
-    run = simulate(() => rollcall(with_csv))
+    run = simulate(() => rollcall_by_tens(with_csv))
     if read_file("list.csv") == whole_csv {
       expect read_file("new.json") == whole_report
     } else {
@@ -1136,7 +1138,7 @@ test "a previous report that's missing, damaged or about to be overwritten is re
     write_file("cut.json", last[..200])
     write_file("twice.json", last.replace(`"e1"`, `"e0"`))
     name = each("absent.json", "cut.json", "twice.json", "./last.json")
-    run = rollcall("--previous {name} --out last.json")
+    run = rollcall_by_tens("--previous {name} --out last.json")
     expect run.exit_code == 2 and run.stderr.contains("can't use the previous report")
     expect read_file("last.json") == last
   })
@@ -1157,7 +1159,7 @@ test "nothing is written if the first page can't be read" {
         Behavior { body: `{"rows": [], "total": "0"}` },
       ),
     )
-    run = rollcall()
+    run = rollcall_by_tens()
     expect run.exit_code == 3 and run.stderr.contains("can't read the first page")
     expect read_file("new.json") is none
   })
@@ -1167,7 +1169,7 @@ test "a page may be up to 16 MB" {
   with_server(() => {
     (padding, exit_code) = each((16_000_000, 0), (17_000_000, 3))
     set_peer_behavior("old", Behavior { body: `{"rows": [], "total": 0}` + " ".repeat(padding) })
-    expect rollcall().exit_code == exit_code
+    expect rollcall_by_tens().exit_code == exit_code
   })
 }
 
@@ -1175,7 +1177,7 @@ test "a server that never answers is given five tries of 30 seconds" {
   with_server(() => {
     set_peer("old", :stall)
     started = Clock.now()
-    expect rollcall().exit_code == 3
+    expect rollcall_by_tens().exit_code == 3
     expect 150s <= Clock.now() - started <= 166s  // The waits between tries add up to 15 seconds.
   })
 }
@@ -1185,7 +1187,7 @@ test "a bad command line is refused" {
     expect run_command("ftp://old.example --out new.json").exit_code == 2
     expect run_command("http://old.example --out new.json --page-size 1").exit_code == 2
     expect run_command("http://old.example --out new.json --page-size 100001").exit_code == 2
-    expect rollcall("").exit_code == 2
+    expect rollcall_by_tens("").exit_code == 2
   })
 }
 
@@ -1216,7 +1218,7 @@ test "an option or a file that can't be used is refused with the reason" {
 
 test "a report that can't be saved is a failure" {
   with_server(() => {
-    run = rollcall("--out nowhere/new.json")
+    run = rollcall_by_tens("--out nowhere/new.json")
     expect run.exit_code == 4 and run.stdout == ""
   })
 }
@@ -1224,6 +1226,6 @@ test "a report that can't be saved is a failure" {
 test "whatever fails, the report is the old one or the new one" {
   with_server(() => {
     write_file("new.json", "an earlier report")
-    check_all_or_nothing(command("--out new.json"))
+    check_all_or_nothing(command("--page-size 10 --out new.json"))
   })
 }

@@ -29,7 +29,7 @@ test "the overlap widens after a slide, and narrows when the list is calm again"
   expect navigator.overlap() == 5
 }
 
-test "it backs up by longer and longer steps, as far as the start" {
+test "the navigator backs up by longer and longer steps, as far as the start" {
   var navigator = under_way()
   for offset in [950, 850, 650, 250, 0, 0] {
     navigator.lost(total, growth: 0)
@@ -37,7 +37,7 @@ test "it backs up by longer and longer steps, as far as the start" {
   }
 }
 
-test "if the list has grown by over a page, it looks that far ahead once, and then backs up again" {
+test "after growth of over a page, the navigator looks that far ahead once, then backs up again" {
   var navigator = under_way()
   for offset in [950, 4000, 850, 650] {
     navigator.lost(total, growth: 3000)
@@ -45,7 +45,7 @@ test "if the list has grown by over a page, it looks that far ahead once, and th
   }
 }
 
-test "from known rows it jumps to the first unread one, and halves a jump that fails" {
+test "from known rows the navigator jumps to the first unread one, and halves a jump that fails" {
   var navigator = under_way()
   navigator.found(1145, Overlay { rows_ahead: 800, rows_gained: 0, vanished: [] })
   expect navigator.window(total).offset == 1945 - 50
@@ -53,7 +53,7 @@ test "from known rows it jumps to the first unread one, and halves a jump that f
   expect navigator.window(total).offset == 1545 - 50
 }
 
-test "it leads a list that keeps sliding one way" {
+test "the navigator leads a list that keeps sliding one way" {
   var navigator = under_way()
   navigator.advance(slide: 30)
   expect navigator.window(total).offset == navigator.place - navigator.overlap()
@@ -61,14 +61,14 @@ test "it leads a list that keeps sliding one way" {
   expect navigator.window(total).offset == navigator.place + 20 - navigator.overlap()
 }
 
-test "it stops leading the list once it's lost" {
+test "the navigator stops leading the list once it's lost" {
   var navigator = under_way()
   for _ in 0..2 { navigator.advance(slide: 30) }
   navigator.lost(total, growth: 0)
   expect navigator.window(total).offset == navigator.place - 50 - navigator.overlap()
 }
 
-test "a slide is spread over the requests that it took, and then it starts afresh" {
+test "a slide is spread over the requests that it took, and the next is measured afresh" {
   var navigator = under_way()
   for _ in 0..3 { navigator.lost(total, growth: 0) }
   navigator.advance(slide: -400)
@@ -80,6 +80,6 @@ test "a slide is spread over the requests that it took, and then it starts afres
   expect navigator.window(total).offset == navigator.place - 50 - navigator.overlap()
 }
 
-test "it doesn't aim past the end of a list that has shrunk" {
+test "the navigator doesn't aim past the end of a list that has shrunk" {
   expect under_way().window(300).offset == 295
 }

@@ -69,18 +69,18 @@ test "a calm list takes few extra requests" {
   expect outcome.gaps.is_empty() and outcome.requests <= most
 }
 
-test "it backs up for the rows that slipped past" {
+test "the walk backs up for the rows that slipped past" {
   closed = each(5, 6, 100, 1500)
   outcome = walk_with_one_change(register => register.close(0, closed))
   expect outcome.gaps.is_empty() and outcome.seen.size == 5000 and outcome.requests <= 64
 }
 
-test "it jumps over the rows that slid back into view" {
+test "the walk jumps over the rows that slid back into view" {
   outcome = walk_with_one_change(register => for _ in 0..1500 { register.add(0) })
   expect outcome.gaps.is_empty() and outcome.requests <= 58
 }
 
-test "it finds its place when the rows it just read are all closed" {
+test "the walk finds its place when the rows it just read are all closed" {
   closed = each(5, 50, 100, 150, 766, 1300, 2000)
   var rows_read = 0
   outcome = walk_with(each(Paging.all), Register.new(5000), 100, (register, _, window) => {
@@ -95,7 +95,7 @@ test "it finds its place when the rows it just read are all closed" {
   expect outcome.gaps.is_empty() and outcome.seen.size == 5000
 }
 
-test "it reads through a block that's added right behind it" {
+test "the walk reads through a block that's added right behind it" {
   outcome = walk_with_one_change(register => for _ in 0..700 { register.add(1_990_500) })
   expect outcome.gaps.is_empty() and outcome.seen.size == 5700
 }
@@ -122,7 +122,7 @@ test "an import as large as the list leaves it verified, wherever it lands" {
   check_import(each(Paging.all), 20, 3000, 3000, place: 300 * each(0..=10), moment: 150)
 }
 
-test "so does any smaller one, whenever it lands" (
+test "an import smaller than the list leaves it verified, whenever it lands" (
   paging: Paging,
   is_default_size: Bool,
   extra_size: u16,
@@ -171,7 +171,7 @@ test "a first page that comes back empty doesn't make entries drop out" {
   expect outcome.gaps.is_empty() and outcome.vanished.is_empty()
 }
 
-test "it keeps up with a batch job that slides the list at every request" {
+test "the walk keeps up with a batch job that slides the list at every request" {
   slide = each(-70, 70, 250)
   outcome = walk_with(each(Paging.all), Register.new(3000), 100, (register, request, window) => {
     if request == 0 {
@@ -189,7 +189,7 @@ test "it keeps up with a batch job that slides the list at every request" {
   expect outcome.gaps.is_empty()
 }
 
-test "it outlasts a purge that closes entries faster than they're read" {
+test "the walk outlasts a purge that closes entries faster than they're read" {
   outcome = walk_with(each(Paging.all), Register.new(6000), 100, (register, _, window) => {
     if register.rows.size > 1000 { register.close(0, 120) }
     register.reply(window)
@@ -298,7 +298,7 @@ test "every small list is read whole from numbered pages of any fixed size" {
   }
 }
 
-test "so is any other, whether its pages are smaller than is asked for, the same or larger" (
+test "any list is read whole from pages of a fixed size, whatever size is asked for" (
   full_pages: u8,
   rest: u8,
   extra_size: u8,
@@ -412,7 +412,7 @@ test "a list of any length is read whole from pages of a few sizes, and isn't ve
   }
 }
 
-test "the same goes for any sizes, and one request that fails costs at most its page" (
+test "from pages of any few sizes, one request that fails costs at most its page" (
   count: u16,
   choices: [Bool; 6],
   rounding_choice: u8,
@@ -434,7 +434,7 @@ test "a short list doesn't take many requests because the first page of its swee
   check_few_sizes(each(25, 26), [10, 25], :rounds_down, 25, failing: each(1..=5))
 }
 
-test "after a probe that fails, a page in one of the server's sizes doesn't settle the matter" {
+test "after a probe that fails, a page in one of the server's sizes doesn't pass the size check" {
   check_few_sizes(133, [10, 60, 100], :rounds_down, 100, failing: 2)
 }
 
@@ -486,7 +486,7 @@ fn requests_until_over(first: Reply, serve: fn(Int) -> Reply?) -> Int {
   }).requests
 }
 
-test "it gives up after the numbers of requests that the notes state" {
+test "the walk gives up after the numbers of requests that the notes state" {
   first = Reply { rows: plain_rows(10), total: 30 }
   expect requests_until_over(first, _ => none) == 1 + 2 + 6
   expect requests_until_over(first, _ => first) == 1 + 30 + 6
@@ -528,7 +528,7 @@ test "setbacks that are far apart don't add up to giving up" {
   expect outcome.gaps.is_empty()
 }
 
-test "it skips further and further, to get past a long stretch that fails or comes back empty" {
+test "the walk skips further and further, to get past a long stretch that fails or comes back empty" {
   // It resumes 31 pages past e108, less the overlap, which an empty page widens from 1 to 5.
   (is_failing, resumed_at) = each((true, "e418"), (false, "e414"))
   outcome = walk_with(:offset, Register.new(1000), 10, (register, _, window) => {
@@ -600,7 +600,7 @@ test "wherever a still list repeats a row, it's read whole, and no entry seems t
   }
 }
 
-test "the same goes for a long run of one row, or of a few in turn" {
+test "a long run of copies, of one row or of a few in turn, makes no entry seem to drop out" {
   (size, count, step) = each((93, 99, 0), (9, 60, 1), (300, 250, 0), (300, 250, 150))
   rows =
     with_copies(Register.new(size).rows, [Copies { original: 0, place: 0, count, step: u8(step) }])
