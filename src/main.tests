@@ -1,66 +1,24 @@
-// These tests run the real main against a fake of the old server, on a simulated network and disk.
+// The main job and its failures, through the real main.
+import tasks
+import web
 import server/scenarios {
   Behavior, CommandResult, FakeResponse, Peers, check_all_or_nothing, peer_address, read_file,
   run_command, set_peer, set_peer_behavior, write_file,
 }
-import tasks
-import web
 import ./list_csv
 import ./listing { Reply, ReportRow, Window }
 import ./old_server { OldServer, Pages, our_description, our_entry, trillion }
 import ./paging { Paging }
 import ./samples { Copies, closed_row, plain_rows, row, unmarked, with_copies }
+import ./scenes {
+  accounts, after_billing, after_billing_accounts, again, bill, closed, command, describe_ours,
+  expect_nothing_missed, removed_ids, rollcall, rollcall_by_tens, rollcall_ours, saved_report,
+  with_server,
+}
 import ./sizing { Sizing }
 import ./walk { Walk }
 
 with scenarios, Peers = OldServer.new()
-
-// ## Running the tool
-
-fn with_server(scene: fn()) {
-  _ = peer_address("old")  // This creates the server.
-  scenarios.run(main, autostart: false, scene)
-}
-
-fn command(options: Str) -> Text { "{peer_address("old")}/addresses {options}" }
-
-fn rollcall(options: Str = "--out new.json") -> CommandResult { run_command(command(options)) }
-
-// With pages of 10, the register's 30 entries take several.
-fn rollcall_by_tens(options: Str = "--out new.json") -> CommandResult {
-  rollcall("--page-size 10 {options}")
-}
-
-// Runs a scene in which last.json is a report of the register as it starts.
-fn after_billing(scene: fn()) {
-  with_server(() => {
-    expect rollcall_by_tens("--out last.json").exit_code == 0
-    scene()
-  })
-}
-
-// Has the server hold these rows, and reports them in last.json.
-fn bill(rows: [Row]) {
-  Peers.hold(rows)
-  expect rollcall("--out last.json").exit_code == 0
-}
-
-const again = "--previous last.json --out new.json"
-
-fn saved_report() -> Report {
-  json.decode<Report>(read_file("new.json") else panic("there should be a report"))
-}
-
-fn ReportRow.as_open(self) -> Row { Row { id: @id, version: @version, address: @address } }
-
-fn expect_nothing_missed(saved: Report) {
-  gaps = saved.unverified.map(stretch => Gap {
-    after: stretch.after?.as_open(),
-    before: stretch.before?.as_open(),
-  })
-
-  expect Peers.register.missed(saved.addresses.map(row => row.id), gaps).is_empty()
-}
 
 // ## The list
 
@@ -626,14 +584,6 @@ test "an empty description reads the usual server" {
   })
 }
 
-fn describe_ours(paging: Paging = :offset) {
-  first = if paging is :numbered { 0 } else { 1 }
-  Peers.speak(:ours(first, is_numbered: paging is :numbered))
-  write_file("ours.json", our_description.replace(`"first": 1`, "\"first\": {first}"))
-}
-
-fn rollcall_ours(options: Str = again) -> CommandResult { rollcall("--server ours.json {options}") }
-
 const our_only_page = `{"meta": {"count": "3"}, "data": {"items": [`
   + `{"ACCT": 17, "REV": "3", "FLAT": 2, "STREET": "Elm Row 12", "TOWN": "Ayr", "STATUS": "9"},`
   + `{"ACCT": 90071992547409930001, "REV": 1, "FLAT": null, "STREET": "Ash Row 1", "TOWN": ""},`
@@ -674,30 +624,6 @@ test "a good description doesn't excuse a missing previous report" {
 }
 
 // ## Closed entries
-
-// Our server's ids are numbers, from 1.
-fn accounts(count: Size) -> List<Row> { plain_rows(count, prefix: "", first: 1) }
-
-fn closed(rows: [Row]) -> List<Row> { rows.map(open => closed_row(open.id)) }
-
-fn removed_ids() -> List<Text> { saved_report().changes.removed.map(row => row.id) }
-
-// Runs a scene on our own server, in which last.json has the accounts from 1 to `count`.
-fn after_billing_accounts(count: Size, paging: Paging = :offset, scene: fn()) {
-  with_server(() => {
-    describe_ours(paging)
-    changes = report.Changes { added: [], changed: [], removed: [] }
-    billed = Report {
-      addresses: unmarked(accounts(count)),
-      changes,
-      unverified: [],
-      unconfirmed: [],
-    }
-
-    write_file("last.json", json.encode(billed))
-    scene()
-  })
-}
 
 test "billed entries that the pages show as closed are settled by their lookups" {
   after_billing_accounts(300, scene: () => {
