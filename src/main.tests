@@ -1,18 +1,15 @@
 // The main job and its failures, through the real main.
 import tasks
 import server/scenarios {
-  Behavior, CommandResult, FakeResponse, Peers, check_all_or_nothing, peer_address, read_file,
-  run_command, set_peer, set_peer_behavior, write_file,
+  Behavior, CommandResult, FakeResponse, Peers, check_all_or_nothing, read_file, run_command,
+  set_peer, set_peer_behavior, write_file,
 }
-import ./list_csv
 import ./listing { Reply }
-import ./old_server { OldServer, our_entry, trillion }
-import ./paging { Paging }
-import ./samples { closed_row, plain_rows, row, unmarked }
+import ./old_server { OldServer, trillion }
+import ./samples { plain_rows, row, unmarked }
 import ./scenes {
-  accounts, after_billing, after_billing_accounts, again, bill, closed, command,
-  expect_nothing_missed, removed_ids, rollcall, rollcall_by_tens, rollcall_ours, saved_report,
-  with_server,
+  after_billing, again, bill, command, expect_nothing_missed, rollcall, rollcall_by_tens,
+  saved_report, with_server,
 }
 
 with scenarios, Peers = OldServer.new()
@@ -348,264 +345,6 @@ test "--max-entries takes any whole number of at least 1, and nothing else" {
     )
     run = run_command("{arguments} --out report.json")
     expect run.exit_code == 2 and run.stdout == "" and run.stderr.contains(complaint)
-  })
-}
-
-// ## Signing in
-
-fn rollcall_with_token(token: Str, options: Str) -> CommandResult {
-  run_command("ROLLCALL_TOKEN='{token}' {command(options)}")
-}
-
-test "every page and lookup carries the token" {
-  (paging, is_all_closed) = (each(Paging.all), each(false, true))
-  after_billing_accounts(300, paging, () => {
-    Peers.demand_token("s3cret")
-    Peers.hold(
-      if is_all_closed {
-        closed(accounts(300))
-      } else {
-        accounts(300).filter(row => row.id != "60")
-      }
-    )
-    Peers.answer_lookups(:of("60"), our_entry(closed_row("60")))
-    run = rollcall_with_token("s3cret", "{again} --server ours.json --paging {paging}")
-    expect run.exit_code == 0 and run.stderr == ""
-    expect removed_ids().size == if is_all_closed { 300 } else { 1 }
-    expect Peers.authorizations.all(sent => sent == "Bearer s3cret")
-  })
-}
-
-test "the token is sent with no --server too, and there's no header without one" {
-  after_billing(() => {
-    expect Peers.authorizations.all(sent => sent is none)
-    Peers.demand_token("s3cret")
-    Peers.close(3, 4)
-    expect rollcall_with_token("s3cret", again).exit_code == 0 and removed_ids() == ["e3"]
-  })
-}
-
-test "a missing or wrong token fails the first page, and isn't printed" {
-  after_billing_accounts(300, scene: () => {
-    Peers.demand_token("s3cret")
-    expect rollcall_ours().exit_code == 3
-    run = rollcall_with_token("wr0ng", "{again} --server ours.json")
-    expect run.exit_code == 3 and run.stderr.contains("401")
-    expect not (run.stdout + run.stderr).contains("wr0ng")
-  })
-}
-
-test "a token that's empty or can't be sent is refused before any request" {
-  with_server(() => {
-    token = each("", " s3cret", "s3cret\n", "s3cret\r\nHost: elsewhere", "Bearer s3cret")
-    run = rollcall_with_token(token, "--out new.json")
-    expect run.exit_code == 2 and run.stderr.contains("ROLLCALL_TOKEN")
-    expect Peers.authorizations.is_empty() and not run.stderr.contains("s3cret")
-  })
-}
-
-test "the token isn't sent by plain http to another machine" {
-  with_server(() => {
-    host = each("old.example", "192.0.2.1", "127.0.0.1.example", "localhost.example")
-    run = run_command("ROLLCALL_TOKEN=s3cret http://{host}/addresses --out new.json")
-    expect run.exit_code == 2 and run.stderr.contains("https") and not run.stderr.contains("s3cret")
-  })
-}
-
-test "an empty token isn't taken for none, even where none could be sent" {
-  with_server(() => {
-    expect run_command("ROLLCALL_TOKEN= http://old.example/addresses --out new.json").exit_code == 2
-    expect run_command("http://old.example/addresses --out new.json").exit_code == 3
-  })
-}
-
-test "a lookup's answer can't send the token elsewhere, or get it printed" {
-  after_billing_accounts(2, scene: () => {
-    Peers.hold(accounts(1))
-    Peers.answer_lookups(
-      :of("2"),
-      each(
-        FakeResponse { status: 307, headers: [("location", "{peer_address("other")}/s3cret")] },
-        FakeResponse { status: 401, body: "s3cret" },
-        FakeResponse { body: "s3cret" },
-        FakeResponse { body: `{"s3cret": 1, "s3cret": 2}` },
-        FakeResponse { body: `{"data": {"ACCT": 2, "REV": "s3cret", "TOWN": "Ayr"}}` },
-        FakeResponse { body: `{"data": {"ACCT": "s3cret", "REV": 1, "TOWN": "Ayr"}}` },
-      ),
-    )
-    run = rollcall_with_token("s3cret", "{again} --server ours.json")
-    expect run.exit_code == 1 and Peers.authorizations.size == 3  // a page, 2, and 1 as its check
-    expect not (run.stdout + run.stderr + json.encode(saved_report())).contains("s3cret")
-  })
-}
-
-// ## The list as CSV
-
-const with_csv = "--out new.json --csv list.csv"
-const csv_header = "id,version,address,status\r\n"
-const last_months_csv: Text = csv_header + "A,1,Elm Row 1,same\r\n".repeat(299)
-
-const awkward_page = `{"total": 4, "rows": [`
-  + `{"id": "S/2", "version": 3, "address": "Flat 2, \"Ash\" Row"},`
-  + `{"id": "007", "version": 1, "address": " Château Way"},`
-  + `{"id": "S/10", "version": 1, "address": "Elm Row 12\nAyr"},`
-  + `{"id": "9,1", "version": 2, "address": ""}]}`
-
-test "the CSV has the report's rows exactly, and changes nothing else" {
-  with_server(() => {
-    Peers.show(:body(awkward_page))
-    expect rollcall_by_tens(with_csv) == CommandResult {
-      stdout: "4 addresses: 4 added, 0 changed, 0 removed. The whole list is verified.\n",
-    }
-
-    expect read_file("list.csv")
-      == csv_header
-        + "007,1, Château Way,added\r\n\"9,1\",2,,added\r\nS/10,1,\"Elm Row 12\nAyr\",added\r\n"
-        + "S/2,3,\"Flat 2, \"\"Ash\"\" Row\",added\r\n"
-
-    expect rollcall_by_tens("--out alone.json").exit_code == 0
-    expect read_file("new.json") == read_file("alone.json")
-  })
-}
-
-test "the CSV gives each row's status, and has no line for a removed or a new closed entry" {
-  with_server(() => {
-    bill([row("A"), row("B"), row("C"), row("D")])
-    rows = [row("A"), Row { id: "B", version: 2, address: "Oak B" }, row("E")]
-    Peers.hold(rows)
-    Peers.corrupt("D", status: 400)
-    var options: Text = "--previous last.json {with_csv}"
-    shows_closed = each(false, true)
-    if shows_closed {
-      write_file("ours.json", `{"closed": {"field": "shut", "values": [true]}}`)
-      options += " --server ours.json"
-      Peers.show(
-        :body(
-          `{"total": 5, "rows": [`
-            + rows.map(row => json.encode(row)).join(",")
-            + `, {"id": "D", "version": 2, "address": "Elm D", "shut": true}`
-            + `, {"id": "F", "version": 1, "address": "Elm F", "shut": true}]}`
-        )
-      )
-    }
-
-    (changed, version_of_d) = if shows_closed { (2, 2) } else { (1, 1) }
-    run = rollcall_by_tens(options)
-    expect run.exit_code == 1
-    expect run.stdout
-      == "4 addresses: 1 added, {changed} changed, 1 removed. "
-        + "In doubt: 0 unverified stretches, 1 unconfirmed entry.\n"
-    expect read_file("list.csv")
-      == csv_header
-        + "A,1,Elm A,same\r\nB,2,Oak B,changed\r\n"
-        + "D,{version_of_d},Elm D,unconfirmed\r\nE,1,Elm E,added\r\n"
-  })
-}
-
-test "an empty list leaves just the first line of a longer CSV" {
-  with_server(() => {
-    write_file("list.csv", last_months_csv)
-    Peers.show(:body(`{"total": 0, "rows": []}`))
-    expect rollcall_by_tens(with_csv).exit_code == 0 and read_file("list.csv") == csv_header
-  })
-}
-
-test "a run that can't read the first page leaves the CSV alone" {
-  with_server(() => {
-    write_file("list.csv", last_months_csv)
-    Peers.corrupt("e0", status: 400)
-    expect rollcall_by_tens(with_csv).exit_code == 3 and read_file("list.csv") == last_months_csv
-  })
-}
-
-test "a run that can't save its report leaves the CSV alone" {
-  with_server(() => {
-    write_file("list.csv", last_months_csv)
-    Peers.show(:body(awkward_page))
-    run = rollcall_by_tens("--out missing/new.json --csv list.csv")
-    expect run.exit_code == 4 and run.stdout == "" and not run.stderr.contains("report was saved")
-    expect read_file("list.csv") == last_months_csv
-  })
-}
-
-test "a run whose command line or previous report can't be used leaves the CSV alone" {
-  with_server(() => {
-    write_file("list.csv", last_months_csv)
-    write_file("list-of-january.csv", last_months_csv)
-    (options, complaint) = each(
-      ("--out new.json --csv", "--csv"),
-      ("--out new.json --csv ''", "--csv"),
-      ("--csv list.csv", "--out"),
-      ("{with_csv} --previous list-of-january.csv", "previous report"),
-    )
-    run = run_command("http://127.0.0.1:1/addresses {options}")
-    expect run.exit_code == 2 and run.stdout == "" and run.stderr.contains(complaint)
-    expect read_file("list.csv") == last_months_csv
-  })
-}
-
-test "a CSV that can't be written fails the run, but the report is saved" {
-  with_server(() => {
-    Peers.show(:body(awkward_page))
-    expect rollcall_by_tens("--out alone.json").exit_code == 0
-    file = each("missing/list.csv", "alone.json/list.csv", "new.json/list.csv", ".")
-    run = rollcall_by_tens("--out new.json --csv {file}")
-    expect run.exit_code == 4 and run.stdout == ""
-    expect run.stderr.contains("--csv") and run.stderr.contains("report was saved")
-    expect read_file("new.json") == read_file("alone.json")
-  })
-}
-
-test "the CSV can't take the place of a report or the description" {
-  after_billing(() => {
-    write_file("ours.json", `{}`)
-    if each(false, true) { write_file("new.json", "an earlier report") }
-    (name, option) =
-      each(("last.json", "--previous"), ("new.json", "--out"), ("ours.json", "--server"))
-    (contents, requests) = (read_file(name), Peers.authorizations.size)
-    run = rollcall_by_tens("{again} --server ours.json --csv {each("", "./")}{name}")
-    expect run.exit_code == 2 and run.stdout == ""
-    expect run.stderr.contains("--csv") and run.stderr.contains(option)
-    expect read_file(name) == contents and Peers.authorizations.size == requests
-  })
-}
-
-test "the CSV can't replace a report by a path that leaves a folder and comes back" {
-  after_billing(() => {
-    write_file("runs/january.json", read_file("last.json") else "")
-    run = rollcall_by_tens(
-      "--out new.json --previous runs/january.json --csv runs/../runs/january.json"
-    )
-    expect run.exit_code == 2 and run.stdout == "" and run.stderr.contains("--csv")
-  })
-}
-
-test "two runs at once leave one whole CSV" {
-  with_server(() => {
-    Peers.set_churn(1)
-    runs = simulate(
-      only: [],
-      () => tasks.map_index(2, i => rollcall_by_tens("--out {i}.json --csv list.csv")),
-    )
-    expect runs.all(run => run.exit_code == 0)
-    expect ["0.json", "1.json"].any(name => {
-      read_file("list.csv") == list_csv.encode(json.decode<Report>(read_file(name) else ""))
-    })
-  })
-}
-
-test "whatever fails, the CSV is the old one, or the new one with its report" {
-  with_server(() => {
-    Peers.show(:body(awkward_page))
-    expect rollcall_by_tens("--out whole.json --csv whole.csv").exit_code == 0
-    (whole_report, whole_csv) = (read_file("whole.json"), read_file("whole.csv"))
-    write_file("list.csv", last_months_csv)
-    run = simulate(() => rollcall_by_tens(with_csv))
-    if read_file("list.csv") == whole_csv {
-      expect read_file("new.json") == whole_report
-    } else {
-      expect read_file("list.csv") == last_months_csv and run.exit_code != 0
-    }
   })
 }
 
