@@ -1,17 +1,13 @@
 #!/usr/bin/env python3
 # Runs the built command twice against a large, busy server that has its own names, keeps its closed
-# accounts and wants a token. It uses the description in README.md. PROGRAM is the command, and PORT
-# is a free port.
+# accounts and wants a token. It uses the description in README.md.
 import bisect
-import http.server
-import json
-import os
 import pathlib
 import random
-import subprocess
 import textwrap
-import threading
-import urllib.parse
+
+from harness import read_report, rollcall, start
+from old_server import OldServer
 
 TOKEN = "s3cret"
 rng = random.Random(1)
@@ -28,7 +24,6 @@ def is_open(account):
 
 accounts = {number: new_account(number) for number in range(10**20, 10**20 + 200_000, 2)}
 order = sorted(accounts)
-first_answers = []  # These are sent as they are, in place of real ones.
 
 
 def change():
@@ -42,33 +37,20 @@ def change():
         bisect.insort(order, number)
 
 
-class Handler(http.server.BaseHTTPRequestHandler):
-    def do_GET(self):
-        if first_answers:
-            return self.wfile.write(first_answers.pop(0).encode())
-        if self.headers["Authorization"] != f"Bearer {TOKEN}":
-            return self.reply(401, {})
-        url = urllib.parse.urlsplit(self.path)
-        if url.path != "/accounts":
-            return self.reply(200, {"data": accounts[int(url.path.removeprefix("/accounts/"))]})
+class DescribedServer(OldServer):
+    def answer(self, id, query, headers):
+        if headers["Authorization"] != f"Bearer {TOKEN}":
+            return 401, {}
+        if id is not None:
+            return 200, {"data": accounts[int(id)]}
         for _ in range(4):
             change()
-        query = {name: int(n) for name, n in urllib.parse.parse_qsl(url.query)}
-        start = query["start"] - 1
-        items = [accounts[number] for number in order[start : start + query["page[size]"]]]
-        self.reply(200, {"meta": {"count": str(len(order))}, "data": {"items": items}})
-
-    def reply(self, status, value):
-        self.send_response(status)
-        self.end_headers()
-        self.wfile.write(json.dumps(value).encode())
-
-    def log_message(self, *_):
-        pass
+        offset = query["start"] - 1
+        items = [accounts[number] for number in order[offset : offset + query["page[size]"]]]
+        return 200, {"meta": {"count": str(len(order))}, "data": {"items": items}}
 
 
-server = http.server.HTTPServer(("127.0.0.1", int(os.environ["PORT"])), Handler)
-threading.Thread(target=server.serve_forever, daemon=True).start()
+server = start(DescribedServer())
 
 readme = (pathlib.Path(__file__).parent.parent / "README.md").read_text(encoding="utf-8")
 description = next(part for part in readme.split("\n\n") if part.startswith('    {"position"'))
@@ -76,10 +58,7 @@ pathlib.Path("ours.json").write_text(textwrap.dedent(description), encoding="utf
 
 
 def run(*options):
-    url = f"http://127.0.0.1:{server.server_port}/accounts"
-    command = [os.environ["PROGRAM"], url, "--server", "ours.json", *options]
-    environment = os.environ | {"ROLLCALL_TOKEN": TOKEN}
-    done = subprocess.run(command, env=environment, capture_output=True, text=True)
+    done = rollcall("--server", "ours.json", *options, token=TOKEN)
     assert TOKEN not in done.stdout + done.stderr, done
     return done
 
@@ -90,7 +69,7 @@ def bill(out, *options):
     closed_at_start = accounts.keys() - open_at_start
     done = run("--out", out, *options)
     assert done.returncode == 0, done
-    report = json.loads(pathlib.Path(out).read_text(encoding="utf-8"))
+    report = read_report(out)
     assert all(row.keys() == {"id", "version", "address"} for row in report["addresses"])
     listed = {int(row["id"]) for row in report["addresses"]}
     assert {number for number in open_at_start if is_open(accounts[number])} <= listed
@@ -110,5 +89,5 @@ for answer in [
     f'HTTP/1.0 400 Bad\r\nContent-Type: application/problem+json\r\n\r\n{{"code": "{TOKEN}"}}',
     f'HTTP/1.0 200 OK\r\n\r\n{{"data": {{"items": "{TOKEN}"}}}}',
 ]:
-    first_answers.append(answer)
+    server.first_answers.append(answer)
     assert run("--out", "march.json").returncode == 3
