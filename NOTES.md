@@ -30,8 +30,8 @@
 - **Changes during the run.** An entry that's added, renamed or closed during the run may show as it
   was before the change, or not at all if it wasn't billed last time, as when it moves into the part
   that's been read. The list is still called verified, and the next run catches up.
-- **Changes since billing.** With no `--previous`, every entry counts as added. An unconfirmed entry
-  that differs from the billed row only by being closed isn't a change.
+- **Changes since billing.** An unconfirmed entry that differs from the billed row only by being
+  closed isn't a change.
 - **Stretches.** They may overlap each other. If pages did overlap, but all the entries that they
   share had changed, a stretch's `after` may sort later than its `before`.
 
@@ -42,10 +42,10 @@
 - **Swaps and copies.** Two pages are in a row even if requests failed between them. The run names
   only the first swap, or with no swap, the first repeated row. A repeated row isn't noticed if a
   skipped stretch lies between its copies, since the order across a skip is a guess.
-- **The page size.** `--page-size` is 100 by default, and may be 2 to 100,000. The overlap is between
-  a twentieth and a half of a page. Numbered pages need a size of 20 or more, or some positions can't
-  be straddled and are unverified. If the server sends a shorter first page, that becomes the size.
-  If that was a fluke, the run is slow, and with one row, or few on numbered pages, it can't verify.
+- **The page size.** The overlap is between a twentieth and a half of a page. Numbered pages need a
+  size of 20 or more, or some positions can't be straddled and are unverified. If the server sends a
+  shorter first page, that becomes the size. If that was a fluke, the run is slow, and with one row,
+  or few on numbered pages, it can't verify.
 - **Fixed sizes.** Numbered pages come in fixed sizes if a request for fewer rows than the first page
   had gets just as many, if the first page has one row of several, or if two probes in a row are
   equally short. A probe asks for the first page again, a row shorter. It's made unless the second
@@ -88,9 +88,9 @@
   give no row, 404 or 410.
 
 ### Requests and files
-- **Requests.** Each is tried up to five times, for 30 seconds each, and its answer may be up to
-  16 MB. No redirect is followed. A Retry-After of up to about three minutes is waited for. A longer
-  one counts as a failure, so the rest of the list soon ends up unverified.
+- **Requests.** Each of a request's five tries has 30 seconds, and its answer may be up to 16 MB. A
+  Retry-After of up to about three minutes is waited for. A longer one counts as a failure, so the
+  rest of the list soon ends up unverified.
 - **Descriptions.** Null is a wrong kind of value, and a name such as `a//b` counts as empty. The two
   parameters' names have to differ even if one of them is a default.
 - **Described rows.** A whole number, as an id, a part of an address or a closed value, is digits
